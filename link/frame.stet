@@ -1,0 +1,65 @@
+// The layout of a frame on the radio:
+//
+//   1 byte    its kind: 0 for a piece of a message, 1 for a message's last piece, and 2 for an
+//             acknowledgment
+//   2 bytes   a piece's sequence number, or the next number that the receiver needs
+//   the rest  a piece's bytes, or an acknowledgment's bitmap
+//   4 bytes   the CRC-32C of the link's key and then all of the above
+//
+// Numbers are little-endian. The key isn't sent, so a frame from another link looks damaged.
+
+must not panic
+
+import crc
+import ./settings { Settings }
+
+const header_size = 3
+const checksum_size = 4
+
+// How many bytes a frame has besides its body.
+pub const overhead = header_size + checksum_size
+
+pub type Kind = piece | last_piece | ack
+
+pub data Frame { kind: Kind, number: u16, body: [u8] }
+
+// The checksum of the settings on which both ends have to agree.
+pub type LinkKey = distinct u32
+
+pub fn link_key(settings: Settings) -> LinkKey {
+  var sum = crc.crc32c(0, settings.link_id.le_bytes())
+  for size in [settings.window, settings.payload_size, settings.number_count] {
+    sum = crc.crc32c(sum, u64(size).le_bytes())
+  }
+
+  LinkKey(sum)
+}
+
+// Replaces what's in `out` with the frame's bytes.
+pub fn encode(frame: Frame, key: LinkKey, edit out: List<u8>) {
+  claim out.size == frame.body.size + overhead
+
+  out.clear()
+  out.push(u8(Int(frame.kind)))
+  out.put_le16(frame.number)
+  out.extend(frame.body)
+  out.put_le32(crc.crc32c(u32(key), out))
+}
+
+// Returns none if the bytes were damaged, or weren't sent on this link.
+pub fn decode(bytes: [u8], key: LinkKey) -> Frame? {
+  if bytes.size < overhead { return none }
+  end = bytes.size - checksum_size
+  if bytes.load_le32(end) != crc.crc32c(u32(key), bytes[..end]) { return none }
+  kind = try Kind.all.get(bytes[0])
+  Frame { kind, number: bytes.load_le16(1), body: bytes[header_size..end] }
+}
+
+// Whatever is encoded is decoded as the same frame.
+pub fn survives_encoding(frame: Frame, key: LinkKey) -> Bool {
+  claim result
+
+  var bytes = List<u8>()
+  encode(frame, key, edit bytes)
+  decode(bytes, key) == frame
+}
