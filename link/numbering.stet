@@ -1,0 +1,65 @@
+// Sequence numbers, and when it's safe to use one again.
+//
+// Each end counts frames from 0 with an *index*, which never wraps. Only its remainder, the frame's
+// *number*, goes on the radio. A window of at most half of the numbers isn't enough to tell frames
+// apart, because the radio can hold one back while the link runs through all the numbers. So the
+// sender also waits for old frames to die out before it gets that far ahead of them.
+
+must only panic explicitly
+
+import ./settings { NumberCount, Settings }
+
+pub type Index = Int where it >= 0
+
+pub fn number_of(index: Index, count: NumberCount) -> u16 { u16(index % count) }
+
+// How far a number is ahead of the frame `start`, counting upward and wrapping around.
+pub fn distance(start: Index, number: u16, count: NumberCount) -> Size {
+  claim result < count
+  claim if number < count { (start + result) % count == number }
+
+  (Int(number) - start % count).floor_mod(count)
+}
+
+// Holds the sender back until nothing that's on the radio could be mistaken for a new frame.
+//
+// Once a frame and all those before it are confirmed, it's never sent again, and no later
+// acknowledgment asks for it. So max_delay after that, it has *expired*: nothing on the radio has
+// its number. The gate times one batch of confirmed frames at a time, so it needs no clock for each
+// frame, and at worst waits twice as long as it has to.
+pub type ReuseGate {
+  pub readonly max_delay: Duration,
+
+  // How far the sender may get ahead of the oldest frame that hasn't expired.
+  pub readonly reach: Size,
+
+  // The frames before this one have expired.
+  pub readonly expired: Index = 0,
+
+  // The frames before this one had been confirmed by batch_time.
+  pub readonly batch_end: Index = 0,
+  pub readonly batch_time: Duration = 0s,
+}
+  claim @expired <= @batch_end
+
+pub fn ReuseGate.new(settings: Settings) -> ReuseGate {
+  ReuseGate { max_delay: settings.max_delay, reach: settings.number_count - settings.window }
+}
+
+// Whether the frame may be sent for the first time.
+pub fn ReuseGate.allows(self, index: Index) -> Bool { index - @expired < @reach }
+
+// When the batch that's being timed expires.
+pub fn ReuseGate.opens_at(self) -> Duration { @batch_time + @max_delay + 1us }
+
+// Tells the gate the time, and that the frames before `confirmed` have been confirmed.
+pub fn ReuseGate.update(edit self, confirmed: Index, now: Duration) {
+  proved require confirmed >= @batch_end
+  claim old @expired <= @expired and @batch_end <= confirmed
+
+  if now - @batch_time > @max_delay { @expired = @batch_end }
+  if @expired == @batch_end {
+    @batch_end = confirmed
+    @batch_time = now
+  }
+}

@@ -1,0 +1,73 @@
+// Laws that take several calls to state. This file is only here for its proofs.
+
+import ./link/numbering { Index, ReuseGate, distance, number_of }
+import ./link/settings { Settings }
+
+pub data GateUpdate { newly_confirmed: u16, now: Duration }
+
+// A frame that was still unconfirmed at some time hasn't expired until max_delay after it, whatever
+// is confirmed in between. A copy of it, or an acknowledgment that asks for it, may be on the radio
+// for that long.
+pub fn expires_late_enough(
+  edit gate: ReuseGate,
+  frame: Index,
+  unconfirmed_at: Duration,
+  updates: [GateUpdate],
+) {
+  require gate.batch_end <= frame
+  require every update in updates {
+    unconfirmed_at <= update.now and update.now - unconfirmed_at <= gate.max_delay
+  }
+
+  claim gate.expired <= frame
+
+  var confirmed = gate.batch_end
+  for update in updates {
+    invariant gate.max_delay == (old gate).max_delay and confirmed >= gate.batch_end
+    invariant gate.expired <= frame
+    invariant gate.batch_end <= frame or gate.batch_time >= unconfirmed_at
+
+    confirmed += update.newly_confirmed
+    gate.update(confirmed, update.now)
+  }
+}
+
+// Whether the gate was made for these settings, and has let through all the frames before `sent`.
+spec fn was_obeyed(gate: ReuseGate, settings: Settings, sent: Index) -> Bool {
+  gate.reach == ReuseGate(settings).reach and (sent == 0 or gate.allows(sent - 1))
+}
+
+// When a frame that hasn't expired reaches a receiver that needs the frame `needed`, its number
+// falls in the window exactly if the frame itself does, and then it's in the right place.
+pub proof fn no_piece_is_mistaken(
+  settings: Settings,
+  gate: ReuseGate,
+  sent: Index,
+  needed: Index,
+  frame: Index,
+) {
+  require was_obeyed(gate, settings, sent), needed <= sent
+  require gate.expired <= frame < needed + settings.window
+
+  spec place = distance(needed, number_of(frame, settings.number_count), settings.number_count)
+
+  claim if frame >= needed { place == frame - needed } else { place >= settings.window }
+}
+
+// When an acknowledgment that hasn't expired reaches a sender whose oldest unconfirmed frame is
+// `oldest`, it's either read as it was meant, or is out of date and seems to be past all that's
+// sent.
+pub proof fn no_ack_is_mistaken(
+  settings: Settings,
+  gate: ReuseGate,
+  sent: Index,
+  oldest: Index,
+  needed: Index,
+) {
+  require was_obeyed(gate, settings, sent), gate.expired <= oldest <= sent
+  require gate.expired <= needed <= sent
+
+  spec place = distance(oldest, number_of(needed, settings.number_count), settings.number_count)
+
+  claim if needed >= oldest { place == needed - oldest } else { place > sent - oldest }
+}
