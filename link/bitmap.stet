@@ -1,0 +1,104 @@
+// A bit for each frame in a window, counted from the window's start.
+//
+// In an acknowledgment, bit k is bit k % 8 of byte k / 8, and zero bytes at the end are left out.
+
+must only panic explicitly
+
+import ./settings { WindowSize }
+
+pub type Bitmap { words: List<u64> } where words.size <= 512
+
+pub fn Bitmap.new(window: WindowSize) -> Bitmap {
+  claim result.capacity() >= window
+  claim every bit in 0..result.capacity() { not result.has(bit) }
+
+  Bitmap { words: List.filled(window.ceil_div(64), u64(0)) }
+}
+
+pub fn Bitmap.capacity(self) -> Size { 64 * @words.size }
+
+pub fn Bitmap.has(self, bit: Int) -> Bool {
+  0 <= bit < @capacity() and (@words[bit / 64] >> (bit % 64)) & 1 == 1
+}
+
+pub fn Bitmap.add(edit self, bit: Size) {
+  require bit < @capacity()
+  claim @capacity() == (old self).capacity()
+  claim every other in 0..@capacity() { @has(other) == (other == bit or (old self).has(other)) }
+
+  @words[bit / 64] |= u64(1) << (bit % 64)
+}
+
+// Moves the window's start forward, which drops the first `count` bits.
+pub fn Bitmap.slide(edit self, count: Size) {
+  claim @capacity() == (old self).capacity()
+  claim every bit in 0..@capacity() { @has(bit) == (old self).has(bit + count) }
+
+  for at in 0..@words.size {
+    invariant @words.size == old @words.size
+    invariant every i in at..@words.size { @words[i] == (old @words)[i] }
+    invariant every i in 0..at { @words[i] == (old self).slid_word(i, count) }
+
+    @words[at] = @slid_word(at, count)
+  }
+}
+
+// What a word will hold after a slide. The bits that come in past the end are clear.
+fn Bitmap.slid_word(self, at: Size, count: Size) -> u64 {
+  source = at + count / 64
+  funnel(@words.get(source) else 0, @words.get(source + 1) else 0, count % 64)
+}
+
+fn funnel(low: u64, high: u64, shift: Size) -> u64 {
+  require shift < 64
+  claim every k in 0..64 {
+    has_bit(result, k)
+      == if k + shift < 64 { has_bit(low, k + shift) } else { has_bit(high, k + shift - 64) }
+  } by bits
+
+  if shift == 0 { low } else { (low >> shift) | (high <<% (64 - shift)) }
+}
+
+// Replaces what's in `out` with the bytes that go in an acknowledgment.
+pub fn Bitmap.write(self, edit out: List<u8>) {
+  out.clear()
+  last = @words.find_last_where(word => word != 0) else return
+  for word in @words[..=last] { out.put_le64(word) }
+  out.truncate(8 * last + @words[last].bit_width().ceil_div(8))
+}
+
+// Adds the bits that are set in an acknowledgment's bytes, and calls `on_added` with each that's
+// new.
+pub fn Bitmap.merge(edit self, bytes: [u8], on_added: fn(Size)) {
+  require width(bytes) <= @capacity()
+  claim @capacity() == (old self).capacity()
+  claim every bit in 0..@capacity() { @has(bit) == ((old self).has(bit) or is_set(bytes, bit)) }
+
+  for at in 0..width(bytes).ceil_div(64) {
+    invariant @words.size == old @words.size
+    invariant every i in at..@words.size { @words[i] == (old @words)[i] }
+    invariant every bit in 0..64 * at { @has(bit) == ((old self).has(bit) or is_set(bytes, bit)) }
+
+    var added = bytes[8 * at..].load_le64_padded() & ~@words[at]
+    @words[at] |= added
+    while added != 0 {
+      decreases added
+
+      on_added(64 * at + added.trailing_zeros())
+      added &= added - 1
+    }
+  }
+}
+
+// One more than the highest bit that's set in an acknowledgment's bytes, or 0 if none is.
+pub fn width(bytes: [u8]) -> Int {
+  claim 0 <= result <= 8 * bytes.size
+  claim every bit in result..8 * bytes.size { not is_set(bytes, bit) }
+
+  last = bytes.find_last_where(byte => byte != 0) else return 0
+  8 * last + u64(bytes[last]).bit_width()
+}
+
+pub spec fn is_set(bytes: [u8], bit: Int) -> Bool {
+  0 <= bit < 8 * bytes.size and (bytes[bit / 8] >> (bit % 8)) & 1 == 1
+}
