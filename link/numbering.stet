@@ -9,7 +9,11 @@ must only panic explicitly
 
 import ./settings { NumberCount, Settings }
 
-pub type Index = Int where it >= 0
+pub type Index = Size
+
+pub fn later(index: Index, count: Size) -> Index {
+  Index.of(index + count) else panic("no link lasts for 2^56 frames")
+}
 
 pub fn number_of(index: Index, count: NumberCount) -> u16 { u16(index % count) }
 
