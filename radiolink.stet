@@ -3,15 +3,16 @@
 pub module
 
 import ./link/frame
+import ./link/receiver
 import ./link/settings
 
+pub type Settings = settings.Settings
+pub type WindowSize = settings.WindowSize
+pub type PayloadSize = settings.PayloadSize
 pub type NumberCount = settings.NumberCount
 
-pub type PayloadSize = settings.PayloadSize
-
-pub type WindowSize = settings.WindowSize
-
-pub type Settings = settings.Settings
+pub type Receiver = receiver.Receiver
+pub type ReceiverCounts = receiver.ReceiverCounts
 
 // The longest frame has this many bytes more than payload_size.
 pub const frame_overhead = frame.overhead

@@ -61,9 +61,17 @@ fn funnel(low: u64, high: u64, shift: Size) -> u64 {
 
 // Replaces what's in `out` with the bytes that go in an acknowledgment.
 pub fn Bitmap.write(self, edit out: List<u8>) {
+  claim every bit in 0..@capacity() { is_set(out, bit) == @has(bit) }
+
   out.clear()
   last = @words.find_last_where(word => word != 0) else return
-  for word in @words[..=last] { out.put_le64(word) }
+  for at, word in @words[..=last] {
+    invariant out.size == 8 * at
+    invariant every bit in 0..64 * at { is_set(out, bit) == @has(bit) }
+
+    out.put_le64(word)
+  }
+
   out.truncate(8 * last + @words[last].bit_width().ceil_div(8))
 }
 

@@ -1,0 +1,59 @@
+import ./frame { Kind }
+
+const small = Settings { link_id: 1, max_delay: 1s, window: 4, payload_size: 4, number_count: 8 }
+
+fn Receiver.hear(edit self, kind: Kind, number: u16, body: Str) -> List<Text> {
+  var bytes = List<u8>()
+  frame.encode(Frame { kind, number, body: body.bytes }, @key, edit bytes)
+  @receive(bytes).map(message => message.utf8_lossy())
+}
+
+// The number and the bitmap of the acknowledgment that's due.
+fn Receiver.answer(edit self) -> (u16, List<u8>)? {
+  key = @key
+  ack = try frame.decode(try @next_frame(), key)
+  expect ack.kind == :ack
+  (ack.number, copy ack.body)
+}
+
+test "it answers with the number that it needs and a bitmap of later frames" {
+  var office = Receiver(small)
+  expect office.answer() is none
+
+  expect office.hear(:last_piece, 1, "ey").is_empty()
+  expect office.hear(:last_piece, 3, "rye").is_empty()
+  expect office.answer() == (0, [0b1010])
+  expect office.answer() is none
+
+  expect office.hear(:piece, 0, "barl") == ["barley"]
+  expect office.answer() == (2, [0b10])
+}
+
+test "a duplicate is answered but not delivered" {
+  var office = Receiver(small)
+  expect office.hear(:last_piece, 0, "oats") == ["oats"]
+  expect office.hear(:last_piece, 2, "rye").is_empty()
+  expect office.answer() == (1, [0b10])
+
+  expect office.hear(:last_piece, each(0, 2), "oats").is_empty()
+  expect office.answer() == (1, [0b10])
+  expect office.counts == ReceiverCounts { pieces: 2, duplicates: 1 }
+}
+
+test "numbers wrap" {
+  var office = Receiver(small)
+  for first in 0..40 by 2 {
+    expect office.hear(:last_piece, u16((first + 1) % 8), "b").is_empty()
+    expect office.hear(:piece, u16(first % 8), "{first}") == ["{first}b"]
+    expect office.answer() == (u16((first + 2) % 8), [])
+  }
+}
+
+test "what the sender can't have sent is counted, and gets no answer" {
+  var office = Receiver(small)
+  expect office.receive("noise on the air").is_empty()
+  expect office.hear(:ack, 0, "").is_empty()
+  expect office.hear(:last_piece, 8, "oats").is_empty()
+  expect office.hear(:last_piece, 0, "wheat").is_empty()
+  expect office.answer() is none and office.counts == ReceiverCounts { rejected: 4 }
+}
