@@ -1,0 +1,48 @@
+test "the first round trip sets the timeout to three times as long" {
+  var timer = Timer(Timing {})
+  expect timer.timeout == 1s
+  timer.measure(100ms, 1)
+  expect timer.timeout == 300ms
+}
+
+test "the timeout follows steady round trips, down and up" {
+  var timer = Timer(Timing {})
+  in_flight = each(1, 64)
+  for round_trip in [400ms, 50ms, 2s] {
+    for _ in 0..100 * in_flight { timer.measure(round_trip, in_flight) }
+    expect (timer.timeout - (round_trip + 10ms)).abs() < 1ms
+  }
+}
+
+test "the timeout stays above a burst's slowest round trip, though they come in rising order" {
+  var timer = Timer(Timing {})
+  for burst in 0..20 {
+    for frame in 0..200 {
+      timer.measure(100ms + frame * 1ms, 200)
+
+      // In the first burst the slowest is still unknown, so it only has to stay ahead of the next.
+      expect timer.timeout > if burst == 0 { 101ms + frame * 1ms } else { 299ms }
+    }
+  }
+
+  expect timer.timeout < 500ms
+}
+
+test "backing off doubles the timeout up to its limit, until a round trip is measured" {
+  var timer = Timer(Timing {})
+  for expected in [2s, 4s, 5s, 5s] {
+    timer.back_off()
+    expect timer.timeout == expected
+  }
+
+  timer.measure(100ms, 1)
+  expect timer.timeout == 300ms
+}
+
+test "the shortest and longest round trips give timeouts within the limits" {
+  var timer = Timer(Timing {})
+  timer.measure(0s, 1)
+  expect timer.timeout == 10ms
+  timer.measure(Duration.from_seconds(Int.max_value()), 1)
+  expect timer.timeout == 5s
+}
