@@ -1,0 +1,104 @@
+// The messages that aren't confirmed yet, and how they're cut into frames.
+//
+// A frame has no buffer of its own. It's a slice of its message, which is kept whole until all of
+// its frames are confirmed.
+
+must only panic explicitly
+
+import ./numbering { Index, later }
+import ./settings { PayloadSize }
+
+// Messages are numbered from 0, in the order that they're sent and received.
+pub type MessageId = Size
+
+// A message, and the frames that carry it. An empty message has one empty frame.
+pub type Message {
+  pub readonly bytes: List<u8>,
+  pub readonly payload_size: PayloadSize,
+  pub readonly first_frame: Index,
+  pub readonly end_frame: Index,
+} where first_frame < end_frame
+  claim (@end_frame - @first_frame - 1) * @payload_size <= @bytes.size
+  claim @bytes.size <= (@end_frame - @first_frame) * @payload_size
+
+pub fn Message.has(self, frame: Int) -> Bool { @first_frame <= frame < @end_frame }
+
+pub fn Message.is_last(self, frame: Int) -> Bool { frame == @end_frame - 1 }
+
+pub fn Message.piece(self, frame: Index) -> [u8] {
+  require @has(frame)
+  claim result.size <= @payload_size
+
+  rest = @bytes[(frame - @first_frame) * @payload_size..]
+  if @is_last(frame) { rest } else { rest[..@payload_size] }
+}
+
+pub type Outbox {
+  payload_size: PayloadSize,
+  pub readonly messages: Deque<Message> = Deque(),
+
+  // How many messages have been confirmed, which is the id of the first that's still here.
+  pub readonly confirmed: MessageId = 0,
+
+  // How many frames all the messages so far come to.
+  pub readonly frame_count: Index = 0,
+}
+  claim every at in 0..@messages.size { @messages[at].end_frame == @start_of(at + 1) }
+
+pub fn Outbox.new(payload_size: PayloadSize) -> Outbox { Outbox { payload_size } }
+
+// The first frame of the message at a position, or past the last message, of the next to be added.
+pub fn Outbox.start_of(self, at: Int) -> Index { @messages.get(at)?.first_frame else @frame_count }
+
+pub fn Outbox.add(edit self, take bytes: List<u8>) -> MessageId {
+  claim result == old @confirmed + old @messages.size and @confirmed == old @confirmed
+  claim @start_of(0) == (old self).start_of(0) and @frame_count > old @frame_count
+  claim @messages.size == old @messages.size + 1
+    and @messages[@messages.size - 1].bytes == old bytes
+  claim every at in 0..old @messages.size { identical(@messages[at], (old @messages)[at]) }
+
+  id = later(@confirmed, @messages.size)
+  first_frame = @frame_count
+  end_frame = later(first_frame, max(bytes.size.ceil_div(@payload_size), 1))
+  @messages.push_back(Message { bytes, payload_size: @payload_size, first_frame, end_frame })
+  @frame_count = end_frame
+  id
+}
+
+// Finds the message that a frame belongs to.
+pub fn Outbox.message_with(self, frame: Index) -> read Message {
+  proved require @start_of(0) <= frame < @frame_count
+  claim result.has(frame)
+
+  var low: Size = 0, high = @messages.size
+  while high - low > 1 {
+    invariant low < high <= @messages.size and @start_of(low) <= frame < @start_of(high)
+    decreases high - low
+
+    middle = (low + high) / 2
+    if @messages[middle].first_frame <= frame { low = middle } else { high = middle }
+  }
+
+  @messages[low]
+}
+
+// Drops the messages whose frames all come before `oldest`, and no others.
+pub fn Outbox.release(edit self, oldest: Index) {
+  claim @frame_count == old @frame_count
+  claim @confirmed >= old @confirmed
+  claim @confirmed + @messages.size == old @confirmed + old @messages.size
+  claim every at in 0..@messages.size {
+    identical(@messages[at], (old @messages)[at + @confirmed - old @confirmed])
+  }
+
+  claim every at in 0..@confirmed - old @confirmed { (old @messages)[at].end_frame <= oldest }
+  claim @messages.is_empty() or @messages[0].end_frame > oldest
+  claim if (old self).start_of(0) <= oldest { @start_of(0) <= oldest }
+
+  while @messages.first() is some(message) and message.end_frame <= oldest {
+    decreases @messages.size
+
+    @messages.pop_front()
+    @confirmed = later(@confirmed, 1)
+  }
+}
