@@ -78,7 +78,7 @@ pub fn Bitmap.write(self, edit out: List<u8>) {
 // Adds the bits that are set in an acknowledgment's bytes, and calls `on_added` with each that's
 // new.
 pub fn Bitmap.merge(edit self, bytes: [u8], on_added: fn(Size)) {
-  require width(bytes) <= @capacity()
+  proved require width(bytes) <= @capacity()
   claim @capacity() == (old self).capacity()
   claim every bit in 0..@capacity() { @has(bit) == ((old self).has(bit) or is_set(bytes, bit)) }
 

@@ -1,0 +1,146 @@
+// The sender's window: which frames are in flight, and when each was last transmitted.
+
+must only panic explicitly
+
+import ./bitmap { Bitmap, is_set, width }
+import ./numbering { Index, later }
+import ./settings { WindowSize }
+
+// A frame's latest transmission. Several may have the same time, but each has its own turn.
+pub data Transmission { at: Duration, turn: Int, is_resend: Bool }
+
+pub type Flight {
+  pub readonly window: WindowSize,
+
+  // The frames before this one are confirmed, and the window starts here.
+  pub readonly oldest: Index = 0,
+
+  // These two have an entry for each frame from `oldest` on that has been sent.
+  transmissions: Deque<Transmission> = Deque(),
+  acked: Bitmap,
+
+  // The frames in the order of their latest transmissions. They share one timeout, so only the
+  // first needs a timer. A frame that's acknowledged stays until it comes to the front.
+  queue: Deque<Index> = Deque(),
+
+  turns: Int = 0,
+  latest_acked_turn: Int = 0,
+}
+  claim @transmissions.size <= @window <= @acked.capacity()
+  claim every place in @transmissions.size..@acked.capacity() { not @acked.has(place) }
+  claim every frame in @queue { frame < @oldest + @transmissions.size }
+  claim if @queue.first() is some(frame) { @is_waiting(frame) }
+
+  // No frame is forgotten before it's acknowledged.
+  claim every frame: Index {
+    if @is_waiting(frame) { @queue.items().has(frame) }
+  }
+
+pub fn Flight.new(window: WindowSize) -> Flight { Flight { window, acked: Bitmap(window) } }
+
+pub fn Flight.size(self) -> Size { @transmissions.size }
+
+// The first frame that has never been sent.
+pub fn Flight.end(self) -> Index { later(@oldest, @size()) }
+
+pub fn Flight.has_room(self) -> Bool { @size() < @window }
+
+// Whether a frame has been sent and not acknowledged.
+pub fn Flight.is_waiting(self, frame: Index) -> Bool {
+  0 <= frame - @oldest < @size() and not @acked.has(frame - @oldest)
+}
+
+// The latest transmission of the frame that has waited longest.
+pub fn Flight.longest_waiting(self) -> Transmission? {
+  claim (result is not none) == any frame: Index { @is_waiting(frame) }
+
+  @transmissions[(try @queue.first()) - @oldest]
+}
+
+// Whether something that was transmitted later is known to have arrived.
+pub fn Flight.is_overtaken(self, transmission: Transmission) -> Bool {
+  transmission.turn < @latest_acked_turn
+}
+
+// Records the first transmission of the next frame, and returns that frame.
+pub fn Flight.send_new(edit self, now: Duration) -> Index {
+  proved require @has_room()
+  claim result == (old self).end() and @oldest == old @oldest
+  claim every frame: Index {
+    @is_waiting(frame) == (frame == result or (old self).is_waiting(frame))
+  }
+
+  frame = @end()
+  @turns += 1
+  @transmissions.push_back(Transmission { at: now, turn: @turns, is_resend: false })
+  @queue.push_back(frame)
+  frame
+}
+
+// Records that the frame that has waited longest is transmitted again, and returns that frame.
+pub fn Flight.resend(edit self, now: Duration) -> Index {
+  proved require @longest_waiting() is not none
+  claim @is_waiting(result) and @oldest == old @oldest and @size() == (old self).size()
+  claim every frame: Index { @is_waiting(frame) == (old self).is_waiting(frame) }
+
+  frame = @queue.pop_front() else panic("a frame is waiting")
+  @turns += 1
+  @transmissions[frame - @oldest] = Transmission { at: now, turn: @turns, is_resend: true }
+  @queue.push_back(frame)
+  drop_acked(edit @queue, @oldest, @acked)
+  frame
+}
+
+// Whether an acknowledgment is only about frames that have been sent.
+pub fn Flight.fits(self, count: Size, bitmap: [u8]) -> Bool { width(bitmap) <= @size() - count }
+
+// Takes in an acknowledgment of the first `count` frames, whose bitmap starts just after those.
+// Returns the latest transmission among the frames that it's the first to acknowledge.
+pub fn Flight.acknowledge(edit self, count: Size, bitmap: [u8]) -> Transmission? {
+  proved require @fits(count, bitmap)
+  claim @oldest == old @oldest + count and @size() == (old self).size() - count
+
+  // A frame stops waiting if the acknowledgment names it, and not otherwise.
+  claim every frame: Index {
+    @is_waiting(frame)
+      == ((old self).is_waiting(frame) and frame >= @oldest and not is_set(bitmap, frame - @oldest))
+  }
+
+  var latest: Transmission? = none
+  for place in 0..count {
+    transmission = @transmissions.pop_front() else panic("the count fits")
+    if not @acked.has(place) { latest = last_of(latest, transmission) }
+  }
+
+  @oldest = later(@oldest, count)
+  if count > 0 { @acked.slide(count) }
+  @acked.merge(bitmap, place => {
+    latest = last_of(latest, @transmissions.get(place) else panic("the bitmap fits"))
+  })
+
+  drop_acked(edit @queue, @oldest, @acked)
+  if latest is some(transmission) {
+    @latest_acked_turn = max(@latest_acked_turn, transmission.turn)
+  }
+
+  latest
+}
+
+fn last_of(a: Transmission?, b: Transmission) -> Transmission {
+  if a is some(other) and other.turn > b.turn { other } else { b }
+}
+
+fn drop_acked(edit queue: Deque<Index>, oldest: Index, acked: Bitmap) {
+  claim every frame in queue { (old queue).items().has(frame) }
+  claim every frame in old queue {
+    queue.items().has(frame) or frame < oldest or acked.has(frame - oldest)
+  }
+
+  claim if queue.first() is some(frame) { frame >= oldest and not acked.has(frame - oldest) }
+
+  while queue.first() is some(frame) and (frame < oldest or acked.has(frame - oldest)) {
+    decreases queue.size
+
+    queue.pop_front()
+  }
+}

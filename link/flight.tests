@@ -1,0 +1,60 @@
+// Frames 0 to 3, sent a second apart.
+fn full_flight() -> Flight {
+  var flight = Flight(4)
+  for frame in 0..4 { expect flight.send_new(frame * 1s) == frame }
+  flight
+}
+
+test "only a confirmed frame makes room in the window" {
+  var flight = full_flight()
+  _ = flight.acknowledge(0, [0b1110])
+  expect not flight.has_room()
+  _ = flight.acknowledge(4, [])
+  expect flight.has_room() and flight.longest_waiting() is none
+}
+
+test "the frames that aren't acknowledged take turns to be resent" {
+  var flight = full_flight()
+  _ = flight.acknowledge(1, [0b10])
+  expect List.filled_by(4, _ => flight.resend(9s)) == [1, 3, 1, 3]
+}
+
+test "an acknowledgment returns the latest transmission that's news" {
+  var flight = full_flight()
+  expect flight.acknowledge(0, [0b0110])?.at == 2s
+  expect flight.acknowledge(0, [0b0010]) is none
+  expect flight.resend(9s) == 0
+  expect flight.acknowledge(4, []) == Transmission { at: 9s, turn: 5, is_resend: true }
+}
+
+test "a frame is overtaken by a later transmission, and not by a higher number" {
+  var flight = full_flight()
+  expect flight.resend(9s) == 0
+  _ = flight.acknowledge(0, [0b1100])
+  expect flight.is_overtaken(try flight.longest_waiting())
+  expect flight.resend(10s) == 1
+  expect not flight.is_overtaken(try flight.longest_waiting())
+}
+
+test "an acknowledgment of a frame that hasn't been sent doesn't fit" {
+  flight = full_flight()
+  expect flight.fits(4, []) and flight.fits(1, [0b100])
+  expect not flight.fits(5, []) and not flight.fits(1, [0b1000]) and not flight.fits(0, [0, 1])
+}
+
+type Step = send | resend | acknowledge(u8, u8)
+
+test "the queue stays under twice the window" (steps: List<Step>) {
+  var flight = Flight(4)
+  for step in steps {
+    match step {
+      :send => if flight.has_room() { _ = flight.send_new(0s) }
+      :resend => if flight.longest_waiting() is not none { _ = flight.resend(0s) }
+      :acknowledge(count, bits) => if flight.fits(count % 4, [bits % 16]) {
+        _ = flight.acknowledge(count % 4, [bits % 16])
+      }
+    }
+
+    expect flight.queue.size < 8
+  }
+}
