@@ -3,13 +3,21 @@
 pub module
 
 import ./link/frame
+import ./link/outbox
 import ./link/receiver
+import ./link/sender
 import ./link/settings
+import ./link/timer
 
 pub type Settings = settings.Settings
 pub type WindowSize = settings.WindowSize
 pub type PayloadSize = settings.PayloadSize
 pub type NumberCount = settings.NumberCount
+pub type Timing = timer.Timing
+
+pub type Sender = sender.Sender
+pub type SenderCounts = sender.SenderCounts
+pub type MessageId = outbox.MessageId
 
 pub type Receiver = receiver.Receiver
 pub type ReceiverCounts = receiver.ReceiverCounts
