@@ -44,6 +44,7 @@ pub type Outbox {
   pub readonly frame_count: Index = 0,
 }
   claim every at in 0..@messages.size { @messages[at].end_frame == @start_of(at + 1) }
+  claim every at in 0..@messages.size { @messages[at].end_frame <= @frame_count }
 
 pub fn Outbox.new(payload_size: PayloadSize) -> Outbox { Outbox { payload_size } }
 

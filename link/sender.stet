@@ -4,7 +4,7 @@ must only panic explicitly
 
 import ./flight { Flight }
 import ./frame { Frame, LinkKey }
-import ./numbering { Index, ReuseGate, distance, number_of }
+import ./numbering { Index, ReuseGate, distance, later, number_of }
 import ./outbox { MessageId, Outbox }
 import ./settings { NumberCount, Settings }
 import ./timer { Timer, Timing }
@@ -16,6 +16,16 @@ pub data SenderCounts {
 
   // Frames that were damaged, or weren't from this link's receiver.
   rejected: Int = 0,
+}
+
+// Frames have waited for give_up_after, and none has been acknowledged. The receiver may have some
+// of the unconfirmed messages all the same, if it's only the acknowledgments that were lost.
+pub data RadioDead { unconfirmed: List<MessageId> }
+
+RadioDead is Shown {
+  fn text(self) -> Text {
+    "the radio is dead, and messages {@unconfirmed} aren't confirmed"
+  }
 }
 
 // Each `now` is the time since any fixed start, on a clock that never goes back or jumps ahead.
@@ -34,11 +44,15 @@ pub type Sender {
   // When a frame was last transmitted or newly acknowledged.
   active_at: Duration = 0s,
 
+  // When a frame was last newly acknowledged, or else when the sender began to wait.
+  waiting_since: Duration = 0s,
+
   // This is kept so that writing a frame doesn't allocate.
   frame_bytes: List<u8> = [],
 }
   // The bytes of every frame that isn't confirmed are still here.
   claim @outbox.start_of(0) <= @flight.oldest
+  claim @outbox.messages.is_empty() or @outbox.messages[0].end_frame > @flight.oldest
   claim @flight.oldest + @flight.size() <= @outbox.frame_count
 
   // No frame has been sent that the gate didn't allow.
@@ -65,29 +79,30 @@ pub fn Sender.send(edit self, take message: List<u8>) -> ignorable MessageId {
 // How many messages the receiver is known to have delivered. They're those with the lowest ids.
 pub fn Sender.confirmed(self) -> Size { @outbox.confirmed }
 
+pub fn Sender.unconfirmed(self) -> List<MessageId> {
+  claim result.size == @outbox.messages.size
+  claim every at, id in result { id == @confirmed() + at }
+
+  List.filled_by(@outbox.messages.size, at => later(@outbox.confirmed, at))
+}
+
+// The bytes of a message that isn't confirmed, for a caller that has to save it or take it by road.
+pub fn Sender.message(self, id: MessageId) -> [u8]? {
+  (try @outbox.messages.get(id - @outbox.confirmed)).bytes[..]
+}
+
 pub fn Sender.frames_in_flight(self) -> Size { @flight.size() }
 
 pub fn Sender.timeout(self) -> Duration { @timer.timeout }
 
 // Returns the next frame to transmit, if one is due. Call it whenever the radio is free, until it
 // returns none, and transmit the frame at once, since its timer is running.
-pub fn Sender.next_frame(edit self, now: Duration) -> edit [u8]? {
+//
+// Once the radio is dead, this fails until `resume` is called or a late acknowledgment comes.
+pub fn Sender.next_frame(edit self, now: Duration) -> edit [u8]? fails RadioDead {
   require now >= @now
 
-  @now = now
-  @gate.update(@flight.oldest, now)
-  index = if @resend_at() is some(due) and now >= due {
-    if not @has_evidence_of_loss() { @timer.back_off() }
-    @counts.resends += 1
-    @flight.resend(now)
-  } else if @has_new_frame() and @gate.allows(@flight.end()) {
-    @counts.pieces += 1
-    @flight.send_new(now)
-  } else {
-    return none
-  }
-
-  @active_at = now
+  index = try @choose_frame(now)
   message = @outbox.message_with(index)
   piece = Frame {
     kind: if message.is_last(index) { :last_piece } else { :piece },
@@ -99,12 +114,60 @@ pub fn Sender.next_frame(edit self, now: Duration) -> edit [u8]? {
   @frame_bytes[..]
 }
 
+// Picks the frame that's due, and records that it's transmitted. A resend comes before a new frame.
+fn Sender.choose_frame(edit self, now: Duration) -> Index? fails RadioDead {
+  claim fails == ((old self).give_up_at() is some(limit) and now >= limit)
+  claim if succeeds and result is some(index) { @flight.is_waiting(index) }
+  claim identical(@outbox, old @outbox)
+
+  @now = now
+  if @give_up_at() is some(limit) and now >= limit {
+    fail RadioDead { unconfirmed: @unconfirmed() }
+  }
+
+  @gate.update(@flight.oldest, now)
+  if @resend_at() is some(due) and now >= due {
+    if not @has_evidence_of_loss() { @timer.back_off() }
+    @active_at = now
+    @counts.resends += 1
+    return @flight.resend(now)
+  }
+
+  if not @has_new_frame() or not @gate.allows(@flight.end()) { return none }
+  if @flight.size() == 0 { @waiting_since = now }
+  @active_at = now
+  @counts.pieces += 1
+  @flight.send_new(now)
+}
+
+// Gives a dead radio another give_up_after to come back. The link carries on where it was, so no
+// message is delivered twice, as one could be if it were sent again.
+pub fn Sender.resume(edit self, now: Duration) {
+  require now >= @now
+
+  @now = now
+  @waiting_since = now
+}
+
 // When to call next_frame again if nothing is received or sent first. That may be in the past.
 // It's none once every message is confirmed.
 pub fn Sender.wake_at(self) -> Duration? {
-  if not @has_new_frame() { return @resend_at() }
-  new_at = if @gate.allows(@flight.end()) { @now } else { @gate.opens_at() }
-  min(new_at, @resend_at() else new_at)
+  claim (result is none) == @outbox.messages.is_empty()
+
+  earlier(earlier(@new_frame_at(), @resend_at()), @give_up_at())
+}
+
+fn earlier(a: Duration?, b: Duration?) -> Duration? {
+  if a is some(first) and b is some(second) { min(first, second) } else { a else b }
+}
+
+fn Sender.give_up_at(self) -> Duration? {
+  if @flight.size() == 0 { none } else { @waiting_since + @timer.timing.give_up_after }
+}
+
+fn Sender.new_frame_at(self) -> Duration? {
+  if not @has_new_frame() { return none }
+  if @gate.allows(@flight.end()) { @now } else { @gate.opens_at() }
 }
 
 fn Sender.has_new_frame(self) -> Bool { @flight.has_room() and @flight.end() < @outbox.frame_count }
@@ -142,6 +205,7 @@ pub fn Sender.receive(edit self, bytes: [u8], now: Duration) {
   in_flight = @flight.size()
   if @flight.acknowledge(count, ack.body) is some(latest) {
     @active_at = now
+    @waiting_since = now
 
     // There's no telling which copy of a resent frame was answered (Karn's rule). The frames that
     // were sent before the latest aren't measured either, as their own answers may have been lost.

@@ -101,3 +101,54 @@ test "it doesn't run through its numbers while old frames may still be on the ra
   expect sender.transmit(1.01s) == "" and sender.wake_at() == 1.01s + 1us
   expect sender.transmit(1.01s + 1us) == "efgh"
 }
+
+// Three messages, of which the first is confirmed at 100ms and the last is only held.
+fn cut_off() -> Sender {
+  var sender = sending("a")
+  for message in ["bc", "d"] { sender.send(copy message.bytes) }
+  _ = sender.transmit(0s)
+  sender.hear(1, 0b100, 100ms)
+  sender
+}
+
+test "a dead radio is reported on time, with the messages that aren't confirmed" {
+  var sender = cut_off()
+  while sender.wake_at() is some(due) and due < 2m + 100ms { _ = sender.transmit(due) }
+  expect sender.wake_at() == 2m + 100ms
+  for now in [2m + 100ms, 3m] {
+    expect sender.transmit(now) fails RadioDead { unconfirmed: [1, 2] }
+  }
+
+  expect sender.message(1) == "bc".bytes and sender.message(2) == "d".bytes
+  expect sender.message(0) is none and sender.message(3) is none
+  expect "{RadioDead { unconfirmed: [1, 2] }}"
+    == "the radio is dead, and messages [1, 2] aren't confirmed"
+}
+
+test "answers that bring no news don't keep a link alive" {
+  var sender = cut_off()
+  sender.hear(1, 0b100, 2m)
+  expect sender.transmit(2m + 100ms) fails RadioDead { .. }
+}
+
+test "a dead link carries on after resume, or after a late answer" {
+  var sender = cut_off()
+  expect sender.transmit(10m) fails RadioDead { .. }
+  if each(true, false) {
+    sender.resume(11m)
+    expect sender.transmit(11m) == "bc"
+  } else {
+    sender.hear(2, 0b10, 11m)
+    expect sender.transmit(11m) == "c"
+  }
+
+  sender.hear(4, 0, 11m + 1s)
+  expect sender.unconfirmed().is_empty()
+}
+
+test "time with nothing to send isn't silence" {
+  var sender = Sender(small)
+  expect sender.transmit(5h) == ""
+  sender.send(['a'])
+  expect sender.transmit(9h) == "a" and sender.transmit(9h + 1s) == "a"
+}
