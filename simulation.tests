@@ -1,0 +1,120 @@
+import random
+import ./radio { Outage }
+
+const field = Settings { link_id: 1, max_delay: 1s, window: 64, payload_size: 32 }
+const poor = Faults { loss: 0.1, damage: 0.02, duplication: 0.05, latency: 20ms, jitter: 10ms }
+
+fn Simulation.send_maps(edit self, sizes: [Size]) -> List<List<u8>> {
+  var rng = random.new(sizes.size)
+  maps = sizes.map(size => rng.bytes(size))
+  for map in maps { @sender.send(map) }
+  maps
+}
+
+// Sends maps of these sizes, and expects just those to arrive and be confirmed.
+fn Simulation.carry(edit self, sizes: [Size]) {
+  maps = @send_maps(sizes)
+  var arrived = List<List<u8>>()
+  @run(map => arrived.push(map))
+  expect arrived == maps and @sender.unconfirmed().is_empty()
+}
+
+test "maps of any size cross a poor radio once and in order" (sizes: List<u8>, seed: Int) {
+  var link = Simulation(field, poor, poor, seed)
+  link.carry([0, 1, 31, 32, 33, 64, 5000] + sizes.map(size => Size(size)))
+}
+
+test "nothing is resent over a radio that loses nothing, however slow" {
+  radio = Faults { latency: each(0s, 1ms, 400ms), byte_time: each(0s, 1ms) }
+  var link = Simulation(field, radio, radio, 1)
+  link.carry([20_000])
+  expect link.sender.counts.resends == 0
+}
+
+test "few resends are needless" {
+  radio = Faults { ..poor, loss: each(0.01, 0.1, 0.3), byte_time: each(0s, 10us) }
+  var link = Simulation(field, radio, radio, 1)
+  link.carry([100_000])
+  expect link.needless_resends() * 100 < 3 * link.sender.counts.pieces
+}
+
+type SmallWindow = Int where 1 <= it <= 5
+type SpareNumbers = Int where 0 <= it <= 5
+
+// Round trips are quick and stragglers are slow, so without the sender's gate the numbers would
+// wrap dozens of times while a straggler is in the air.
+test "stragglers aren't mistaken for new frames when numbers wrap" (
+  window: SmallWindow,
+  spare: SpareNumbers,
+  seed: Int,
+) {
+  settings = Settings { ..field, window, payload_size: 2, number_count: 2 * window + spare }
+  radio = Faults {
+    loss: 0.1,
+    duplication: 0.5,
+    latency: 1ms,
+    straggling: 0.2,
+    straggler_delay: 999ms,
+  }
+
+  var link = Simulation(settings, radio, radio, seed)
+  link.carry(List.filled(20, 15))
+}
+
+test "an outage costs a few probes, and the link recovers" {
+  clear = Faults { latency: 20ms }
+  cut = Faults { ..clear, outages: [Outage { start: 100ms, end: 60s }] }
+  is_uplink_cut = each(true, false)
+  var link = if is_uplink_cut {
+    Simulation(field, cut, clear, 1)
+  } else {
+    Simulation(field, clear, cut, 1)
+  }
+
+  link.carry([20_000])
+
+  // The frames that were lost have to be sent again, but not those whose answers were.
+  lost_frames = if is_uplink_cut { field.window } else { 0 }
+  expect link.sender.counts.resends <= lost_frames + 20
+  expect link.now < 66s and link.sender.timeout() < 200ms
+}
+
+type Cut = uplink | downlink | both
+
+test "a dead radio is reported, and no map is lost or repeated when it comes back" (
+  cut: Cut,
+  start_ms: u8,
+  seed: Int,
+) {
+  dead = Faults { ..poor, outages: [Outage { start: start_ms * 1ms, end: 1h }] }
+  uplink = if cut is :downlink { poor } else { dead }
+  var link = Simulation(field, uplink, if cut is :uplink { poor } else { dead }, seed)
+  maps = link.send_maps(List.filled(40, 500))
+  var arrived = List<List<u8>>(), unconfirmed = List<Size>()
+  link.run(map => arrived.push(map)) catch e { unconfirmed = e.unconfirmed }
+  expect 2m <= link.now < 2m + 1s
+
+  confirmed = link.sender.confirmed()
+  expect confirmed <= arrived.size and arrived == maps[..arrived.size]
+  expect unconfirmed == List.filled_by(40 - confirmed, at => Size(confirmed + at))
+  expect unconfirmed.all(id => link.sender.message(id) == maps[id][..])
+
+  loop {
+    link.sender.resume(link.now)
+    link.run(map => arrived.push(map)) catch _ { continue }
+    break
+  }
+
+  expect arrived == maps and link.sender.confirmed() == 40
+}
+
+test "maps can be sent as they're made, with long waits between" {
+  var link = Simulation(field, poor, poor, 1)
+  var maps = List<List<u8>>(), arrived = List<List<u8>>()
+  for time in [10ms, 50ms, 10m, 10m + 1s, 5h] {
+    maps.append(link.send_maps([3000, 10]))
+    link.run_until(time, map => arrived.push(map))
+  }
+
+  expect arrived == maps and link.now == 5h
+}
