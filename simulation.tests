@@ -38,6 +38,13 @@ test "few resends are needless" {
   expect link.needless_resends() * 100 < 3 * link.sender.counts.pieces
 }
 
+test "heavy reordering isn't taken for loss" {
+  radio = Faults { latency: 5ms, jitter: 200ms }
+  var link = Simulation(Settings { ..field, window: each(16, 256) }, radio, radio, 1)
+  link.carry([300_000])
+  expect link.sender.counts.resends * 100 < link.sender.counts.pieces
+}
+
 type SmallWindow = Int where 1 <= it <= 5
 type SpareNumbers = Int where 0 <= it <= 5
 

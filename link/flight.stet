@@ -95,8 +95,8 @@ pub fn Flight.resend(edit self, now: Duration) -> Index {
 pub fn Flight.fits(self, count: Size, bitmap: [u8]) -> Bool { width(bitmap) <= @size() - count }
 
 // Takes in an acknowledgment of the first `count` frames, whose bitmap starts just after those.
-// Returns the latest transmission among the frames that it's the first to acknowledge.
-pub fn Flight.acknowledge(edit self, count: Size, bitmap: [u8]) -> Transmission? {
+// `news` is set to the transmissions of the frames that it's the first to name.
+pub fn Flight.acknowledge(edit self, count: Size, bitmap: [u8], edit news: List<Transmission>) {
   proved require @fits(count, bitmap)
   claim @oldest == old @oldest + count and @size() == (old self).size() - count
 
@@ -106,28 +106,22 @@ pub fn Flight.acknowledge(edit self, count: Size, bitmap: [u8]) -> Transmission?
       == ((old self).is_waiting(frame) and frame >= @oldest and not is_set(bitmap, frame - @oldest))
   }
 
-  var latest: Transmission? = none
+  news.clear()
   for place in 0..count {
     transmission = @transmissions.pop_front() else panic("the count fits")
-    if not @acked.has(place) { latest = last_of(latest, transmission) }
+    if not @acked.has(place) { news.push(transmission) }
   }
 
   @oldest = later(@oldest, count)
   if count > 0 { @acked.slide(count) }
   @acked.merge(bitmap, place => {
-    latest = last_of(latest, @transmissions.get(place) else panic("the bitmap fits"))
+    news.push(@transmissions.get(place) else panic("the bitmap fits"))
   })
 
   drop_acked(edit @queue, @oldest, @acked)
-  if latest is some(transmission) {
+  for transmission in news {
     @latest_acked_turn = max(@latest_acked_turn, transmission.turn)
   }
-
-  latest
-}
-
-fn last_of(a: Transmission?, b: Transmission) -> Transmission {
-  if a is some(other) and other.turn > b.turn { other } else { b }
 }
 
 fn drop_acked(edit queue: Deque<Index>, oldest: Index, acked: Bitmap) {

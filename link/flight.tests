@@ -5,32 +5,42 @@ fn full_flight() -> Flight {
   flight
 }
 
+fn Flight.hear(edit self, count: Size, bitmap: [u8]) -> List<Transmission> {
+  var news = List<Transmission>()
+  @acknowledge(count, bitmap, edit news)
+  news
+}
+
 test "only a confirmed frame makes room in the window" {
   var flight = full_flight()
-  _ = flight.acknowledge(0, [0b1110])
+  _ = flight.hear(0, [0b1110])
   expect not flight.has_room()
-  _ = flight.acknowledge(4, [])
+  _ = flight.hear(4, [])
   expect flight.has_room() and flight.longest_waiting() is none
 }
 
 test "the frames that aren't acknowledged take turns to be resent" {
   var flight = full_flight()
-  _ = flight.acknowledge(1, [0b10])
+  _ = flight.hear(1, [0b10])
   expect List.filled_by(4, _ => flight.resend(9s)) == [1, 3, 1, 3]
 }
 
-test "an acknowledgment returns the latest transmission that's news" {
+test "only the first acknowledgment of a frame is news" {
   var flight = full_flight()
-  expect flight.acknowledge(0, [0b0110])?.at == 2s
-  expect flight.acknowledge(0, [0b0010]) is none
+  expect flight.hear(0, [0b0110]).map(transmission => transmission.at) == [1s, 2s]
+  expect flight.hear(0, [0b0010]).is_empty()
+
   expect flight.resend(9s) == 0
-  expect flight.acknowledge(4, []) == Transmission { at: 9s, turn: 5, is_resend: true }
+  expect flight.hear(4, []) == [
+    Transmission { at: 9s, turn: 5, is_resend: true },
+    Transmission { at: 3s, turn: 4, is_resend: false },
+  ]
 }
 
 test "a frame is overtaken by a later transmission, and not by a higher number" {
   var flight = full_flight()
   expect flight.resend(9s) == 0
-  _ = flight.acknowledge(0, [0b1100])
+  _ = flight.hear(0, [0b1100])
   expect flight.is_overtaken(try flight.longest_waiting())
   expect flight.resend(10s) == 1
   expect not flight.is_overtaken(try flight.longest_waiting())
@@ -51,7 +61,7 @@ test "the queue stays under twice the window" (steps: List<Step>) {
       :send => if flight.has_room() { _ = flight.send_new(0s) }
       :resend => if flight.longest_waiting() is not none { _ = flight.resend(0s) }
       :acknowledge(count, bits) => if flight.fits(count % 4, [bits % 16]) {
-        _ = flight.acknowledge(count % 4, [bits % 16])
+        _ = flight.hear(count % 4, [bits % 16])
       }
     }
 

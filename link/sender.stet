@@ -2,7 +2,7 @@
 
 must only panic explicitly
 
-import ./flight { Flight }
+import ./flight { Flight, Transmission }
 import ./frame { Frame, LinkKey }
 import ./numbering { Index, ReuseGate, distance, later, number_of }
 import ./outbox { MessageId, Outbox }
@@ -47,7 +47,11 @@ pub type Sender {
   // When a frame was last newly acknowledged, or else when the sender began to wait.
   waiting_since: Duration = 0s,
 
-  // This is kept so that writing a frame doesn't allocate.
+  // When silence last brought a resend.
+  probed_at: Duration = 0s,
+
+  // These are kept so that they needn't be allocated for each frame.
+  news: List<Transmission> = [],
   frame_bytes: List<u8> = [],
 }
   // The bytes of every frame that isn't confirmed are still here.
@@ -127,7 +131,11 @@ fn Sender.choose_frame(edit self, now: Duration) -> Index? fails RadioDead {
 
   @gate.update(@flight.oldest, now)
   if @resend_at() is some(due) and now >= due {
-    if not @has_evidence_of_loss() { @timer.back_off() }
+    if not @has_evidence_of_loss() {
+      @timer.back_off()
+      @probed_at = now
+    }
+
     @active_at = now
     @counts.resends += 1
     return @flight.resend(now)
@@ -203,17 +211,38 @@ pub fn Sender.receive(edit self, bytes: [u8], now: Duration) {
   if not @flight.fits(count, ack.body) { return }
 
   in_flight = @flight.size()
-  if @flight.acknowledge(count, ack.body) is some(latest) {
+  @flight.acknowledge(count, ack.body, edit @news)
+  if not @news.is_empty() {
     @active_at = now
     @waiting_since = now
-
-    // There's no telling which copy of a resent frame was answered (Karn's rule). The frames that
-    // were sent before the latest aren't measured either, as their own answers may have been lost.
-    if not latest.is_resend { @timer.measure(now - latest.at, in_flight) }
   }
 
+  measure(@news, @probed_at, now, in_flight, edit @timer)
   @outbox.release(@flight.oldest)
   @gate.update(@flight.oldest, now)
+}
+
+// Measures the round trips of the frames that an acknowledgment is the first to name. Each of them
+// counts, since the latest alone would favor the quick ones when frames are reordered.
+fn measure(
+  news: [Transmission],
+  probed_at: Duration,
+  now: Duration,
+  in_flight: Size,
+  edit timer: Timer,
+) {
+  claim timer.samples - old timer.samples <= news.count(transmission => not transmission.is_resend)
+
+  // There's no telling which copy of a resent frame was answered (Karn's rule). Frames that waited
+  // for a resend's answer or through a silence are left out too, as their own answers were likely
+  // lost.
+  latest = news.max_by(transmission => transmission.turn) else return
+  if latest.is_resend { return }
+  for transmission in news {
+    if not transmission.is_resend and transmission.at >= probed_at {
+      timer.measure(now - transmission.at, in_flight)
+    }
+  }
 }
 
 fn Sender.read_ack(self, bytes: [u8]) -> Frame? {

@@ -42,9 +42,11 @@ test "only the missing frames are resent, once their timeout is up" {
   var sender = sending("abcd")
   _ = sender.transmit(0s)
   sender.hear(0, 0b1010, 100ms)
-  expect sender.timeout() == 300ms and sender.wake_at() == 300ms
-  expect sender.transmit(299ms) == ""
-  expect sender.transmit(300ms) == "ac" and sender.timeout() == 300ms
+
+  // Two round trips of 100ms leave a deviation of 37.5ms.
+  expect sender.timeout() == 250ms and sender.wake_at() == 250ms
+  expect sender.transmit(249ms) == ""
+  expect sender.transmit(250ms) == "ac" and sender.timeout() == 250ms
   expect sender.counts == SenderCounts { pieces: 4, resends: 2 }
 }
 

@@ -39,7 +39,7 @@ pub fn Timer.new(timing: Timing) -> Timer { Timer { timing, timeout: timing.firs
 // those of a burst come in rising order, so with those weights the deviation would all but vanish
 // just when frames are being reordered. So the averages span at least the frames in flight.
 pub fn Timer.measure(edit self, round_trip: Duration, frames_in_flight: Size) {
-  claim @timing == old @timing
+  claim @timing == old @timing and @samples == old @samples + 1
 
   sample = round_trip.float_seconds()
   @samples += 1
