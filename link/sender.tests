@@ -75,6 +75,23 @@ test "a resent frame isn't measured, and neither are those that its answer also 
   expect sender.timeout() == 300ms
 }
 
+test "an answer that covers a resent frame only measures the others, if one came after it" {
+  var sender = sending("abc")
+  _ = sender.transmit(0s)
+  sender.hear(0, 0b10, 100ms)
+  expect sender.transmit(300ms) == "a" and sender.timer.samples == 1
+
+  // Without a later frame, it took the resend to get an answer for "c", so that isn't measured.
+  has_later_frame = each(true, false)
+  if has_later_frame {
+    sender.send(['d'])
+    expect sender.transmit(300ms) == "d"
+  }
+
+  sender.hear(if has_later_frame { 4 } else { 3 }, 0, 400ms)
+  expect sender.timer.samples == if has_later_frame { 3 } else { 1 }
+}
+
 test "an answer that's repeated, out of date or impossible changes nothing" {
   var sender = sending("abcd")
   _ = sender.transmit(0s)
