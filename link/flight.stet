@@ -97,7 +97,7 @@ pub fn Flight.fits(self, count: Size, bitmap: [u8]) -> Bool { width(bitmap) <= @
 // Takes in an acknowledgment of the first `count` frames, whose bitmap starts just after those.
 // `news` is set to the transmissions of the frames that it's the first to name.
 pub fn Flight.acknowledge(edit self, count: Size, bitmap: [u8], edit news: List<Transmission>) {
-  proved require @fits(count, bitmap)
+  require @fits(count, bitmap)
   claim @oldest == old @oldest + count and @size() == (old self).size() - count
 
   // A frame stops waiting if the acknowledgment names it, and not otherwise.

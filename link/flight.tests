@@ -6,7 +6,6 @@ fn full_flight() -> Flight {
 }
 
 fn Flight.hear(edit self, count: Size, bitmap: [u8]) -> List<Transmission> {
-  expect @fits(count, bitmap)
   var news = List<Transmission>()
   @acknowledge(count, bitmap, edit news)
   news

@@ -107,6 +107,13 @@ pub fn Sender.next_frame(edit self, now: Duration) -> edit [u8]? fails RadioDead
   require now >= @now
 
   index = try @choose_frame(now)
+  @write_frame(index)
+  @frame_bytes[..]
+}
+
+fn Sender.write_frame(edit self, index: Index) {
+  proved require @flight.is_waiting(index)
+
   message = @outbox.message_with(index)
   piece = Frame {
     kind: if message.is_last(index) { :last_piece } else { :piece },
@@ -115,7 +122,6 @@ pub fn Sender.next_frame(edit self, now: Duration) -> edit [u8]? fails RadioDead
   }
 
   frame.encode(piece, @key, edit @frame_bytes)
-  @frame_bytes[..]
 }
 
 // Picks the frame that's due, and records that it's transmitted. A resend comes before a new frame.
