@@ -1,0 +1,47 @@
+// Sends tens of megabytes over a poor radio, with the usual settings and with the most extreme.
+
+import random
+import ../radio { Faults }
+import ../radiolink { Settings }
+import ../simulation { Simulation }
+
+const usual = Settings { link_id: 1, max_delay: 2s }
+
+const poor = Faults {
+  loss: 0.1,
+  damage: 0.01,
+  duplication: 0.05,
+  latency: 20ms,
+  jitter: 10ms,
+  straggling: 0.001,
+  straggler_delay: 1.9s,
+}
+
+data Wrong { reason: Text }
+
+fn carry(name: Str, settings: Settings, map_count: Size, map_size: Size) {
+  var link = Simulation(settings, poor, poor, seed: 1)
+  var rng = random.new(1), expected = random.new(1), arrived = 0, intact = 0
+  for _ in 0..map_count { link.sender.send(rng.bytes(map_size)) }
+
+  start = Clock.monotonic()
+  link.run(map => {
+    arrived += 1
+    if map == expected.bytes(map_size) { intact += 1 }
+  })
+
+  took = Clock.monotonic() - start
+  pieces = link.sender.counts.pieces
+  needless = link.needless_resends()
+  Console.print("{name}: {took}, with {needless} needless resends for {pieces} frames")
+  if arrived != map_count or intact != map_count { fail Wrong { reason: "the maps differ" } }
+  if link.sender.confirmed() != map_count { fail Wrong { reason: "a map isn't confirmed" } }
+  if needless * 100 > pieces { fail Wrong { reason: "over 1% were resent for nothing" } }
+}
+
+fn main() {
+  carry("80 maps of 1 MB", usual, 80, 1_000_000)
+  carry("one map of 80 MB", usual, 1, 80_000_000)
+  carry("200,000 maps of 100 bytes", usual, 200_000, 100)
+  carry("the largest window", Settings { ..usual, window: 32_768, payload_size: 4096 }, 70_000, 500)
+}
