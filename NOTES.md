@@ -18,3 +18,14 @@
 6. The radio isn't filled with needless resends: timeouts follow measured round trips, ignore
    resent frames, and back off during silence.
 7. Nothing that comes out of the radio crashes either end.
+
+## Other rules
+- An empty message is delivered like any other.
+- After a whole timeout of silence the sender resends one frame, not the window, and doubles the
+  timeout. The timeout stays that long until a frame that wasn't resent is acknowledged.
+- Only an acknowledgment with news keeps a link alive, and time with nothing in flight isn't silence.
+- A dead link transmits nothing until `resume` is called or a late acknowledgment brings news.
+- Ends whose `link_id`, `window`, `payload_size` or `number_count` differ ignore each other, so the
+  sender reports a dead radio.
+- No frame is longer than `payload_size` plus 7 bytes. So that an acknowledgment fits, the window
+  can be at most 8 times `payload_size`.
