@@ -25,8 +25,7 @@ pub fn expires_late_enough(
 
   var confirmed = gate.batch_end
   for update in updates {
-    invariant gate.max_delay == (old gate).max_delay and confirmed >= gate.batch_end
-    invariant gate.expired <= frame
+    // A batch that has the frame in it was started no earlier than unconfirmed_at.
     invariant gate.batch_end <= frame or gate.batch_time >= unconfirmed_at
 
     confirmed += update.newly_confirmed

@@ -35,8 +35,6 @@ pub fn Bitmap.slide(edit self, count: Size) {
   claim every bit in 0..@capacity() { @has(bit) == (old self).has(bit + count) }
 
   for at in 0..@words.size {
-    invariant @words.size == old @words.size
-    invariant every i in at..@words.size { @words[i] == (old @words)[i] }
     invariant every i in 0..at { @words[i] == (old self).slid_word(i, count) }
 
     @words[at] = @slid_word(at, count)
@@ -83,7 +81,6 @@ pub fn Bitmap.merge(edit self, bytes: [u8], on_added: fn(Size)) {
   claim every bit in 0..@capacity() { @has(bit) == ((old self).has(bit) or is_set(bytes, bit)) }
 
   for at in 0..width(bytes).ceil_div(64) {
-    invariant @words.size == old @words.size
     invariant every i in at..@words.size { @words[i] == (old @words)[i] }
     invariant every bit in 0..64 * at { @has(bit) == ((old self).has(bit) or is_set(bytes, bit)) }
 

@@ -67,8 +67,6 @@ pub fn Inbox.accept(edit self, place: Size, bytes: [u8], is_last: Bool) -> List<
   join(bytes, is_last, edit @partial, edit messages)
   var count: Size = 1
   while @held.has(count) {
-    invariant 1 <= count <= @slots.size
-    invariant every earlier in 1..count { @held.has(earlier) }
     invariant every stream: List<Piece> {
       if (old self).follows(stream) and is_piece_at(stream, frame, bytes, is_last) {
         @needed + count <= stream.size
