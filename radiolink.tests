@@ -2,8 +2,6 @@
 
 import crc
 
-const max_delay = 1s
-
 data InAir { bytes: List<u8>, is_ack: Bool, sent_at: Duration }
 
 type World {
@@ -16,7 +14,7 @@ type World {
   arrived: List<List<u8>> = [],
 }
 
-fn World.new(window: WindowSize, number_count: NumberCount) -> World {
+fn World.new(window: WindowSize, number_count: NumberCount, max_delay: Duration = 1s) -> World {
   settings = Settings { link_id: 1, max_delay, window, payload_size: 2, number_count }
   World { settings, sender: Sender(settings), receiver: Receiver(settings) }
 }
@@ -65,6 +63,7 @@ fn World.hear(edit self, at: Int) {
 fn World.wait(edit self, time: Duration) {
   @now += time
   now = @now
+  max_delay = @settings.max_delay
   @air.retain(frame => now - frame.sent_at <= max_delay)
 }
 
@@ -91,12 +90,16 @@ type Pause = instant | short | delay_limit | long
 type Step = send(u8) | transmit | hear(u8) | hear_all | lose(u8) | exchange | wait(Pause)
 type Few = Int where 0 <= it <= 3
 
+const delay_limits = [1s, 1ms, 7s, 1h]
+
 test "whatever the radio does in its time limit, messages arrive once and in order" (
   window: Few,
   spare_numbers: Few,
+  slowness: Few,
   steps: List<Step>,
 ) {
-  var world = World(window + 1, 2 * (window + 1) + spare_numbers)
+  max_delay = delay_limits[slowness]
+  var world = World(window + 1, 2 * (window + 1) + spare_numbers, max_delay)
   world.send(30)
   for step in steps {
     match step {
@@ -118,7 +121,8 @@ test "whatever the radio does in its time limit, messages arrive once and in ord
 
 test "every frame can come again at the very last moment" {
   window = each(1, 2, 3)
-  var world = World(window, 2 * window + each(0, 1, 5))
+  max_delay = each(delay_limits)
+  var world = World(window, 2 * window + each(0, 1, 5), max_delay)
   for _ in 0..10 { world.send(9) }
   while world.sender.wake_at() is not none {
     world.exchange()

@@ -47,6 +47,9 @@ pub type ReuseGate {
   claim @expired <= @batch_end
 
 pub fn ReuseGate.new(settings: Settings) -> ReuseGate {
+  claim result.max_delay == settings.max_delay
+  claim result.reach == settings.number_count - settings.window
+
   ReuseGate { max_delay: settings.max_delay, reach: settings.number_count - settings.window }
 }
 

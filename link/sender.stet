@@ -6,7 +6,7 @@ import ./flight { Flight, Transmission }
 import ./frame { Frame, LinkKey }
 import ./numbering { Index, ReuseGate, distance, later, number_of }
 import ./outbox { MessageId, Outbox }
-import ./settings { NumberCount, Settings }
+import ./settings { Settings }
 import ./timer { Timer, Timing }
 
 pub data SenderCounts {
@@ -30,8 +30,8 @@ RadioDead is Shown {
 
 // Each `now` is the time since any fixed start, on a clock that never goes back or jumps ahead.
 pub type Sender {
+  settings: Settings,
   key: LinkKey,
-  number_count: NumberCount,
   outbox: Outbox,
   flight: Flight,
   gate: ReuseGate,
@@ -62,12 +62,19 @@ pub type Sender {
   // No frame has been sent that the gate didn't allow.
   claim @gate.batch_end <= @flight.oldest
   claim @flight.oldest + @flight.size() <= @gate.expired + @gate.reach
-  claim @gate.reach == @number_count - @flight.window
+
+  // The window and the gate go by the caller's settings.
+  claim @flight.window == @settings.window
+  claim @gate.reach == @settings.number_count - @settings.window
+  claim @gate.max_delay == @settings.max_delay
+  claim every method except [next_frame] { @settings == old @settings }
 
 pub fn Sender.new(settings: Settings, timing: Timing = Timing {}) -> Sender {
+  claim result.settings == settings
+
   Sender {
+    settings,
     key: frame.link_key(settings),
-    number_count: settings.number_count,
     outbox: Outbox(settings.payload_size),
     flight: Flight(settings.window),
     gate: ReuseGate(settings),
@@ -117,7 +124,7 @@ fn Sender.write_frame(edit self, index: Index) {
   message = @outbox.message_with(index)
   piece = Frame {
     kind: if message.is_last(index) { :last_piece } else { :piece },
-    number: number_of(index, @number_count),
+    number: number_of(index, @settings.number_count),
     body: message.piece(index),
   }
 
@@ -213,7 +220,7 @@ pub fn Sender.receive(edit self, bytes: [u8], now: Duration) {
   }
 
   // One that doesn't fit was passed by a newer one, which said all that it does.
-  count = distance(@flight.oldest, ack.number, @number_count)
+  count = distance(@flight.oldest, ack.number, @settings.number_count)
   if not @flight.fits(count, ack.body) { return }
 
   in_flight = @flight.size()
@@ -255,5 +262,5 @@ fn Sender.read_ack(self, bytes: [u8]) -> Frame? {
   from bytes
 
   ack = try frame.decode(bytes, @key)
-  if ack.kind is :ack and ack.number < @number_count { ack } else { none }
+  if ack.kind is :ack and ack.number < @settings.number_count { ack } else { none }
 }

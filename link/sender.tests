@@ -114,11 +114,13 @@ test "noise, an echo and a number that's too large are counted and ignored" {
 }
 
 test "it doesn't run through its numbers while old frames may still be on the radio" {
-  var sender = sending("abcdefgh", Settings { ..small, number_count: 8 })
+  max_delay = each(0s, 1us, 1s, 3s, 10m, 1000h)
+  var sender = sending("abcdefgh", Settings { ..small, number_count: 8, max_delay })
   expect sender.transmit(0s) == "abcd"
   sender.hear(4, 0, 10ms)
-  expect sender.transmit(1.01s) == "" and sender.wake_at() == 1.01s + 1us
-  expect sender.transmit(1.01s + 1us) == "efgh"
+  last_arrival = 10ms + max_delay
+  expect sender.transmit(last_arrival) == "" and sender.wake_at() == last_arrival + 1us
+  expect sender.transmit(last_arrival + 1us) == "efgh"
 }
 
 // Three messages, of which the first is confirmed at 100ms and the last is only held.
