@@ -94,7 +94,7 @@ The proofs are about the link's parts, for every input.
 - **Frames.** A frame decodes as it was encoded, and a bitmap is written and read bit for bit.
 - **Timeouts** stay above zero and within `max_timeout`. Backing off doubles one up to that limit.
 - **No bytes from the radio** make an end index out of range. What could still panic is a counter
-  after 2^56 frames or more, and three checks of the sender's own bookkeeping in link/flight.stet.
+  after 2^56 frames or more.
 
 ## What's only tested
 - That the parts are wired together correctly, so that the office gets each map once and a confirmed

@@ -73,25 +73,47 @@ pub fn Bitmap.write(self, edit out: List<u8>) {
   out.truncate(8 * last + @words[last].bit_width().ceil_div(8))
 }
 
-// Adds the bits that are set in an acknowledgment's bytes, and calls `on_added` with each that's
-// new.
-pub fn Bitmap.merge(edit self, bytes: [u8], on_added: fn(Size)) {
+// Adds the bits that are set in an acknowledgment's bytes. `added` is set to those that are new.
+pub fn Bitmap.merge(edit self, bytes: [u8], edit added: List<Size>) {
   proved require width(bytes) <= @capacity()
   claim @capacity() == (old self).capacity()
   claim every bit in 0..@capacity() { @has(bit) == ((old self).has(bit) or is_set(bytes, bit)) }
+  claim every bit in added { is_set(bytes, bit) and not (old self).has(bit) }
+  claim if added.is_empty() { @words == old @words }
 
+  added.clear()
   for at in 0..width(bytes).ceil_div(64) {
     invariant every i in at..@words.size { @words[i] == (old @words)[i] }
     invariant every bit in 0..64 * at { @has(bit) == ((old self).has(bit) or is_set(bytes, bit)) }
+    invariant every bit in added { is_set(bytes, bit) and not (old self).has(bit) }
+    invariant if added.is_empty() { @words == old @words }
 
-    var added = bytes[8 * at..].load_le64_padded() & ~@words[at]
-    @words[at] |= added
-    while added != 0 {
-      decreases added
-
-      on_added(64 * at + added.trailing_zeros())
-      added &= added - 1
+    new_bits = bytes[8 * at..].load_le64_padded() & ~@words[at]
+    prove every k in 0..64 {
+      has_bit(new_bits, k) == (is_set(bytes, 64 * at + k) and not (old self).has(64 * at + k))
     }
+
+    @words[at] |= new_bits
+    list_bits(new_bits, 64 * at, edit added)
+  }
+}
+
+// Appends the bits that are set in a word whose lowest bit is number `first`.
+fn list_bits(word: u64, first: Size, edit bits: List<Size>) {
+  require first < 1 << 15
+  claim bits.size >= old bits.size and (bits.size == old bits.size) == (word == 0)
+  claim every bit in bits { (old bits).has(bit) or has_bit(word, bit - first) }
+
+  var rest = word
+  while rest != 0 {
+    invariant rest & ~word == 0
+    invariant bits.size >= old bits.size and (bits.size > old bits.size or rest == word)
+    invariant every bit in bits { (old bits).has(bit) or has_bit(word, bit - first) }
+    decreases rest
+
+    prove has_bit(word, rest.trailing_zeros()) by bits
+    bits.push(first + rest.trailing_zeros())
+    rest &= rest - 1
   }
 }
 
@@ -99,6 +121,7 @@ pub fn Bitmap.merge(edit self, bytes: [u8], on_added: fn(Size)) {
 pub fn width(bytes: [u8]) -> Int {
   claim 0 <= result <= 8 * bytes.size
   claim every bit in result..8 * bytes.size { not is_set(bytes, bit) }
+  claim result == 0 or is_set(bytes, result - 1)
 
   last = bytes.find_last_where(byte => byte != 0) else return 0
   8 * last + u64(bytes[last]).bit_width()

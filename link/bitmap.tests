@@ -41,9 +41,9 @@ test "it agrees with a plain list of bits" (steps: List<Step>) {
           .filled_by(window, bit => bit)
           .filter(bit => { bits.any(other => other == bit) and not model.has(bit) })
 
-        var added = List<Int>()
-        bitmap.merge(plain_bytes(bits.map(bit => Int(bit))), bit => added.push(bit))
-        expect added == expected
+        var added: List<Size> = [0]
+        bitmap.merge(plain_bytes(bits.map(bit => Int(bit))), edit added)
+        expect added.map(bit => Int(bit)) == expected
         model.extend(expected)
       }
     }

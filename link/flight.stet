@@ -25,6 +25,9 @@ pub type Flight {
 
   turns: Int = 0,
   latest_acked_turn: Int = 0,
+
+  // This is kept so that taking in an acknowledgment doesn't allocate.
+  newly_acked: List<Size> = [],
 }
   claim @transmissions.size <= @window <= @acked.capacity()
   claim every place in @transmissions.size..@acked.capacity() { not @acked.has(place) }
@@ -46,8 +49,15 @@ pub fn Flight.end(self) -> Index { later(@oldest, @size()) }
 pub fn Flight.has_room(self) -> Bool { @size() < @window }
 
 // Whether a frame has been sent and not acknowledged.
-pub fn Flight.is_waiting(self, frame: Index) -> Bool {
+pub spec fn Flight.is_waiting(self, frame: Int) -> Bool {
   0 <= frame - @oldest < @size() and not @acked.has(frame - @oldest)
+}
+
+// Whether every frame that was waiting then still is.
+pub spec fn Flight.waits_for_all_of(self, before: Flight) -> Bool {
+  every frame in before.oldest..before.oldest + before.size() {
+    if before.is_waiting(frame) { @is_waiting(frame) }
+  }
 }
 
 // The latest transmission of the frame that has waited longest.
@@ -83,7 +93,7 @@ pub fn Flight.resend(edit self, now: Duration) -> Index {
   claim @is_waiting(result) and @oldest == old @oldest and @size() == (old self).size()
   claim every frame: Index { @is_waiting(frame) == (old self).is_waiting(frame) }
 
-  frame = @queue.pop_front() else panic("a frame is waiting")
+  frame = @queue.pop_front() else never
   @turns += 1
   @transmissions[frame - @oldest] = Transmission { at: now, turn: @turns, is_resend: true }
   @queue.push_back(frame)
@@ -106,22 +116,49 @@ pub fn Flight.acknowledge(edit self, count: Size, bitmap: [u8], edit news: List<
       == ((old self).is_waiting(frame) and frame >= @oldest and not is_set(bitmap, frame - @oldest))
   }
 
-  news.clear()
-  for place in 0..count {
-    transmission = @transmissions.pop_front() else panic("the count fits")
-    if not @acked.has(place) { news.push(transmission) }
-  }
+  claim news.is_empty() == @waits_for_all_of(old self)
 
+  take_confirmed(edit @transmissions, count, @acked, edit news)
   @oldest = later(@oldest, count)
   if count > 0 { @acked.slide(count) }
-  @acked.merge(bitmap, place => {
-    news.push(@transmissions.get(place) else panic("the bitmap fits"))
-  })
+  @acked.merge(bitmap, edit @newly_acked)
+  look_up(@newly_acked, @transmissions, edit news)
+  prove if @newly_acked.first() is some(place) {
+    (old self).is_waiting(@oldest + place) and @acked.has(place)
+  }
 
   drop_acked(edit @queue, @oldest, @acked)
   for transmission in news {
     @latest_acked_turn = max(@latest_acked_turn, transmission.turn)
   }
+}
+
+// Removes the first `count` transmissions, and sets `news` to those that weren't acknowledged
+// before.
+fn take_confirmed(
+  edit transmissions: Deque<Transmission>,
+  count: Size,
+  acked: Bitmap,
+  edit news: List<Transmission>,
+) {
+  require count <= transmissions.size
+  claim transmissions.size == old transmissions.size - count
+  claim news.is_empty() == every place in 0..count { acked.has(place) }
+
+  news.clear()
+  for place in 0..count {
+    invariant news.is_empty() == every earlier in 0..place { acked.has(earlier) }
+
+    transmission = transmissions.pop_front() else never
+    if not acked.has(place) { news.push(transmission) }
+  }
+}
+
+fn look_up(places: [Size], transmissions: Deque<Transmission>, edit news: List<Transmission>) {
+  proved require every place in places { place < transmissions.size }
+  claim news.size == old news.size + places.size
+
+  for place in places { news.push(transmissions[place]) }
 }
 
 fn drop_acked(edit queue: Deque<Index>, oldest: Index, acked: Bitmap) {
