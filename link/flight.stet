@@ -3,7 +3,7 @@
 must only panic explicitly
 
 import ./bitmap { Bitmap, is_set, width }
-import ./numbering { Index, later }
+import ./numbering { Index, count_one, later }
 import ./settings { WindowSize }
 
 // A frame's latest transmission. Several may have the same time, but each has its own turn.
@@ -81,7 +81,7 @@ pub fn Flight.send_new(edit self, now: Duration) -> Index {
   }
 
   frame = @end()
-  @turns += 1
+  count_one(edit @turns)
   @transmissions.push_back(Transmission { at: now, turn: @turns, is_resend: false })
   @queue.push_back(frame)
   frame
@@ -94,7 +94,7 @@ pub fn Flight.resend(edit self, now: Duration) -> Index {
   claim every frame: Index { @is_waiting(frame) == (old self).is_waiting(frame) }
 
   frame = @queue.pop_front() else never
-  @turns += 1
+  count_one(edit @turns)
   @transmissions[frame - @oldest] = Transmission { at: now, turn: @turns, is_resend: true }
   @queue.push_back(frame)
   drop_acked(edit @queue, @oldest, @acked)

@@ -15,6 +15,13 @@ pub fn later(index: Index, count: Size) -> Index {
   Index.of(index + count) else panic("no link lasts for 2^56 frames")
 }
 
+// Counters go up by way of this, so that a claim can allow their overflow and no other panic.
+pub fn count_one(edit counter: Int) {
+  claim counter == old counter + 1
+
+  counter = counter.checked_add(1) else panic("no link lasts for 2^63 frames")
+}
+
 pub fn number_of(index: Index, count: NumberCount) -> u16 { u16(index % count) }
 
 // How far a number is ahead of the frame `start`, counting upward and wrapping around.

@@ -4,7 +4,7 @@ must only panic explicitly
 
 import ./frame { Frame, LinkKey }
 import ./inbox { Inbox }
-import ./numbering { distance, number_of }
+import ./numbering { count_one, distance, later, number_of }
 import ./settings { NumberCount, Settings }
 
 pub data ReceiverCounts {
@@ -43,8 +43,11 @@ pub fn Receiver.new(settings: Settings) -> Receiver {
 // Takes in anything that the radio heard, and returns the messages that it completes, in order.
 // The next acknowledgment confirms them, so if they have to be saved, do that before sending it.
 pub fn Receiver.receive(edit self, bytes: [u8]) -> List<List<u8>> {
+  claim never panics except [later, count_one]
+  claim terminates
+
   piece = @read_piece(bytes) else {
-    @counts.rejected += 1
+    count_one(edit @counts.rejected)
     return []
   }
 
@@ -52,11 +55,11 @@ pub fn Receiver.receive(edit self, bytes: [u8]) -> List<List<u8>> {
   @is_ack_due = true
   place = distance(@inbox.needed, piece.number, @number_count)
   if place >= @inbox.window() or @inbox.held.has(place) {
-    @counts.duplicates += 1
+    count_one(edit @counts.duplicates)
     return []
   }
 
-  @counts.pieces += 1
+  count_one(edit @counts.pieces)
   @inbox.accept(place, piece.body, piece.kind is :last_piece)
 }
 
@@ -72,9 +75,16 @@ fn Receiver.read_piece(self, bytes: [u8]) -> Frame? {
 // the radio is free. Each says all that the earlier ones did, so one is enough for many pieces.
 pub fn Receiver.next_frame(edit self) -> edit [u8]? {
   if not @is_ack_due { return none }
+  @write_ack()
+  @ack_bytes[..]
+}
+
+fn Receiver.write_ack(edit self) {
+  claim never panics
+  claim terminates
+
   @is_ack_due = false
   @inbox.held.write(edit @bitmap_bytes)
   ack = Frame { kind: :ack, number: number_of(@inbox.needed, @number_count), body: @bitmap_bytes }
   frame.encode(ack, @key, edit @ack_bytes)
-  @ack_bytes[..]
 }

@@ -4,7 +4,7 @@ must only panic explicitly
 
 import ./flight { Flight, Transmission }
 import ./frame { Frame, LinkKey }
-import ./numbering { Index, ReuseGate, distance, later, number_of }
+import ./numbering { Index, ReuseGate, count_one, distance, later, number_of }
 import ./outbox { MessageId, Outbox }
 import ./settings { Settings }
 import ./timer { Timer, Timing }
@@ -120,6 +120,8 @@ pub fn Sender.next_frame(edit self, now: Duration) -> edit [u8]? fails RadioDead
 
 fn Sender.write_frame(edit self, index: Index) {
   proved require @flight.is_waiting(index)
+  claim never panics
+  claim terminates
 
   message = @outbox.message_with(index)
   piece = Frame {
@@ -136,6 +138,8 @@ fn Sender.choose_frame(edit self, now: Duration) -> Index? fails RadioDead {
   claim fails == ((old self).give_up_at() is some(limit) and now >= limit)
   claim if succeeds and result is some(index) { @flight.is_waiting(index) }
   claim identical(@outbox, old @outbox)
+  claim never panics except [later, count_one]
+  claim terminates
 
   @now = now
   if @give_up_at() is some(limit) and now >= limit {
@@ -150,14 +154,14 @@ fn Sender.choose_frame(edit self, now: Duration) -> Index? fails RadioDead {
     }
 
     @active_at = now
-    @counts.resends += 1
+    count_one(edit @counts.resends)
     return @flight.resend(now)
   }
 
   if not @has_new_frame() or not @gate.allows(@flight.end()) { return none }
   if @flight.size() == 0 { @waiting_since = now }
   @active_at = now
-  @counts.pieces += 1
+  count_one(edit @counts.pieces)
   @flight.send_new(now)
 }
 
@@ -212,10 +216,12 @@ fn Sender.has_evidence_of_loss(self) -> Bool {
 // Takes in anything that the radio heard.
 pub fn Sender.receive(edit self, bytes: [u8], now: Duration) {
   require now >= @now
+  claim never panics except [later, count_one]
+  claim terminates
 
   @now = now
   ack = @read_ack(bytes) else {
-    @counts.rejected += 1
+    count_one(edit @counts.rejected)
     return
   }
 

@@ -2,6 +2,8 @@
 
 must only panic explicitly
 
+import ./numbering { count_one }
+
 // How patient the sender is. The receiver doesn't need to know.
 pub data Timing {
   // The timeout until a round trip has been measured.
@@ -42,7 +44,7 @@ pub fn Timer.measure(edit self, round_trip: Duration, frames_in_flight: Size) {
   claim @timing == old @timing and @samples == old @samples + 1
 
   sample = round_trip.float_seconds()
-  @samples += 1
+  count_one(edit @samples)
   if @samples == 1 {
     @mean = sample
     @deviation = sample / 2.0
