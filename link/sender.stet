@@ -67,10 +67,12 @@ pub type Sender {
   claim @flight.window == @settings.window
   claim @gate.reach == @settings.number_count - @settings.window
   claim @gate.max_delay == @settings.max_delay
-  claim every method except [next_frame] { @settings == old @settings }
+  claim every method except [next_frame] {
+    @settings == old @settings and @timer.timing == old @timer.timing
+  }
 
 pub fn Sender.new(settings: Settings, timing: Timing = Timing {}) -> Sender {
-  claim result.settings == settings
+  claim result.settings == settings and result.timer.timing == timing
 
   Sender {
     settings,
@@ -84,6 +86,8 @@ pub fn Sender.new(settings: Settings, timing: Timing = Timing {}) -> Sender {
 
 // Queues a message of any size. It's kept until it's confirmed.
 pub fn Sender.send(edit self, take message: List<u8>) -> ignorable MessageId {
+  claim identical(self, Sender { ..old self, outbox: @outbox })
+
   @outbox.add(message)
 }
 
@@ -91,10 +95,13 @@ pub fn Sender.send(edit self, take message: List<u8>) -> ignorable MessageId {
 pub fn Sender.confirmed(self) -> Size { @outbox.confirmed }
 
 pub fn Sender.unconfirmed(self) -> List<MessageId> {
-  claim result.size == @outbox.messages.size
-  claim every at, id in result { id == @confirmed() + at }
+  claim @lists_unconfirmed(result)
 
   List.filled_by(@outbox.messages.size, at => later(@outbox.confirmed, at))
+}
+
+spec fn Sender.lists_unconfirmed(self, ids: [MessageId]) -> Bool {
+  ids.size == @outbox.messages.size and every at, id in ids { id == @outbox.confirmed + at }
 }
 
 // The bytes of a message that isn't confirmed, for a caller that has to save it or take it by road.
@@ -135,7 +142,14 @@ fn Sender.write_frame(edit self, index: Index) {
 
 // Picks the frame that's due, and records that it's transmitted. A resend comes before a new frame.
 fn Sender.choose_frame(edit self, now: Duration) -> Index? fails RadioDead {
-  claim fails == ((old self).give_up_at() is some(limit) and now >= limit)
+  claim fails == (old self).is_dead_at(now)
+  claim if fails RadioDead(dead) { @lists_unconfirmed(dead.unconfirmed) }
+  claim if fails { identical(self, Sender { ..old self, now }) }
+
+  // The wait for news starts with the first frame in flight. No other frame starts it again.
+  claim @waiting_since
+    == if (old @flight).size() == 0 and @flight.size() > 0 { now } else { old @waiting_since }
+
   claim if succeeds and result is some(index) { @flight.is_waiting(index) }
   claim identical(@outbox, old @outbox)
   claim never panics except [later, count_one]
@@ -169,6 +183,7 @@ fn Sender.choose_frame(edit self, now: Duration) -> Index? fails RadioDead {
 // message is delivered twice, as one could be if it were sent again.
 pub fn Sender.resume(edit self, now: Duration) {
   require now >= @now
+  claim identical(self, Sender { ..old self, now, waiting_since: now })
 
   @now = now
   @waiting_since = now
@@ -179,11 +194,21 @@ pub fn Sender.resume(edit self, now: Duration) {
 pub fn Sender.wake_at(self) -> Duration? {
   claim (result is none) == @outbox.messages.is_empty()
 
+  // A caller that sleeps until then doesn't hear late of a dead radio.
+  claim every now: Duration {
+    if @is_dead_at(now) { result is some(due) and due <= now }
+  }
+
   earlier(earlier(@new_frame_at(), @resend_at()), @give_up_at())
 }
 
 fn earlier(a: Duration?, b: Duration?) -> Duration? {
   if a is some(first) and b is some(second) { min(first, second) } else { a else b }
+}
+
+// Whether frames have waited for the whole of the caller's give_up_after, with no news.
+pub spec fn Sender.is_dead_at(self, now: Duration) -> Bool {
+  @flight.size() > 0 and now >= @waiting_since + @timer.timing.give_up_after
 }
 
 fn Sender.give_up_at(self) -> Duration? {
@@ -218,6 +243,10 @@ pub fn Sender.receive(edit self, bytes: [u8], now: Duration) {
   require now >= @now
   claim never panics except [later, count_one]
   claim terminates
+
+  // The wait starts again if a frame is newly acknowledged, and not otherwise.
+  claim @waiting_since
+    == if @flight.waits_for_all_of(old @flight) { old @waiting_since } else { now }
 
   @now = now
   ack = @read_ack(bytes) else {

@@ -124,9 +124,9 @@ test "it doesn't run through its numbers while old frames may still be on the ra
 }
 
 // Three messages, of which the first is confirmed at 100ms and the last is only held.
-fn cut_off() -> Sender {
-  var sender = sending("a")
-  for message in ["bc", "d"] { sender.send(copy message.bytes) }
+fn cut_off(timing: Timing = Timing {}) -> Sender {
+  var sender = Sender(small, timing)
+  for message in ["a", "bc", "d"] { sender.send(copy message.bytes) }
   _ = sender.transmit(0s)
   sender.hear(1, 0b100, 100ms)
   sender
@@ -144,6 +144,30 @@ test "a dead radio is reported on time, with the messages that aren't confirmed"
   expect sender.message(0) is none and sender.message(3) is none
   expect "{RadioDead { unconfirmed: [1, 2] }}"
     == "the radio is dead, and messages [1, 2] aren't confirmed"
+}
+
+// Wakes whenever the sender asks, and expects the radio to be reported dead just at `limit`.
+fn Sender.expect_to_give_up(edit self, limit: Duration) {
+  while @wake_at() is some(due) and due < limit { _ = @transmit(max(due, @now)) }
+  expect @transmit(limit - 1us) succeeds
+  expect @wake_at() == limit
+  expect @transmit(limit) fails RadioDead { unconfirmed: [1, 2] }
+}
+
+test "a radio gets the whole of the caller's give_up_after, and as long again after each resume" {
+  give_up_after = each(1ms, 3s, 2m, 1h)
+  var sender = cut_off(Timing { give_up_after })
+  sender.expect_to_give_up(100ms + give_up_after)
+  for pause in [0s, 1us, 10m] {
+    now = sender.now + pause
+    sender.resume(now)
+    sender.expect_to_give_up(now + give_up_after)
+  }
+}
+
+test "the longest give_up_after is as good as forever" {
+  var sender = cut_off(Timing { give_up_after: Duration.from_seconds(Int.max_value()) })
+  expect sender.transmit(1_000_000h) == "bc"
 }
 
 test "answers that bring no news don't keep a link alive" {
