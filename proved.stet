@@ -1,8 +1,6 @@
 // Laws that take several calls to state. This file is only here for its proofs.
 
-import ./link/inbox { Piece, finished, is_piece_at, unfinished }
 import ./link/numbering { Index, ReuseGate, distance, number_of }
-import ./link/outbox { Message }
 import ./link/settings { Settings }
 
 pub data GateUpdate { newly_confirmed: u16, now: Duration }
@@ -71,33 +69,4 @@ pub proof fn no_ack_is_mistaken(
   spec place = distance(oldest, number_of(needed, settings.number_count), settings.number_count)
 
   claim if needed >= oldest { place == needed - oldest } else { place > sent - oldest }
-}
-
-spec fn carries(stream: [Piece], message: Message) -> Bool {
-  every frame in message.first_frame..message.end_frame {
-    is_piece_at(stream, frame, message.piece(frame), message.is_last(frame))
-  }
-}
-
-// The pieces that the sender cuts a message into are joined by the receiver into just that message.
-pub proof fn joining_undoes_cutting(stream: [Piece], message: Message) {
-  require carries(stream, message), unfinished(stream, message.first_frame).size == 0
-
-  claim finished(stream, message.end_frame)
-    == finished(stream, message.first_frame) + [message.bytes]
-  claim unfinished(stream, message.end_frame).size == 0
-
-  joins_up_to(stream, message, message.end_frame - 1)
-}
-
-proof fn joins_up_to(stream: [Piece], message: Message, frame: Index) {
-  require carries(stream, message), unfinished(stream, message.first_frame).size == 0
-  require message.has(frame)
-  decreases frame
-
-  claim finished(stream, frame) == finished(stream, message.first_frame)
-  claim unfinished(stream, frame)
-    == message.bytes[..(frame - message.first_frame) * message.payload_size]
-
-  if frame > message.first_frame { joins_up_to(stream, message, frame - 1) }
 }

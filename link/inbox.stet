@@ -5,9 +5,7 @@ must only panic explicitly
 import ./bitmap { Bitmap }
 import ./numbering { Index, later }
 import ./settings { WindowSize }
-
-// The part of a message that's in one frame.
-pub data Piece { bytes: List<u8>, is_last: Bool }
+import ./stream { Piece, Stream, finished, is_piece_at, unfinished }
 
 pub type Inbox {
   // The first frame that hasn't arrived. A frame's *place* is how far it comes after this one.
@@ -30,7 +28,7 @@ pub type Inbox {
 
 pub fn Inbox.new(window: WindowSize) -> Inbox {
   claim result.window() == window and result.needed == 0
-  claim every stream: List<Piece> { result.follows(stream) }
+  claim every stream: Stream { result.follows(stream) }
 
   Inbox { held: Bitmap(window), slots: List.filled(window, Piece { bytes: [], is_last: false }) }
 }
@@ -51,7 +49,7 @@ pub fn Inbox.accept(edit self, place: Size, bytes: [u8], is_last: Bool) -> List<
 
   // If it's only ever given a stream's pieces at their own places, then in whatever order and
   // however often they come, it returns that stream's messages whole, in order and once each.
-  claim every stream: List<Piece> {
+  claim every stream: Stream {
     if (old self).follows(stream) and is_piece_at(stream, frame, bytes, is_last) {
       @follows(stream) and finished(stream, @needed) == finished(stream, old @needed) + result
     }
@@ -67,9 +65,9 @@ pub fn Inbox.accept(edit self, place: Size, bytes: [u8], is_last: Bool) -> List<
   join(bytes, is_last, edit @partial, edit messages)
   var count: Size = 1
   while @held.has(count) {
-    invariant every stream: List<Piece> {
+    invariant every stream: Stream {
       if (old self).follows(stream) and is_piece_at(stream, frame, bytes, is_last) {
-        @needed + count <= stream.size
+        @needed + count <= stream.pieces.size
           and @partial == unfinished(stream, @needed + count)
           and finished(stream, @needed + count) == finished(stream, @needed) + messages
       }
@@ -109,8 +107,8 @@ fn join(bytes: [u8], is_last: Bool, edit partial: List<u8>, edit messages: List<
 }
 
 // Whether all that it holds came from this stream.
-pub spec fn Inbox.follows(self, stream: [Piece]) -> Bool {
-  @needed <= stream.size
+pub spec fn Inbox.follows(self, stream: Stream) -> Bool {
+  @needed <= stream.pieces.size
     and @partial == unfinished(stream, @needed)
     and every place in 1..@slots.size {
       if @held.has(place) {
@@ -118,22 +116,4 @@ pub spec fn Inbox.follows(self, stream: [Piece]) -> Bool {
         is_piece_at(stream, @needed + place, piece.bytes, piece.is_last)
       }
     }
-}
-
-pub spec fn is_piece_at(stream: [Piece], frame: Int, bytes: [u8], is_last: Bool) -> Bool {
-  0 <= frame < stream.size and stream[frame].bytes == bytes and stream[frame].is_last == is_last
-}
-
-// The messages that end in a stream's first `count` pieces.
-pub spec fn finished(stream: [Piece], count: Int) -> [[u8]] {
-  if count <= 0 or count > stream.size { return [] }
-  piece = stream[count - 1]
-  before = finished(stream, count - 1)
-  if piece.is_last { before + [unfinished(stream, count - 1) + piece.bytes] } else { before }
-}
-
-// What those pieces have of the next message.
-pub spec fn unfinished(stream: [Piece], count: Int) -> [u8] {
-  if count <= 0 or count > stream.size or stream[count - 1].is_last { return [] }
-  unfinished(stream, count - 1) + stream[count - 1].bytes
 }

@@ -7,6 +7,9 @@ must only panic explicitly
 
 import ./numbering { Index, later }
 import ./settings { PayloadSize }
+import ./stream { Piece, Stream, finished, growing_changes_nothing, is_piece_at, unfinished }
+
+part proofs/outbox
 
 // Messages are numbered from 0, in the order that they're sent and received.
 pub type MessageId = Size
@@ -28,6 +31,7 @@ pub fn Message.is_last(self, frame: Int) -> Bool { frame == @end_frame - 1 }
 pub fn Message.piece(self, frame: Index) -> [u8] {
   require @has(frame)
   claim result.size <= @payload_size
+  claim never panics
 
   rest = @bytes[(frame - @first_frame) * @payload_size..]
   if @is_last(frame) { rest } else { rest[..@payload_size] }
@@ -42,9 +46,36 @@ pub type Outbox {
 
   // How many frames all the messages so far come to.
   pub readonly frame_count: Index = 0,
+
+  // Every message that was ever added, and the pieces that they were cut into.
+  pub readonly added: ProofOnly<List<List<u8>>> = proof_only([]),
+  pub readonly stream: ProofOnly<Stream> = proof_only(Stream {}),
 }
   claim every at in 0..@messages.size { @messages[at].end_frame == @start_of(at + 1) }
   claim every at in 0..@messages.size { @messages[at].end_frame <= @frame_count }
+
+  // Joining all the pieces gives back just those messages.
+  claim @stream.pieces.size == @frame_count and finished(@stream, @frame_count) == @added
+  claim unfinished(@stream, @frame_count).size == 0
+
+  // The messages that are here are the last of them.
+  claim @confirmed + @messages.size == @added.size
+  claim every at in 0..@messages.size {
+    message = @messages[at]
+    message.bytes == @added[@confirmed + at]
+      and message.payload_size == @payload_size
+      and is_in_stream(@stream, message, @confirmed + at)
+  }
+
+// Whether the stream has the message's pieces, and `id` other messages before them.
+pub spec fn is_in_stream(stream: Stream, message: Message, id: Int) -> Bool {
+  opaque
+
+  message.end_frame <= stream.pieces.size
+    and carries(stream, message)
+    and finished(stream, message.first_frame).size == id
+    and finished(stream, message.end_frame).size == id + 1
+}
 
 pub fn Outbox.new(payload_size: PayloadSize) -> Outbox { Outbox { payload_size } }
 
@@ -57,11 +88,24 @@ pub fn Outbox.add(edit self, take bytes: List<u8>) -> MessageId {
   claim @messages.size == old @messages.size + 1
     and @messages[@messages.size - 1].bytes == old bytes
   claim every at in 0..old @messages.size { identical(@messages[at], (old @messages)[at]) }
+  claim @added == old @added + [old bytes] and (old @stream).pieces.is_prefix_of(@stream.pieces)
 
   id = later(@confirmed, @messages.size)
   first_frame = @frame_count
   end_frame = later(first_frame, max(bytes.size.ceil_div(@payload_size), 1))
-  @messages.push_back(Message { bytes, payload_size: @payload_size, first_frame, end_frame })
+  message = Message { bytes, payload_size: @payload_size, first_frame, end_frame }
+
+  spec grown = extended(@stream, message, end_frame)
+  proof growing_changes_nothing(@stream, grown, first_frame)
+  proof joining_undoes_cutting(grown, message)
+  prove is_in_stream(grown, message, id)
+  prove every at in 0..@messages.size { is_in_stream(grown, @messages[at], @confirmed + at) } by {
+    stays_in_stream(@stream, grown, @messages[at], @confirmed + at)
+  }
+
+  @added = proof_only(@added + [message.bytes])
+  @stream = proof_only(grown)
+  @messages.push_back(message)
   @frame_count = end_frame
   id
 }
@@ -85,7 +129,7 @@ pub fn Outbox.message_with(self, frame: Index) -> read Message {
 
 // Drops the messages whose frames all come before `oldest`, and no others.
 pub fn Outbox.release(edit self, oldest: Index) {
-  claim @frame_count == old @frame_count
+  claim @frame_count == old @frame_count and @added == old @added and @stream == old @stream
   claim @confirmed >= old @confirmed
   claim @confirmed + @messages.size == old @confirmed + old @messages.size
   claim every at in 0..@messages.size {

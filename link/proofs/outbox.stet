@@ -1,0 +1,56 @@
+// Why the outbox's stream of pieces comes to just the messages that were added.
+
+part of outbox
+
+spec fn carries(stream: Stream, message: Message) -> Bool {
+  every frame in message.first_frame..message.end_frame {
+    is_piece_at(stream, frame, message.piece(frame), message.is_last(frame))
+  }
+}
+
+// The pieces that the sender cuts a message into are joined by the receiver into just that message.
+pub proof fn joining_undoes_cutting(stream: Stream, message: Message) {
+  require carries(stream, message), unfinished(stream, message.first_frame).size == 0
+
+  claim finished(stream, message.end_frame)
+    == finished(stream, message.first_frame) + [message.bytes]
+  claim unfinished(stream, message.end_frame).size == 0
+
+  joins_up_to(stream, message, message.end_frame - 1)
+}
+
+proof fn joins_up_to(stream: Stream, message: Message, frame: Index) {
+  require carries(stream, message), unfinished(stream, message.first_frame).size == 0
+  require message.has(frame)
+  decreases frame
+
+  claim finished(stream, frame) == finished(stream, message.first_frame)
+  claim unfinished(stream, frame)
+    == message.bytes[..(frame - message.first_frame) * message.payload_size]
+
+  if frame > message.first_frame { joins_up_to(stream, message, frame - 1) }
+}
+
+// The stream with a message's pieces added, up to the frame `end`.
+spec fn extended(stream: Stream, message: Message, end: Int) -> Stream {
+  require stream.pieces.size == message.first_frame, message.first_frame <= end <= message.end_frame
+  decreases end
+
+  claim result.pieces.size == end and stream.pieces.is_prefix_of(result.pieces)
+  claim every frame in message.first_frame..end {
+    is_piece_at(result, frame, message.piece(frame), message.is_last(frame))
+  }
+
+  if end == message.first_frame { return stream }
+  piece = Piece { bytes: message.piece(end - 1), is_last: message.is_last(end - 1) }
+  Stream { pieces: extended(stream, message, end - 1).pieces + [piece] }
+}
+
+proof fn stays_in_stream(stream: Stream, grown: Stream, message: Message, id: Int) {
+  require stream.pieces.is_prefix_of(grown.pieces), is_in_stream(stream, message, id)
+
+  claim is_in_stream(grown, message, id)
+
+  growing_changes_nothing(stream, grown, message.first_frame)
+  growing_changes_nothing(stream, grown, message.end_frame)
+}
