@@ -1,6 +1,6 @@
 // Laws that take several calls to state. This file is only here for its proofs.
 
-import ./link/numbering { Index, ReuseGate, distance, number_of }
+import ./link/numbering { Index, ReuseGate, distance, is_piece_clear, number_of }
 import ./link/settings { Settings }
 
 pub data GateUpdate { newly_confirmed: u16, now: Duration }
@@ -36,8 +36,8 @@ spec fn was_obeyed(gate: ReuseGate, settings: Settings, sent: Index) -> Bool {
   gate.reach == ReuseGate(settings).reach and (sent == 0 or gate.allows(sent - 1))
 }
 
-// When a frame that hasn't expired reaches a receiver that needs the frame `needed`, its number
-// falls in the window exactly if the frame itself does, and then it's in the right place.
+// When a frame that hasn't expired reaches a receiver that needs the frame `needed`, its number is
+// read as it was meant.
 pub proof fn no_piece_is_mistaken(
   settings: Settings,
   gate: ReuseGate,
@@ -48,9 +48,7 @@ pub proof fn no_piece_is_mistaken(
   require was_obeyed(gate, settings, sent), needed <= sent
   require gate.expired <= frame < needed + settings.window
 
-  spec place = distance(needed, number_of(frame, settings.number_count), settings.number_count)
-
-  claim if frame >= needed { place == frame - needed } else { place >= settings.window }
+  claim is_piece_clear(settings, needed, frame)
 }
 
 // When an acknowledgment that hasn't expired reaches a sender whose oldest unconfirmed frame is

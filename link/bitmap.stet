@@ -60,6 +60,7 @@ fn funnel(low: u64, high: u64, shift: Size) -> u64 {
 // Replaces what's in `out` with the bytes that go in an acknowledgment.
 pub fn Bitmap.write(self, edit out: List<u8>) {
   claim every bit in 0..@capacity() { is_set(out, bit) == @has(bit) }
+  claim 8 * out.size <= @capacity()
 
   out.clear()
   last = @words.find_last_where(word => word != 0) else return

@@ -27,6 +27,9 @@ pub data Frame { kind: Kind, number: u16, body: [u8] }
 pub type LinkKey = distinct u32
 
 pub fn link_key(settings: Settings) -> LinkKey {
+  claim never panics
+  claim terminates
+
   var sum = crc.crc32c(0, settings.link_id.le_bytes())
   for size in [settings.window, settings.payload_size, settings.number_count] {
     sum = crc.crc32c(sum, u64(size).le_bytes())
@@ -38,6 +41,7 @@ pub fn link_key(settings: Settings) -> LinkKey {
 // Replaces what's in `out` with the frame's bytes.
 pub fn encode(frame: Frame, key: LinkKey, edit out: List<u8>) {
   claim out.size == frame.body.size + overhead
+  claim decode(out, key) == frame
 
   out.clear()
   out.push(u8(Int(frame.kind)))
@@ -48,6 +52,9 @@ pub fn encode(frame: Frame, key: LinkKey, edit out: List<u8>) {
 
 // Returns none if the bytes were damaged, or weren't sent on this link.
 pub fn decode(bytes: [u8], key: LinkKey) -> Frame? {
+  claim never panics
+  claim terminates
+
   if bytes.size < overhead { return none }
   end = bytes.size - checksum_size
   if bytes.load_le32(end) != crc.crc32c(u32(key), bytes[..end]) { return none }

@@ -32,6 +32,14 @@ pub fn distance(start: Index, number: u16, count: NumberCount) -> Size {
   (Int(number) - start % count).floor_mod(count)
 }
 
+// Whether a receiver that needs the frame `needed` reads a piece's number as it was meant. The
+// number falls in the window exactly if the frame itself does, and then it's in the right place.
+pub spec fn is_piece_clear(settings: Settings, needed: Index, frame: Index) -> Bool {
+  place = distance(needed, number_of(frame, settings.number_count), settings.number_count)
+  frame < needed + settings.window
+    and if frame >= needed { place == frame - needed } else { place >= settings.window }
+}
+
 // Holds the sender back until nothing that's on the radio could be mistaken for a new frame.
 //
 // Once a frame and all those before it are confirmed, it's never sent again, and no later

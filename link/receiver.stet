@@ -4,8 +4,10 @@ must only panic explicitly
 
 import ./frame { Frame, LinkKey }
 import ./inbox { Inbox }
-import ./numbering { count_one, distance, later, number_of }
-import ./settings { NumberCount, Settings }
+import ./numbering { Index, count_one, distance, is_piece_clear, later, number_of }
+import ./settings { Settings }
+import ./stream { Stream, finished }
+import ./wire { is_ack, is_noise, is_piece, names }
 
 pub data ReceiverCounts {
   // Pieces that arrived for the first time.
@@ -19,10 +21,9 @@ pub data ReceiverCounts {
 }
 
 pub type Receiver {
+  internal readonly settings: Settings,
   key: LinkKey,
-  number_count: NumberCount,
-  payload_size: Size,
-  inbox: Inbox,
+  internal readonly inbox: Inbox,
   pub readonly is_ack_due: Bool = false,
   pub readonly counts: ReceiverCounts = ReceiverCounts {},
 
@@ -30,14 +31,13 @@ pub type Receiver {
   bitmap_bytes: List<u8> = [],
   ack_bytes: List<u8> = [],
 }
+  claim @key == frame.link_key(@settings) and @inbox.window() == @settings.window
+  claim every method except [next_frame] { @settings == old @settings }
 
 pub fn Receiver.new(settings: Settings) -> Receiver {
-  Receiver {
-    key: frame.link_key(settings),
-    number_count: settings.number_count,
-    payload_size: settings.payload_size,
-    inbox: Inbox(settings.window),
-  }
+  claim result.settings == settings
+
+  Receiver { settings, key: frame.link_key(settings), inbox: Inbox(settings.window) }
 }
 
 // Takes in anything that the radio heard, and returns the messages that it completes, in order.
@@ -46,6 +46,27 @@ pub fn Receiver.receive(edit self, bytes: [u8]) -> List<List<u8>> {
   claim never panics except [later, count_one]
   claim terminates
 
+  // It keeps a piece whose number is clear, owes an answer, and returns the stream's next messages.
+  claim every stream: Stream {
+    every index: Index {
+      if (old @inbox).follows(stream)
+          and is_piece(bytes, @settings, stream, index)
+          and is_piece_clear(@settings, old @inbox.needed, index) {
+        @is_ack_due
+          and @inbox.follows(stream)
+          and finished(stream, @inbox.needed) == finished(stream, old @inbox.needed) + result
+          and every other: Index {
+            @inbox.has(other) == (other == index or (old @inbox).has(other))
+          }
+      }
+    }
+  }
+
+  // Noise and the echo of an acknowledgment are only counted.
+  claim if is_noise(bytes, @settings) or any needed: Index { is_ack(bytes, @settings, needed) } {
+    result.is_empty() and identical(self, Receiver { ..old self, counts: @counts })
+  }
+
   piece = @read_piece(bytes) else {
     count_one(edit @counts.rejected)
     return []
@@ -53,7 +74,7 @@ pub fn Receiver.receive(edit self, bytes: [u8]) -> List<List<u8>> {
 
   // A duplicate is answered too, since it may mean that the last answer was lost.
   @is_ack_due = true
-  place = distance(@inbox.needed, piece.number, @number_count)
+  place = distance(@inbox.needed, piece.number, @settings.number_count)
   if place >= @inbox.window() or @inbox.held.has(place) {
     count_one(edit @counts.duplicates)
     return []
@@ -67,7 +88,7 @@ fn Receiver.read_piece(self, bytes: [u8]) -> Frame? {
   from bytes
 
   piece = try frame.decode(bytes, @key)
-  is_possible = piece.number < @number_count and piece.body.size <= @payload_size
+  is_possible = piece.number < @settings.number_count and piece.body.size <= @settings.payload_size
   if is_possible and piece.kind is not :ack { piece } else { none }
 }
 
@@ -82,9 +103,17 @@ pub fn Receiver.next_frame(edit self) -> edit [u8]? {
 fn Receiver.write_ack(edit self) {
   claim never panics
   claim terminates
+  claim identical(@inbox, old @inbox) and not @is_ack_due
+
+  // It names the frames that have arrived, and no others.
+  claim is_ack(@ack_bytes, @settings, @inbox.needed)
+  claim every index: Index {
+    names(@ack_bytes, @settings, @inbox.needed, index) == @inbox.has(index)
+  }
 
   @is_ack_due = false
   @inbox.held.write(edit @bitmap_bytes)
-  ack = Frame { kind: :ack, number: number_of(@inbox.needed, @number_count), body: @bitmap_bytes }
+  number = number_of(@inbox.needed, @settings.number_count)
+  ack = Frame { kind: :ack, number, body: @bitmap_bytes }
   frame.encode(ack, @key, edit @ack_bytes)
 }

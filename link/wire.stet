@@ -1,0 +1,33 @@
+// What the bytes on the radio say. One end claims to write these, and the other to read them.
+
+import ./bitmap { is_set }
+import ./frame { decode, link_key }
+import ./settings { Settings }
+import ./stream { Stream, is_piece_at }
+
+// Whether the bytes were damaged, or are from another link.
+pub spec fn is_noise(bytes: [u8], settings: Settings) -> Bool {
+  decode(bytes, link_key(settings)) is none
+}
+
+// Whether the bytes are the frame at this index of the stream.
+pub spec fn is_piece(bytes: [u8], settings: Settings, stream: Stream, index: Int) -> Bool {
+  decode(bytes, link_key(settings)) is some(piece)
+    and piece.kind is not :ack
+    and piece.body.size <= settings.payload_size
+    and is_piece_at(stream, index, piece.body, piece.kind is :last_piece)
+    and piece.number == index % settings.number_count
+}
+
+// Whether the bytes are an acknowledgment that asks for the frame `needed`.
+pub spec fn is_ack(bytes: [u8], settings: Settings, needed: Int) -> Bool {
+  decode(bytes, link_key(settings)) is some(ack)
+    and ack.kind is :ack
+    and ack.number == needed % settings.number_count
+}
+
+// Whether that acknowledgment says that a frame has arrived.
+pub spec fn names(bytes: [u8], settings: Settings, needed: Int, index: Int) -> Bool {
+  index < needed
+    or (decode(bytes, link_key(settings)) is some(ack) and is_set(ack.body, index - needed))
+}
