@@ -1,6 +1,6 @@
 // Laws that take several calls to state. This file is only here for its proofs.
 
-import ./link/numbering { Index, ReuseGate, distance, is_piece_clear, number_of }
+import ./link/numbering { Index, ReuseGate, is_ack_clear, is_piece_clear }
 import ./link/settings { Settings }
 
 pub data GateUpdate { newly_confirmed: u16, now: Duration }
@@ -64,7 +64,5 @@ pub proof fn no_ack_is_mistaken(
   require was_obeyed(gate, settings, sent), gate.expired <= oldest <= sent
   require gate.expired <= needed <= sent
 
-  spec place = distance(oldest, number_of(needed, settings.number_count), settings.number_count)
-
-  claim if needed >= oldest { place == needed - oldest } else { place > sent - oldest }
+  claim is_ack_clear(settings, oldest, sent, needed)
 }

@@ -46,6 +46,9 @@ pub fn Flight.size(self) -> Size { @transmissions.size }
 // The first frame that has never been sent.
 pub fn Flight.end(self) -> Index { later(@oldest, @size()) }
 
+// The same for claims, whose arithmetic has no limit.
+pub spec fn Flight.sent(self) -> Int { @oldest + @transmissions.size }
+
 pub fn Flight.has_room(self) -> Bool { @size() < @window }
 
 // Whether a frame has been sent and not acknowledged.
@@ -55,7 +58,7 @@ pub spec fn Flight.is_waiting(self, frame: Int) -> Bool {
 
 // Whether every frame that was waiting then still is.
 pub spec fn Flight.waits_for_all_of(self, before: Flight) -> Bool {
-  every frame in before.oldest..before.oldest + before.size() {
+  every frame in before.oldest..before.sent() {
     if before.is_waiting(frame) { @is_waiting(frame) }
   }
 }
@@ -75,7 +78,7 @@ pub fn Flight.is_overtaken(self, transmission: Transmission) -> Bool {
 // Records the first transmission of the next frame, and returns that frame.
 pub fn Flight.send_new(edit self, now: Duration) -> Index {
   proved require @has_room()
-  claim result == (old self).end() and @oldest == old @oldest
+  claim result == (old self).sent() and @oldest == old @oldest
   claim every frame: Index {
     @is_waiting(frame) == (frame == result or (old self).is_waiting(frame))
   }

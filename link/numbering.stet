@@ -40,6 +40,13 @@ pub spec fn is_piece_clear(settings: Settings, needed: Index, frame: Index) -> B
     and if frame >= needed { place == frame - needed } else { place >= settings.window }
 }
 
+// Whether a sender that has the frames `oldest..sent` in flight reads an acknowledgment's number as
+// it was meant, or else, if it's out of date, as past all that's sent.
+pub spec fn is_ack_clear(settings: Settings, oldest: Index, sent: Int, needed: Index) -> Bool {
+  place = distance(oldest, number_of(needed, settings.number_count), settings.number_count)
+  if needed >= oldest { place == needed - oldest } else { place > sent - oldest }
+}
+
 // Holds the sender back until nothing that's on the radio could be mistaken for a new frame.
 //
 // Once a frame and all those before it are confirmed, it's never sent again, and no later
@@ -74,10 +81,26 @@ pub fn ReuseGate.allows(self, index: Index) -> Bool { index - @expired < @reach 
 // When the batch that's being timed expires.
 pub fn ReuseGate.opens_at(self) -> Duration { @batch_time + @max_delay + 1us }
 
+// Whether the gate is still waiting out max_delay for a frame that was unconfirmed at some time.
+pub spec fn ReuseGate.protects(self, frame: Int, unconfirmed_at: Duration, now: Duration) -> Bool {
+  (frame >= @batch_end or @batch_time >= unconfirmed_at)
+    and (frame >= @expired or now - unconfirmed_at > @max_delay)
+}
+
+// Whether it protects all that an earlier gate did.
+pub spec fn ReuseGate.protects_all_of(self, before: ReuseGate, now: Duration) -> Bool {
+  every frame: Index {
+    every at: Duration {
+      if at <= now and before.protects(frame, at, now) { @protects(frame, at, now) }
+    }
+  }
+}
+
 // Tells the gate the time, and that the frames before `confirmed` have been confirmed.
 pub fn ReuseGate.update(edit self, confirmed: Index, now: Duration) {
   proved require confirmed >= @batch_end
   claim old @expired <= @expired and @batch_end <= confirmed
+  claim @protects_all_of(old self, now)
 
   if now - @batch_time > @max_delay { @expired = @batch_end }
   if @expired == @batch_end {

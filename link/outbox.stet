@@ -38,7 +38,7 @@ pub fn Message.piece(self, frame: Index) -> [u8] {
 }
 
 pub type Outbox {
-  payload_size: PayloadSize,
+  pub readonly payload_size: PayloadSize,
   pub readonly messages: Deque<Message> = Deque(),
 
   // How many messages have been confirmed, which is the id of the first that's still here.
@@ -113,7 +113,8 @@ pub fn Outbox.add(edit self, take bytes: List<u8>) -> MessageId {
 // Finds the message that a frame belongs to.
 pub fn Outbox.message_with(self, frame: Index) -> read Message {
   proved require @start_of(0) <= frame < @frame_count
-  claim result.has(frame)
+  claim result.has(frame) and result.payload_size == @payload_size
+  claim is_piece_at(@stream, frame, result.piece(frame), result.is_last(frame))
 
   var low: Size = 0, high = @messages.size
   while high - low > 1 {
@@ -124,6 +125,7 @@ pub fn Outbox.message_with(self, frame: Index) -> read Message {
     if @messages[middle].first_frame <= frame { low = middle } else { high = middle }
   }
 
+  proof unfold is_in_stream(@stream, @messages[low], @confirmed + low)
   @messages[low]
 }
 

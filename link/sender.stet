@@ -2,12 +2,14 @@
 
 must only panic explicitly
 
+import ./bitmap { width }
 import ./flight { Flight, Transmission }
 import ./frame { Frame, LinkKey }
-import ./numbering { Index, ReuseGate, count_one, distance, later, number_of }
+import ./numbering { Index, ReuseGate, count_one, distance, is_ack_clear, later, number_of }
 import ./outbox { MessageId, Outbox }
 import ./settings { Settings }
 import ./timer { Timer, Timing }
+import ./wire { is_ack, is_noise, is_piece, names, names_only_before }
 
 pub data SenderCounts {
   // Frames that were transmitted for the first time.
@@ -30,11 +32,11 @@ RadioDead is Shown {
 
 // Each `now` is the time since any fixed start, on a clock that never goes back or jumps ahead.
 pub type Sender {
-  settings: Settings,
+  internal readonly settings: Settings,
   key: LinkKey,
-  outbox: Outbox,
-  flight: Flight,
-  gate: ReuseGate,
+  internal readonly outbox: Outbox,
+  internal readonly flight: Flight,
+  internal readonly gate: ReuseGate,
   timer: Timer,
   pub readonly counts: SenderCounts = SenderCounts {},
 
@@ -53,6 +55,9 @@ pub type Sender {
   // These are kept so that they needn't be allocated for each frame.
   news: List<Transmission> = [],
   frame_bytes: List<u8> = [],
+
+  // The frame that was last written to frame_bytes.
+  internal readonly written: ProofOnly<Index> = proof_only(0),
 }
   // The bytes of every frame that isn't confirmed are still here.
   claim @outbox.start_of(0) <= @flight.oldest
@@ -63,7 +68,8 @@ pub type Sender {
   claim @gate.batch_end <= @flight.oldest
   claim @flight.oldest + @flight.size() <= @gate.expired + @gate.reach
 
-  // The window and the gate go by the caller's settings.
+  // Its parts go by the caller's settings.
+  claim @key == frame.link_key(@settings) and @outbox.payload_size == @settings.payload_size
   claim @flight.window == @settings.window
   claim @gate.reach == @settings.number_count - @settings.window
   claim @gate.max_delay == @settings.max_delay
@@ -86,6 +92,8 @@ pub fn Sender.new(settings: Settings, timing: Timing = Timing {}) -> Sender {
 
 // Queues a message of any size. It's kept until it's confirmed.
 pub fn Sender.send(edit self, take message: List<u8>) -> ignorable MessageId {
+  claim result == old @outbox.added.size and @outbox.added == old @outbox.added + [old message]
+  claim (old @outbox.stream).pieces.is_prefix_of(@outbox.stream.pieces)
   claim identical(self, Sender { ..old self, outbox: @outbox })
 
   @outbox.add(message)
@@ -106,6 +114,12 @@ spec fn Sender.lists_unconfirmed(self, ids: [MessageId]) -> Bool {
 
 // The bytes of a message that isn't confirmed, for a caller that has to save it or take it by road.
 pub fn Sender.message(self, id: MessageId) -> [u8]? {
+  claim if @confirmed() <= id < @outbox.added.size {
+    result is some(bytes) and bytes == @outbox.added[id]
+  } else {
+    result is none
+  }
+
   (try @outbox.messages.get(id - @outbox.confirmed)).bytes[..]
 }
 
@@ -129,7 +143,10 @@ fn Sender.write_frame(edit self, index: Index) {
   proved require @flight.is_waiting(index)
   claim never panics
   claim terminates
+  claim is_piece(@frame_bytes, @settings, @outbox.stream, index) and @written == index
+  claim identical(self, Sender { ..old self, frame_bytes: @frame_bytes, written: @written })
 
+  @written = proof_only(index)
   message = @outbox.message_with(index)
   piece = Frame {
     kind: if message.is_last(index) { :last_piece } else { :piece },
@@ -151,7 +168,18 @@ fn Sender.choose_frame(edit self, now: Duration) -> Index? fails RadioDead {
     == if (old @flight).size() == 0 and @flight.size() > 0 { now } else { old @waiting_since }
 
   claim if succeeds and result is some(index) { @flight.is_waiting(index) }
-  claim identical(@outbox, old @outbox)
+  claim identical(@outbox, old @outbox) and @now == now
+  claim @gate.protects_all_of(old @gate, now)
+
+  // Nothing is confirmed, and the frame that's picked is the only one that may be new.
+  claim @flight.oldest == old @flight.oldest and @flight.size() >= (old @flight).size()
+  claim if succeeds {
+    every index: Index {
+      @flight.is_waiting(index) == ((old @flight).is_waiting(index) or result == index)
+    }
+  }
+
+  claim every index in (old @flight).sent()..@flight.sent() { @flight.is_waiting(index) }
   claim never panics except [later, count_one]
   claim terminates
 
@@ -244,6 +272,33 @@ pub fn Sender.receive(edit self, bytes: [u8], now: Duration) {
   claim never panics except [later, count_one]
   claim terminates
 
+  claim @now == now and @gate.protects_all_of(old @gate, now)
+  claim @outbox.added == old @outbox.added and @outbox.stream == old @outbox.stream
+  claim @flight.sent() == (old @flight).sent()
+
+  // If an acknowledgment's number is clear, and it isn't out of date, the window moves up to it and
+  // just the frames that it names stop waiting. If it's out of date, the window is left alone.
+  claim every needed: Index {
+    if is_ack(bytes, @settings, needed)
+        and is_ack_clear(@settings, old @flight.oldest, @flight.sent(), needed)
+        and names_only_before(bytes, @settings, needed, @flight.sent()) {
+      if needed < old @flight.oldest {
+        identical(@flight, old @flight)
+      } else {
+        @flight.oldest == needed and every index: Index {
+          @flight.is_waiting(index)
+            == ((old @flight).is_waiting(index) and not names(bytes, @settings, needed, index))
+        }
+      }
+    }
+  }
+
+  // Noise and the echo of a piece are only counted.
+  claim if is_noise(bytes, @settings)
+      or any index: Index { is_piece(bytes, @settings, old @outbox.stream, index) } {
+    identical(self, Sender { ..old self, now, counts: @counts })
+  }
+
   // The wait starts again if a frame is newly acknowledged, and not otherwise.
   claim @waiting_since
     == if @flight.waits_for_all_of(old @flight) { old @waiting_since } else { now }
@@ -256,6 +311,8 @@ pub fn Sender.receive(edit self, bytes: [u8], now: Duration) {
 
   // One that doesn't fit was passed by a newer one, which said all that it does.
   count = distance(@flight.oldest, ack.number, @settings.number_count)
+  spec meant = @flight.oldest + count
+  prove names(bytes, @settings, meant, meant + width(ack.body) - 1)
   if not @flight.fits(count, ack.body) { return }
 
   in_flight = @flight.size()

@@ -31,3 +31,10 @@ pub spec fn names(bytes: [u8], settings: Settings, needed: Int, index: Int) -> B
   index < needed
     or (decode(bytes, link_key(settings)) is some(ack) and is_set(ack.body, index - needed))
 }
+
+// Whether it names no frame from `end` on.
+pub spec fn names_only_before(bytes: [u8], settings: Settings, needed: Int, end: Int) -> Bool {
+  needed <= end and every index: Int {
+    if names(bytes, settings, needed, index) { index < end }
+  }
+}
