@@ -1,4 +1,6 @@
 // Laws that take several calls to state. This file is only here for its proofs.
+// link/whole.stet proves that the two ends meet what no_piece_is_mistaken and no_ack_is_mistaken
+// require.
 
 import ./link/numbering { Index, ReuseGate, is_ack_clear, is_piece_clear }
 import ./link/settings { Settings }

@@ -1,0 +1,175 @@
+// A whole link, for the proof that its ends keep their promise to each other. Nothing imports it.
+//
+// It makes the calls that a caller does, on a real Sender and Receiver. Its methods can be called
+// in any order, so its claims hold whatever the radio drops, repeats, reorders or echoes. All
+// that's asked of the radio is in the `require` of the methods in which an end hears something.
+
+import ../proved { no_ack_is_mistaken, no_piece_is_mistaken }
+import ./frame { decode, link_key }
+import ./numbering { Index }
+import ./outbox { MessageId, is_in_stream }
+import ./receiver { Receiver }
+import ./sender { RadioDead, Sender }
+import ./settings { Settings }
+import ./stream { Stream, finished, growing_changes_nothing, messages_only_follow }
+import ./timer { Timing }
+import ./wire { is_ack, is_piece, names }
+
+// A frame that an end transmitted. Its index is that of its piece, or of the one that it asks for.
+data Broadcast { bytes: List<u8>, at: Duration, is_ack: Bool, index: ProofOnly<Index> }
+
+pub type Link {
+  settings: Settings,
+  sender: Sender,
+  receiver: Receiver,
+  now: Duration = 0s,
+
+  // All that was ever transmitted.
+  air: List<Broadcast> = [],
+
+  // The messages that the sender was given, and those that the receiver returned.
+  sent: List<List<u8>> = [],
+  delivered: List<List<u8>> = [],
+}
+  // The office gets my maps intact and in order, and never gets one twice.
+  claim @delivered.is_prefix_of(@sent)
+
+  // A map is only called confirmed once the office has it.
+  claim @sender.confirmed() <= @delivered.size
+
+  // The sender only stops resending a frame once the office has it.
+  claim every index in 0..@sender.flight.sent() {
+    @sender.flight.is_waiting(index) or @receiver.inbox.has(index)
+  }
+
+  // The rest is why those stay true.
+  claim @sender.settings == @settings and @receiver.settings == @settings
+  claim 0s <= @sender.now <= @now and @sender.outbox.added == @sent
+  claim @receiver.inbox.follows(@sender.outbox.stream)
+  claim @delivered == finished(@sender.outbox.stream, @receiver.inbox.needed)
+  claim @sender.flight.oldest <= @receiver.inbox.needed <= @sender.flight.sent()
+  claim every index: Int {
+    if @receiver.inbox.has(index) { index < @sender.flight.sent() }
+  }
+  claim every frame in @air { is_truthful(frame, @sender, @receiver) }
+  claim every frame in @air {
+    frame.at <= @now and @sender.gate.protects(frame.index, frame.at, @now)
+  }
+
+// A piece is one that the sender has sent, and an acknowledgment only names what the receiver has.
+spec fn is_truthful(frame: Broadcast, sender: Sender, receiver: Receiver) -> Bool {
+  if frame.is_ack {
+    is_ack(frame.bytes, sender.settings, frame.index)
+      and frame.index <= receiver.inbox.needed
+      and every index: Int {
+        if names(frame.bytes, sender.settings, frame.index, index) { receiver.inbox.has(index) }
+      }
+  } else {
+    is_piece(frame.bytes, sender.settings, sender.outbox.stream, frame.index)
+      and frame.index < sender.flight.sent()
+  }
+}
+
+pub fn Link.new(settings: Settings, timing: Timing) -> Link {
+  Link { settings, sender: Sender(settings, timing), receiver: Receiver(settings) }
+}
+
+pub fn Link.wait(edit self, time: Duration) {
+  require time >= 0s
+
+  @now += time
+}
+
+pub fn Link.resume(edit self) { @sender.resume(@now) }
+
+pub fn Link.send(edit self, message: List<u8>) -> MessageId {
+  claim result == old @sent.size and @sent == old @sent + [message]
+
+  spec before = @sender.outbox.stream
+  id = @sender.send(message)
+  proof growing_changes_nothing(before, @sender.outbox.stream, @receiver.inbox.needed)
+  @sent.push(message)
+  id
+}
+
+pub fn Link.sender_transmits(edit self) fails RadioDead {
+  claim fails == (old @sender).is_dead_at(@now)
+
+  bytes = copy (@sender.next_frame(@now) else return)
+  @air.push(Broadcast { bytes, at: @now, is_ack: false, index: @sender.written })
+}
+
+pub fn Link.receiver_transmits(edit self) {
+  bytes = copy (@receiver.next_frame() else return)
+  @air.push(Broadcast { bytes, at: @now, is_ack: true, index: proof_only(@receiver.inbox.needed) })
+}
+
+// Whether the radio could still deliver the frame at this position in `air`.
+pub fn Link.is_on_air(self, at: Size) -> Bool {
+  at < @air.size and @now - @air[at].at <= @settings.max_delay
+}
+
+pub fn Link.receiver_hears(edit self, at: Size) {
+  require @is_on_air(at)
+
+  frame = @air[at]
+  proof if not frame.is_ack {
+    no_piece_is_mistaken(
+      @settings,
+      @sender.gate,
+      @sender.flight.sent(),
+      @receiver.inbox.needed,
+      frame.index,
+    )
+  }
+
+  @delivered.append(@receiver.receive(frame.bytes))
+  proof keeps_promise(@sender, @receiver.inbox.needed)
+}
+
+pub fn Link.sender_hears(edit self, at: Size) {
+  require @is_on_air(at)
+
+  frame = @air[at]
+  proof if frame.is_ack {
+    no_ack_is_mistaken(
+      @settings,
+      @sender.gate,
+      @sender.flight.sent(),
+      @sender.flight.oldest,
+      frame.index,
+    )
+  }
+
+  @sender.receive(frame.bytes, @now)
+  proof keeps_promise(@sender, @receiver.inbox.needed)
+}
+
+pub fn Link.receiver_hears_noise(edit self, bytes: [u8]) {
+  require decode(bytes, link_key(@settings)) is none
+
+  @delivered.append(@receiver.receive(bytes))
+}
+
+pub fn Link.sender_hears_noise(edit self, bytes: [u8]) {
+  require decode(bytes, link_key(@settings)) is none
+
+  @sender.receive(bytes, @now)
+}
+
+// The pieces before `needed` come to the first of the messages sent, including all that are
+// confirmed.
+proof fn keeps_promise(sender: Sender, needed: Index) {
+  require sender.flight.oldest <= needed <= sender.flight.sent()
+
+  spec outbox = sender.outbox
+
+  claim finished(outbox.stream, needed).is_prefix_of(outbox.added)
+  claim outbox.confirmed <= finished(outbox.stream, needed).size
+
+  messages_only_follow(outbox.stream, needed, outbox.frame_count)
+  messages_only_follow(outbox.stream, outbox.start_of(0), needed)
+  if outbox.messages.size > 0 {
+    unfold is_in_stream(outbox.stream, outbox.messages[0], outbox.confirmed)
+  }
+}
