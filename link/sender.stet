@@ -168,6 +168,7 @@ fn Sender.choose_frame(edit self, now: Duration) -> Index? fails RadioDead {
     == if (old @flight).size() == 0 and @flight.size() > 0 { now } else { old @waiting_since }
 
   claim if succeeds and result is some(index) { @flight.is_waiting(index) }
+  claim if succeeds and (old self).may_send_new() { result is not none }
   claim identical(@outbox, old @outbox) and @now == now
   claim @gate.protects_all_of(old @gate, now)
 
@@ -246,6 +247,13 @@ fn Sender.give_up_at(self) -> Duration? {
 fn Sender.new_frame_at(self) -> Duration? {
   if not @has_new_frame() { return none }
   if @gate.allows(@flight.end()) { @now } else { @gate.opens_at() }
+}
+
+// Whether a frame has yet to be sent, and both the window and the gate have room for it.
+pub spec fn Sender.may_send_new(self) -> Bool {
+  @flight.sent() < @outbox.frame_count
+    and @flight.size() < @settings.window
+    and @flight.sent() < @gate.expired + @settings.number_count - @settings.window
 }
 
 fn Sender.has_new_frame(self) -> Bool { @flight.has_room() and @flight.end() < @outbox.frame_count }

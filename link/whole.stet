@@ -6,7 +6,7 @@
 
 import ../proved { no_ack_is_mistaken, no_piece_is_mistaken }
 import ./frame { decode, link_key }
-import ./numbering { Index }
+import ./numbering { Index, count_one, later }
 import ./outbox { MessageId, is_in_stream }
 import ./receiver { Receiver }
 import ./sender { RadioDead, Sender }
@@ -41,6 +41,14 @@ pub type Link {
   claim every index in 0..@sender.flight.sent() {
     @sender.flight.is_waiting(index) or @receiver.inbox.has(index)
   }
+
+  // No map is lost: the office has it, or else the sender can give it back.
+  claim every id in @delivered.size..@sent.size {
+    @sender.message(id) is some(bytes) and bytes == @sent[id]
+  }
+
+  // Once all the pieces have been heard, the office has every map.
+  claim if @receiver.inbox.needed == @sender.outbox.frame_count { @delivered == @sent }
 
   // The rest is why those stay true.
   claim @sender.settings == @settings and @receiver.settings == @settings
@@ -80,7 +88,11 @@ pub fn Link.wait(edit self, time: Duration) {
   @now += time
 }
 
-pub fn Link.resume(edit self) { @sender.resume(@now) }
+pub fn Link.resume(edit self) {
+  claim never panics
+
+  @sender.resume(@now)
+}
 
 pub fn Link.send(edit self, message: List<u8>) -> MessageId {
   claim result == old @sent.size and @sent == old @sent + [message]
@@ -93,13 +105,37 @@ pub fn Link.send(edit self, message: List<u8>) -> MessageId {
 }
 
 pub fn Link.sender_transmits(edit self) fails RadioDead {
+  claim never panics except [later, count_one]
   claim fails == (old @sender).is_dead_at(@now)
+
+  // The report lists the maps that aren't confirmed, and the office has all that it leaves out.
+  claim if fails RadioDead(dead) {
+    dead.unconfirmed.size == @sent.size - @sender.confirmed()
+      and (every at, id in dead.unconfirmed { id == @sender.confirmed() + at })
+      and every id in @delivered.size..@sent.size {
+        dead.unconfirmed[id - @sender.confirmed()] == id
+      }
+  }
+
+  // It doesn't sit on a new frame that the window and the gate have room for.
+  claim if succeeds and (old @sender).may_send_new() { @air.size == old @air.size + 1 }
 
   bytes = copy (@sender.next_frame(@now) else return)
   @air.push(Broadcast { bytes, at: @now, is_ack: false, index: @sender.written })
 }
 
 pub fn Link.receiver_transmits(edit self) {
+  claim never panics
+
+  // If an answer is due, it names all that the receiver has.
+  claim @air.size == old @air.size + if old @receiver.is_ack_due { 1 } else { 0 }
+  claim if old @receiver.is_ack_due {
+    ack = @air[@air.size - 1]
+    ack.is_ack and ack.index == @receiver.inbox.needed and every index: Index {
+      names(ack.bytes, @settings, ack.index, index) == @receiver.inbox.has(index)
+    }
+  }
+
   bytes = copy (@receiver.next_frame() else return)
   @air.push(Broadcast { bytes, at: @now, is_ack: true, index: proof_only(@receiver.inbox.needed) })
 }
@@ -111,6 +147,9 @@ pub fn Link.is_on_air(self, at: Size) -> Bool {
 
 pub fn Link.receiver_hears(edit self, at: Size) {
   require @is_on_air(at)
+
+  // No piece is refused, or left unanswered.
+  claim if not @air[at].is_ack { @receiver.inbox.has(@air[at].index) and @receiver.is_ack_due }
 
   frame = @air[at]
   proof if not frame.is_ack {
@@ -129,6 +168,12 @@ pub fn Link.receiver_hears(edit self, at: Size) {
 
 pub fn Link.sender_hears(edit self, at: Size) {
   require @is_on_air(at)
+
+  // No acknowledgment is refused, and one of the last piece confirms every map.
+  claim if @air[at].is_ack { @sender.flight.oldest >= @air[at].index }
+  claim if @air[at].is_ack and @air[at].index == @sender.outbox.frame_count {
+    @sender.confirmed() == @sent.size
+  }
 
   frame = @air[at]
   proof if frame.is_ack {
