@@ -38,6 +38,15 @@ test "few resends are needless" {
   expect link.needless_resends() * 100 < 3 * link.sender.counts.pieces
 }
 
+test "a radio that takes a minute each way works, given settings to match" {
+  settings = Settings { ..field, max_delay: 3m, window: 8, number_count: 16 }
+  timing = Timing { first_timeout: 3m, max_timeout: 10m, give_up_after: 5h }
+  radio = Faults { ..poor, latency: 1m, jitter: 5s, straggling: 0.02, straggler_delay: 115s }
+  var link = Simulation(settings, radio, radio, 1, timing)
+  link.carry(List.filled(20, 500))
+  expect link.needless_resends() * 10 < link.sender.counts.pieces
+}
+
 test "heavy reordering isn't taken for loss" {
   radio = Faults { latency: 5ms, jitter: 200ms }
   var link = Simulation(Settings { ..field, window: each(16, 256) }, radio, radio, 1)

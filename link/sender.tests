@@ -1,7 +1,7 @@
 const small = Settings { link_id: 1, max_delay: 1s, window: 4, payload_size: 1, number_count: 16 }
 
-fn sending(message: Str, settings: Settings = small) -> Sender {
-  var sender = Sender(settings)
+fn sending(message: Str, settings: Settings = small, timing: Timing = Timing {}) -> Sender {
+  var sender = Sender(settings, timing)
   sender.send(copy message.bytes)
   sender
 }
@@ -61,6 +61,40 @@ test "silence brings one frame at a time, ever more slowly" {
   // The first answer shows what else is missing.
   sender.hear(1, 0b10, 17.1s)
   expect sender.transmit(17.1s) == "bd"
+}
+
+test "on a slow radio, timeouts start at the caller's first and back off to the caller's limit" {
+  slow = Timing { first_timeout: 20s, max_timeout: 1m, give_up_after: 1h }
+  var sender = sending("a", small, slow)
+  _ = sender.transmit(0s)
+  for due in [20s, 1m, 2m, 3m] {
+    expect sender.wake_at() == due and sender.transmit(due - 1us) == ""
+    expect sender.transmit(due) == "a"
+  }
+
+  sender.send(['b'])
+  expect sender.transmit(3m) == "b"
+  sender.hear(2, 0, 3m + 15s)
+  expect sender.timeout() == 45s
+}
+
+test "silence is counted from the latest new frame or news" {
+  var sender = sending("a")
+  _ = sender.transmit(0s)
+  sender.send(['b'])
+  expect sender.transmit(200ms) == "b" and sender.wake_at() == 1.2s
+
+  sender.hear(1, 0, 300ms)
+  expect sender.timeout() == 900ms and sender.wake_at() == 1.2s
+  expect sender.transmit(1.2s - 1us) == "" and sender.transmit(1.2s) == "b"
+}
+
+test "a frame that's lost goes ahead of new ones" {
+  var sender = sending("ab")
+  _ = sender.transmit(0s)
+  sender.hear(0, 0b10, 100ms)
+  sender.send(copy "cd".bytes)
+  expect sender.transmit(300ms) == "acd"
 }
 
 test "a resent frame isn't measured, and neither are those that its answer also covers" {

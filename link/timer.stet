@@ -33,7 +33,11 @@ pub type Timer {
 }
   claim 0s < @timeout <= @timing.max_timeout
 
-pub fn Timer.new(timing: Timing) -> Timer { Timer { timing, timeout: timing.first_timeout } }
+pub fn Timer.new(timing: Timing) -> Timer {
+  claim result.timing == timing and result.timeout == timing.first_timeout
+
+  Timer { timing, timeout: timing.first_timeout }
+}
 
 // Takes in a round trip, which also ends any backing off.
 //
@@ -42,6 +46,7 @@ pub fn Timer.new(timing: Timing) -> Timer { Timer { timing, timeout: timing.firs
 // just when frames are being reordered. So the averages span at least the frames in flight.
 pub fn Timer.measure(edit self, round_trip: Duration, frames_in_flight: Size) {
   claim @timing == old @timing and @samples == old @samples + 1
+  claim @timeout >= @timing.min_margin
 
   sample = round_trip.float_seconds()
   count_one(edit @samples)

@@ -46,3 +46,12 @@ test "the shortest and longest round trips give timeouts within the limits" {
   timer.measure(Duration.from_seconds(Int.max_value()), 1)
   expect timer.timeout == 5s
 }
+
+test "the margin and the limit are the caller's" {
+  min_margin = each(1ms, 2s)
+  var timer = Timer(Timing { min_margin, max_timeout: 10m })
+  for _ in 0..100 { timer.measure(30s, 1) }
+  expect timer.timeout == 30s + min_margin
+  timer.measure(1h, 1)
+  expect timer.timeout == 10m
+}
