@@ -134,3 +134,49 @@ test "maps can be sent as they're made, with long waits between" {
 
   expect arrived == maps and link.now == 5h
 }
+
+// The tests of few resends rest on this count.
+test "a resend is needless if its frame had got through, but a radio's duplicate isn't" {
+  doubling = Faults { latency: 20ms, duplication: 1.0 }
+  cut = Faults { ..doubling, outages: [Outage { start: 0s, end: 2s }] }
+  is_uplink_cut = each(true, false)
+  var link = if is_uplink_cut {
+    Simulation(field, cut, doubling, 1)
+  } else {
+    Simulation(field, doubling, cut, 1)
+  }
+
+  link.carry([1])
+  expect link.sender.counts.resends == 2
+  expect link.needless_resends() == if is_uplink_cut { 0 } else { 2 }
+}
+
+// Which of 64 frames a radio lets through.
+fn fates(take radio: Radio) -> List<Bool> {
+  var fates = List<Bool>()
+  for _ in 0..64 {
+    radio.transmit("frame", 0s)
+    fates.push(radio.receive(0s) is not none)
+  }
+
+  fates
+}
+
+test "a seed repeats its faults, and each seed and direction has its own" {
+  lossy = Faults { loss: 0.5 }
+  links = [1, 1, 2].map(seed => Simulation(field, lossy, lossy, seed))
+  up = links.map(link => fates(link.uplink))
+  down = links.map(link => fates(link.downlink))
+  expect up[0] == up[1] and down[0] == down[1]
+  expect Set.of([up[0], down[0], up[2], down[2]]).size == 4
+}
+
+test "running up to a time includes what arrives just then" {
+  clear = Faults { latency: 20ms }
+  var link = Simulation(field, clear, clear, 1), arrived = 0
+  _ = link.send_maps([1])
+  link.run_until(20ms - 1us, _ => { arrived += 1 })
+  expect arrived == 0
+  link.run_until(20ms, _ => { arrived += 1 })
+  expect arrived == 1
+}
