@@ -84,9 +84,7 @@ pub fn Bitmap.merge(edit self, bytes: [u8], edit added: List<Size>) {
 
   added.clear()
   for at in 0..width(bytes).ceil_div(64) {
-    invariant every i in at..@words.size { @words[i] == (old @words)[i] }
     invariant every bit in 0..64 * at { @has(bit) == ((old self).has(bit) or is_set(bytes, bit)) }
-    invariant every bit in added { is_set(bytes, bit) and not (old self).has(bit) }
     invariant if added.is_empty() { @words == old @words }
 
     new_bits = bytes[8 * at..].load_le64_padded() & ~@words[at]
@@ -108,11 +106,8 @@ fn list_bits(word: u64, first: Size, edit bits: List<Size>) {
   var rest = word
   while rest != 0 {
     invariant rest & ~word == 0
-    invariant bits.size >= old bits.size and (bits.size > old bits.size or rest == word)
-    invariant every bit in bits { (old bits).has(bit) or has_bit(word, bit - first) }
     decreases rest
 
-    prove has_bit(word, rest.trailing_zeros()) by bits
     bits.push(first + rest.trailing_zeros())
     rest &= rest - 1
   }

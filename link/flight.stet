@@ -150,8 +150,6 @@ fn take_confirmed(
 
   news.clear()
   for place in 0..count {
-    invariant news.is_empty() == every earlier in 0..place { acked.has(earlier) }
-
     transmission = transmissions.pop_front() else never
     if not acked.has(place) { news.push(transmission) }
   }

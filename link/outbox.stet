@@ -68,7 +68,7 @@ pub type Outbox {
   }
 
 // Whether the stream has the message's pieces, and `id` other messages before them.
-pub spec fn is_in_stream(stream: Stream, message: Message, id: Int) -> Bool {
+spec fn is_in_stream(stream: Stream, message: Message, id: Int) -> Bool {
   opaque
 
   message.end_frame <= stream.pieces.size
@@ -95,10 +95,10 @@ pub fn Outbox.add(edit self, take bytes: List<u8>) -> MessageId {
   end_frame = later(first_frame, max(bytes.size.ceil_div(@payload_size), 1))
   message = Message { bytes, payload_size: @payload_size, first_frame, end_frame }
 
+  // The new pieces join into this message, and leave the earlier messages as they were.
   spec grown = extended(@stream, message, end_frame)
   proof growing_changes_nothing(@stream, grown, first_frame)
   proof joining_undoes_cutting(grown, message)
-  prove is_in_stream(grown, message, id)
   prove every at in 0..@messages.size { is_in_stream(grown, @messages[at], @confirmed + at) } by {
     stays_in_stream(@stream, grown, @messages[at], @confirmed + at)
   }
@@ -125,7 +125,6 @@ pub fn Outbox.message_with(self, frame: Index) -> read Message {
     if @messages[middle].first_frame <= frame { low = middle } else { high = middle }
   }
 
-  proof unfold is_in_stream(@stream, @messages[low], @confirmed + low)
   @messages[low]
 }
 

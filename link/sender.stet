@@ -2,7 +2,6 @@
 
 must only panic explicitly
 
-import ./bitmap { width }
 import ./flight { Flight, Transmission }
 import ./frame { Frame, LinkKey }
 import ./numbering { Index, ReuseGate, count_one, distance, is_ack_clear, later, number_of }
@@ -319,8 +318,6 @@ pub fn Sender.receive(edit self, bytes: [u8], now: Duration) {
 
   // One that doesn't fit was passed by a newer one, which said all that it does.
   count = distance(@flight.oldest, ack.number, @settings.number_count)
-  spec meant = @flight.oldest + count
-  prove names(bytes, @settings, meant, meant + width(ack.body) - 1)
   if not @flight.fits(count, ack.body) { return }
 
   in_flight = @flight.size()

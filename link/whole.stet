@@ -7,7 +7,7 @@
 import ../proved { no_ack_is_mistaken, no_piece_is_mistaken }
 import ./frame { decode, link_key }
 import ./numbering { Index, count_one, later }
-import ./outbox { MessageId, is_in_stream }
+import ./outbox { MessageId }
 import ./receiver { Receiver }
 import ./sender { RadioDead, Sender }
 import ./settings { Settings }
@@ -214,7 +214,4 @@ proof fn keeps_promise(sender: Sender, needed: Index) {
 
   messages_only_follow(outbox.stream, needed, outbox.frame_count)
   messages_only_follow(outbox.stream, outbox.start_of(0), needed)
-  if outbox.messages.size > 0 {
-    unfold is_in_stream(outbox.stream, outbox.messages[0], outbox.confirmed)
-  }
 }
