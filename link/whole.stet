@@ -117,6 +117,11 @@ pub fn Link.sender_transmits(edit self) fails RadioDead {
       }
   }
 
+  // Transmitting more doesn't put the report off, or bring it forward.
+  claim if (old @sender).frames_in_flight() > 0 {
+    every time: Duration { @sender.is_dead_at(time) == (old @sender).is_dead_at(time) }
+  }
+
   // It doesn't sit on a new frame that the window and the gate have room for.
   claim if succeeds and (old @sender).may_send_new() { @air.size == old @air.size + 1 }
 
