@@ -25,14 +25,13 @@ fn main() {
   while harvester.wake_at() is some(due) {
     // A real sender waits until `due`, or until its radio hears something.
     :woke = tasks.sleep(due - (Clock.monotonic() - start)) else return
-    now = Clock.monotonic() - start
 
     // This fails with RadioDead if nothing is acknowledged for two minutes.
-    while harvester.next_frame(now) is some(frame) {
+    while harvester.next_frame(Clock.monotonic() - start) is some(frame) {
       for map in office.receive(frame) { Console.print(map.utf8_lossy()) }
     }
 
-    if office.next_frame() is some(ack) { harvester.receive(ack, now) }
+    if office.next_frame() is some(ack) { harvester.receive(ack, Clock.monotonic() - start) }
   }
 }
 ```
@@ -51,6 +50,8 @@ fn main() {
 - **`max_delay` has to be true,** including time in queues. The sender never gets so far ahead that
   a frame of that age could be mistaken for a new one. That limits it to between one half and one
   whole of `number_count - window` frames in each `max_delay`.
+- **Read the clock for each call.** The sender waits out `max_delay` from the `now` that it's given,
+  so a `now` that's stale shortens that wait.
 - **An unconfirmed map may have arrived,** if only its acknowledgments were lost. After `RadioDead`,
   call `resume` and don't send it again. If an end restarts, both need a new `link_id`.
 - **Memory.** The receiver holds at most a window of frames, and the message that it's joining. The

@@ -30,6 +30,7 @@ RadioDead is Shown {
 }
 
 // Each `now` is the time since any fixed start, on a clock that never goes back or jumps ahead.
+// Read it anew for each call, since a stale one shortens the wait for old frames to die out.
 pub type Sender {
   internal readonly settings: Settings,
   key: LinkKey,
