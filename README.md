@@ -83,31 +83,50 @@ needless resend for every 200 frames (test/full_size.stet). A small window has m
 a lost acknowledgment is less often followed by another.
 
 ## What's proved
-The proofs are about the link's parts, for every input.
-- **Once, whole and in order.** If pieces are put in their right places in the receiver's window,
-  in any order and however often, it returns exactly the messages that they were cut from.
-- **Wrapping.** A frame isn't treated as expired until `max_delay` after it was last unconfirmed,
-  and the sender never gets more than `number_count - window` ahead of the expired frames. Within
-  that distance, no piece's or acknowledgment's number is read as another's.
-- **Nothing is forgotten.** A frame stays in line to be resent until an acknowledgment names it, and
-  the sender has the bytes of every frame that isn't confirmed.
+link/whole.stet joins a real `Sender` and `Receiver` by the calls that you make, and these hold for
+all settings, all messages and any order of calls. Its radio may drop, repeat, reorder or echo any
+frame, and add noise.
+- **Once, whole and in order.** What the receiver has returned is always the first so many messages
+  that were sent, however often the numbers wrap.
+- **Confirmed means delivered.** A message is only confirmed once the receiver has returned it.
+- **Nothing is forgotten.** A frame stays in line to be resent until the receiver has it, and
+  `message(id)` gives back each message that the receiver hasn't returned.
+- **No frame is refused.** The receiver keeps each piece that it hears, and its next answer names all
+  that it has. Once it has every piece, it has returned every message, and hearing that answer
+  confirms them all. Unless the link is dead, `next_frame` returns a frame whenever a new one has
+  room in the window and a number that's safe to use.
+- **A dead radio.** `next_frame` fails exactly when frames are in flight and your whole
+  `give_up_after` has passed since the latest of these: the first of them was sent, one was newly
+  acknowledged, or you called `resume`. It lists just the unconfirmed messages, and `wake_at` is no
+  later than that time.
+
+That proof stops at these assumptions:
+- No frame arrives more than `max_delay` after its `next_frame`, and each `now` is the true time.
+- Whatever an end hears is either a frame of this link, unchanged, or fails the checksum. So it
+  doesn't cover a forgery, or the one in about 2^32 random frames that passes by chance.
+- Neither end restarts, or is replaced by a copy from earlier.
+
+These are proved whatever the radio does, even if it forges frames:
+- **No crash.** Neither end's `receive` or `next_frame` panics or hangs, short of running out of
+  memory or a counter passing 2^56.
 - **The window.** No more than a window of frames is in flight, or held by the receiver.
-- **Frames.** A frame decodes as it was encoded, and a bitmap is written and read bit for bit.
-- **Timeouts** stay above zero and within `max_timeout`. Backing off doubles one up to that limit.
-- **No bytes from the radio** make an end index out of range. What could still panic is a counter
-  after 2^56 frames or more.
+- **Timeouts** stay above zero and within `max_timeout`. The first is `first_timeout`, a measured one
+  is at least `min_margin`, and backing off doubles one up to the limit.
+
+A `next_frame` lends its buffer, and Stet allows no claims on such a function. So its claims are on
+the methods that it calls, and on its callers in link/whole.stet.
 
 ## What's only tested
-- That the parts are wired together correctly, so that the office gets each map once and a confirmed
-  map has really arrived. This is tested over the simulated radio, and against a hostile one that
-  replays frames at the last moment, with as few as two sequence numbers.
-- That everything gets through while the radio works, and that a dead radio is reported on time with
-  the right maps.
+- That everything gets through in the end while the radio works. That takes resends at the right
+  times, and numbers coming free again when `wake_at` says. It's tested over the simulated radio, and
+  against a hostile one that replays frames at the last moment, with as few as two sequence numbers
+  and a `max_delay` from 1 ms to an hour.
 - That timeouts follow round trips, ignore resent frames and back off in silence, and that few
   resends are needless.
-- That damaged frames and those of other links are refused, and that the resend queue stays under
-  twice the window.
-- The simulated radio itself.
+- That damaged frames and those of other links fail the checksum.
+- That no frame is longer than `payload_size` plus `frame_overhead`, and that the resend queue stays
+  under twice the window.
+- The counts, and the simulated radio itself.
 
 Invalid settings, or a `now` that goes backward, are the caller's mistake. They're checked at run
 time, and panic.
