@@ -10,6 +10,9 @@ pub type Delay = Duration where it >= 0s
 // Every frame that's transmitted from `start` up to `end` is lost.
 pub data Outage { start: Duration, end: Duration }
 
+// Every frame that's transmitted from `start` on takes this much more latency and jitter.
+pub data Slowdown { start: Duration, latency: Delay = 0s, jitter: Delay = 0s }
+
 // The defaults are a perfect radio.
 pub data Faults {
   loss: Chance = 0.0,
@@ -32,10 +35,13 @@ pub data Faults {
   byte_time: Delay = 0s,
 
   outages: List<Outage> = [],
+  slowdown: Slowdown = Slowdown { start: 0s },
 }
 
 // The least max_delay that a link over this radio can have.
-pub fn Faults.longest_delay(self) -> Duration { @latency + @jitter + @straggler_delay }
+pub fn Faults.longest_delay(self) -> Duration {
+  @latency + @jitter + @straggler_delay + @slowdown.latency + @slowdown.jitter
+}
 
 pub data RadioCounts { transmitted: Int = 0, lost: Int = 0, damaged: Int = 0, duplicated: Int = 0 }
 
@@ -80,7 +86,13 @@ pub fn Radio.transmit(edit self, frame: [u8], now: Duration) {
 }
 
 fn Radio.launch(edit self, take bytes: List<u8>, now: Duration) {
-  var delay = @faults.latency + up_to(@faults.jitter, edit @rng)
+  var delay = @faults.latency, jitter = @faults.jitter
+  if now >= @faults.slowdown.start {
+    delay += @faults.slowdown.latency
+    jitter += @faults.slowdown.jitter
+  }
+
+  delay += up_to(jitter, edit @rng)
   if @rng.chance(@faults.straggling) { delay += up_to(@faults.straggler_delay, edit @rng) }
   @turns += 1
   @in_air.push(Arrival { at: now + delay, turn: @turns, bytes }, is_sooner)

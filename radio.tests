@@ -64,6 +64,18 @@ test "an outage loses what's transmitted during it" {
   expect heard_over(faults, 1, 7).map(heard => heard.number()) == [0, 1, 5, 6]
 }
 
+test "a slowdown delays and reorders what's transmitted from its start on" (seed: Int) {
+  slowdown = Slowdown { start: 100ms, latency: 30ms, jitter: 50ms }
+  faults = Faults { latency: 10ms, slowdown }
+  heard = heard_over(faults, seed, 200)
+  expect heard.size == 200 and faults.longest_delay() == 90ms
+  expect not heard.map(frame => frame.number()).is_sorted()
+  for frame in heard {
+    delay = frame.at - frame.number() * 1ms
+    expect if frame.number() < 100 { delay == 10ms } else { 40ms <= delay <= 90ms }
+  }
+}
+
 test "a frame keeps the radio busy" {
   var radio = Radio(Faults { byte_time: 8us }, 1)
   radio.transmit("wheat", 1s)
