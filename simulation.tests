@@ -1,5 +1,5 @@
 import random
-import ./radio { Outage }
+import ./radio { Outage, Slowdown }
 
 const field = Settings { link_id: 1, max_delay: 1s, window: 64, payload_size: 32 }
 const poor = Faults { loss: 0.1, damage: 0.02, duplication: 0.05, latency: 20ms, jitter: 10ms }
@@ -51,6 +51,29 @@ test "heavy reordering isn't taken for loss" {
   radio = Faults { latency: 5ms, jitter: 200ms }
   var link = Simulation(Settings { ..field, window: each(16, 256) }, radio, radio, 1)
   link.carry([300_000])
+  expect link.sender.counts.resends * 100 < link.sender.counts.pieces
+}
+
+test "a radio that gets a little slower doesn't have every later frame sent twice" {
+  radio = Faults { latency: 20ms, jitter: 5ms, slowdown: Slowdown { start: 1s, latency: 15ms } }
+  var link = Simulation(Settings { ..field, window: 256 }, radio, radio, 1)
+  link.carry([500_000])
+  expect link.sender.counts.resends * 100 < link.sender.counts.pieces
+  expect link.sender.timeout() > 80ms
+}
+
+test "a first round trip that outlasts first_timeout costs one resend, and not the window" {
+  radio = Faults { latency: 1250ms }
+  var link = Simulation(Settings { ..field, max_delay: 2s }, radio, radio, 1)
+  link.carry([20_000])
+  expect link.sender.counts.resends == 1
+}
+
+test "a first window isn't resent while its answers are still coming in" {
+  radio = Faults { latency: 20ms, jitter: 2s }
+  settings = Settings { ..field, max_delay: 3s, window: 2048, payload_size: 256 }
+  var link = Simulation(settings, radio, radio, 1)
+  link.carry([2048 * 256])
   expect link.sender.counts.resends * 100 < link.sender.counts.pieces
 }
 
