@@ -77,6 +77,43 @@ test "a first window isn't resent while its answers are still coming in" {
   expect link.sender.counts.resends * 100 < link.sender.counts.pieces
 }
 
+type WideWindow = Int where 32 <= it <= 256
+type Millis = Int where 0 <= it <= 2000
+
+// A radio that will slow down, and the window that's used over it.
+data Trip { window: WideWindow, latency_ms: u8, byte_us: u8, is_lossy: Bool, seed: Int }
+
+// Carries 30 windows of frames, over a radio that slows down once a map of 3 has got through.
+fn Trip.slowed(self, latency: Duration, jitter: Duration) -> Simulation {
+  settings = Settings { ..field, max_delay: 3s, window: @window }
+  steady = Faults {
+    loss: if @is_lossy { 0.05 } else { 0.0 },
+    latency: @latency_ms * 1ms,
+    jitter: 5ms,
+    byte_time: @byte_us * 1us,
+  }
+
+  // A rehearsal tells about when that is.
+  window_bytes = @window * settings.payload_size
+  var rehearsal = Simulation(settings, steady, steady, @seed)
+  rehearsal.carry([3 * window_bytes])
+
+  radio = Faults { ..steady, slowdown: Slowdown { start: rehearsal.now, latency, jitter } }
+  var link = Simulation(settings, radio, radio, @seed)
+  link.carry([3 * window_bytes, 27 * window_bytes])
+  link
+}
+
+// What's in flight when the radio changes may be resent before the sender can know.
+test "however much slower a radio gets, the needless resends stop and the timeout catches up" (
+  trip: Trip,
+  slower_ms: Millis,
+) {
+  link = trip.slowed(latency: slower_ms * 1ms, jitter: 0s)
+  expect link.needless_resends() < 2 * trip.window
+  expect link.sender.timeout() >= 2 * (trip.latency_ms * 1ms + slower_ms * 1ms)
+}
+
 type SmallWindow = Int where 1 <= it <= 5
 type SpareNumbers = Int where 0 <= it <= 5
 
