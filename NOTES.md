@@ -23,6 +23,9 @@
 - An empty message is delivered like any other.
 - After a whole timeout of silence the sender resends one frame, not the window, and doubles the
   timeout. The timeout stays that long until a frame that wasn't resent is acknowledged.
+- A frame that a later one has passed is resent once its timeout is up, and it has also waited as
+  long as the latest acknowledged frame did since it was first sent, plus the timeout's margin. That
+  second wait ends `max_timeout` after the frame was first sent.
 - Only an acknowledgment with news keeps a link alive, and time with nothing in flight isn't silence.
 - A dead link transmits nothing until `resume` is called or a late acknowledgment brings news.
 - Ends whose `link_id`, `window`, `payload_size` or `number_count` differ ignore each other, so the

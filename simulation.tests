@@ -62,11 +62,13 @@ test "a radio that gets a little slower doesn't have every later frame sent twic
   expect link.sender.timeout() > 80ms
 }
 
-test "a first round trip that outlasts first_timeout costs one resend, and not the window" {
+test "a first round trip that outlasts first_timeout costs two probes, and not the window" {
   radio = Faults { latency: 1250ms }
   var link = Simulation(Settings { ..field, max_delay: 2s }, radio, radio, 1)
   link.carry([20_000])
-  expect link.sender.counts.resends == 1
+
+  // The timeout has to double twice to pass 2.5s.
+  expect link.sender.counts.resends == 2
 }
 
 test "a first window isn't resent while its answers are still coming in" {

@@ -7,7 +7,14 @@ import ./numbering { Index, count_one, later }
 import ./settings { WindowSize }
 
 // A frame's latest transmission. Several may have the same time, but each has its own turn.
-pub data Transmission { at: Duration, turn: Int, is_resend: Bool }
+pub data Transmission {
+  at: Duration,
+  turn: Int,
+  is_resend: Bool,
+
+  // When the frame's first copy was transmitted.
+  first_at: Duration,
+}
 
 pub type Flight {
   pub readonly window: WindowSize,
@@ -70,7 +77,8 @@ pub fn Flight.longest_waiting(self) -> Transmission? {
   @transmissions[(try @queue.first()) - @oldest]
 }
 
-// Whether something that was transmitted later is known to have arrived.
+// Whether a frame that was transmitted later has been acknowledged. If that was a resend, it may
+// have been an earlier copy that arrived.
 pub fn Flight.is_overtaken(self, transmission: Transmission) -> Bool {
   transmission.turn < @latest_acked_turn
 }
@@ -85,7 +93,7 @@ pub fn Flight.send_new(edit self, now: Duration) -> Index {
 
   frame = @end()
   count_one(edit @turns)
-  @transmissions.push_back(Transmission { at: now, turn: @turns, is_resend: false })
+  @transmissions.push_back(Transmission { at: now, turn: @turns, is_resend: false, first_at: now })
   @queue.push_back(frame)
   frame
 }
@@ -98,7 +106,14 @@ pub fn Flight.resend(edit self, now: Duration) -> Index {
 
   frame = @queue.pop_front() else never
   count_one(edit @turns)
-  @transmissions[frame - @oldest] = Transmission { at: now, turn: @turns, is_resend: true }
+  first_at = @transmissions[frame - @oldest].first_at
+  @transmissions[frame - @oldest] = Transmission {
+    at: now,
+    turn: @turns,
+    is_resend: true,
+    first_at,
+  }
+
   @queue.push_back(frame)
   drop_acked(edit @queue, @oldest, @acked)
   frame

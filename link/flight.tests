@@ -32,8 +32,8 @@ test "only the first acknowledgment of a frame is news" {
 
   expect flight.resend(9s) == 0
   expect flight.hear(4, []) == [
-    Transmission { at: 9s, turn: 5, is_resend: true },
-    Transmission { at: 3s, turn: 4, is_resend: false },
+    Transmission { at: 9s, turn: 5, is_resend: true, first_at: 0s },
+    Transmission { at: 3s, turn: 4, is_resend: false, first_at: 3s },
   ]
 }
 

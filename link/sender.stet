@@ -52,6 +52,10 @@ pub type Sender {
   // When silence last brought a resend.
   probed_at: Duration = 0s,
 
+  // How long the latest news took, from its frame's first transmission. If the frame was resent,
+  // the round trip may have been shorter, so the timer never takes this as a sample.
+  news_took: Duration = 0s,
+
   // These are kept so that they needn't be allocated for each frame.
   news: List<Transmission> = [],
   frame_bytes: List<u8> = [],
@@ -260,14 +264,18 @@ fn Sender.has_new_frame(self) -> Bool { @flight.has_room() and @flight.end() < @
 
 // When the frame that has waited longest is to be resent.
 //
-// If a later one has got through, the radio works and this frame is lost once its timeout is up.
-// Otherwise the radio may be dead or just slow, or only the answers may be lost. So the sender
-// waits for a whole timeout of silence, resends this one frame, and lets the answer show what's
-// missing.
+// If no later one has got through, the radio may be dead or just slow, or only the answers may be
+// lost. So the sender waits for a whole timeout of silence, resends this one frame, and lets the
+// answer show what's missing.
+//
+// Otherwise the radio works, and this frame is lost once its timeout is up, and it has also had as
+// long as the latest news took. The timeout alone may be out of date. If the radio has slowed, each
+// frame's answer would pass for its resend's, and so bring more resends, and none would be
+// measured.
 fn Sender.resend_at(self) -> Duration? {
   transmission = try @flight.longest_waiting()
-  since = if @flight.is_overtaken(transmission) { transmission.at } else { @active_at }
-  since + @timer.timeout
+  if not @flight.is_overtaken(transmission) { return @active_at + @timer.timeout }
+  max(transmission.at + @timer.timeout, transmission.first_at + @timer.timeout_for(@news_took))
 }
 
 fn Sender.has_evidence_of_loss(self) -> Bool {
@@ -323,12 +331,13 @@ pub fn Sender.receive(edit self, bytes: [u8], now: Duration) {
 
   in_flight = @flight.size()
   @flight.acknowledge(count, ack.body, edit @news)
-  if not @news.is_empty() {
+  if @news.max_by(transmission => transmission.turn) is some(latest) {
     @active_at = now
     @waiting_since = now
+    @news_took = now - latest.first_at
+    measure(@news, latest, @probed_at, now, in_flight, edit @timer)
   }
 
-  measure(@news, @probed_at, now, in_flight, edit @timer)
   @outbox.release(@flight.oldest)
   @gate.update(@flight.oldest, now)
 }
@@ -337,6 +346,7 @@ pub fn Sender.receive(edit self, bytes: [u8], now: Duration) {
 // counts, since the latest alone would favor the quick ones when frames are reordered.
 fn measure(
   news: [Transmission],
+  latest: Transmission,
   probed_at: Duration,
   now: Duration,
   in_flight: Size,
@@ -347,7 +357,6 @@ fn measure(
   // There's no telling which copy of a resent frame was answered (Karn's rule). Frames that waited
   // for a resend's answer or through a silence are left out too, as their own answers were likely
   // lost.
-  latest = news.max_by(transmission => transmission.turn) else return
   if latest.is_resend { return }
   for transmission in news {
     if not transmission.is_resend and transmission.at >= probed_at {

@@ -63,6 +63,17 @@ test "silence brings one frame at a time, ever more slowly" {
   expect sender.transmit(17.1s) == "bd"
 }
 
+test "the answer to a resend may be a slow one to the first copy, so the rest get as long" {
+  var sender = sending("abcd")
+  _ = sender.transmit(0s)
+  expect sender.transmit(1s) == "a"
+  sender.hear(1, 0, 2.5s)
+  expect sender.transmit(2.5s) == "" and sender.wake_at() == 2.51s
+
+  sender.hear(2, 0, 2.505s)
+  expect sender.transmit(2.515s - 1us) == "" and sender.transmit(2.515s) == "cd"
+}
+
 test "on a slow radio, timeouts start at the caller's first and back off to the caller's limit" {
   slow = Timing { first_timeout: 20s, max_timeout: 1m, give_up_after: 1h }
   var sender = sending("a", small, slow)

@@ -59,10 +59,19 @@ pub fn Timer.measure(edit self, round_trip: Duration, frames_in_flight: Size) {
     @deviation += (error.abs() - @deviation) / F64(max(frames_in_flight, 4))
   }
 
+  @timeout = @with_margin(@mean)
+}
+
+// What the timeout would be if the mean round trip were this one.
+pub fn Timer.timeout_for(self, round_trip: Duration) -> Duration {
+  @with_margin(round_trip.float_seconds())
+}
+
+fn Timer.with_margin(self, seconds: F64) -> Duration {
   longest = @timing.max_timeout
   margin = max(4.0 * @deviation, @timing.min_margin.float_seconds())
-  wanted = Duration.from_float_seconds(@mean + margin) else longest
-  @timeout = wanted.clamp(@timing.min_margin, longest)
+  wanted = Duration.from_float_seconds(seconds + margin) else longest
+  wanted.clamp(@timing.min_margin, longest)
 }
 
 // Doubles the timeout. It stays that long until a round trip is measured, since the radio may have
