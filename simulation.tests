@@ -79,6 +79,14 @@ test "a first window isn't resent while its answers are still coming in" {
   expect link.sender.counts.resends * 100 < link.sender.counts.pieces
 }
 
+test "a quick radio that turns uneven has its timeout raised within a few windows" {
+  radio = Faults { latency: 20ms, jitter: 5ms, slowdown: Slowdown { start: 150ms, jitter: 2s } }
+  settings = Settings { ..field, max_delay: 3s, window: 512, payload_size: 64 }
+  var link = Simulation(settings, radio, radio, 1)
+  link.carry([30 * 512 * 64])
+  expect link.sender.counts.resends < 6 * 512 and link.sender.timeout() > 2s
+}
+
 type WideWindow = Int where 32 <= it <= 256
 type Millis = Int where 0 <= it <= 2000
 
