@@ -124,6 +124,17 @@ test "however much slower a radio gets, the needless resends stop and the timeou
   expect link.sender.timeout() >= 2 * (trip.latency_ms * 1ms + slower_ms * 1ms)
 }
 
+// This takes a few windows. A frame that's far behind the others looks lost, so it's resent, and
+// then it can't be measured.
+test "however uneven a radio gets, the needless resends stop and the timeout catches up" (
+  trip: Trip,
+  jitter_ms: Millis,
+) {
+  link = trip.slowed(latency: 0s, jitter: jitter_ms * 1ms)
+  expect link.needless_resends() < 10 * trip.window
+  expect link.sender.timeout() >= 2 * (trip.latency_ms * 1ms) + jitter_ms * 1ms
+}
+
 type SmallWindow = Int where 1 <= it <= 5
 type SpareNumbers = Int where 0 <= it <= 5
 
