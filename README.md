@@ -79,7 +79,7 @@ fn main() {
 ```
 
 With a tenth of all frames lost each way, 80 MB takes about 0.1 s to simulate, and there's about one
-needless resend for every 200 frames (test/full_size.stet). A small window has more of them, since
+needless resend for every 500 frames (test/full_size.stet). A small window has more of them, since
 a lost acknowledgment is less often followed by another.
 
 ## What's proved

@@ -357,9 +357,10 @@ fn measure(
   // There's no telling which copy of a resent frame was answered (Karn's rule). Frames that waited
   // for a resend's answer or through a silence are left out too, as their own answers were likely
   // lost.
-  if latest.is_resend { return }
   for transmission in news {
-    if not transmission.is_resend and transmission.at >= probed_at {
+    if transmission.is_resend or latest.is_resend or transmission.at < probed_at {
+      timer.skip()
+    } else {
       timer.measure(now - transmission.at, in_flight)
     }
   }

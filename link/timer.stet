@@ -27,6 +27,9 @@ pub type Timer {
   pub readonly timeout: Duration,
   pub readonly samples: Int = 0,
 
+  // How many frames have been acknowledged without being measured, since the latest sample.
+  skipped: Int = 0,
+
   // Running averages of the round trips, and of how far each was from the mean, in seconds.
   mean: F64 = 0.0,
   deviation: F64 = 0.0,
@@ -44,6 +47,9 @@ pub fn Timer.new(timing: Timing) -> Timer {
 // TCP's weights assume one sample for each round trip. Here every frame in flight may give one, and
 // those of a burst come in rising order, so with those weights the deviation would all but vanish
 // just when frames are being reordered. So the averages span at least the frames in flight.
+//
+// A sample also stands for the frames that were skipped before it. When the timeout is far too
+// short, nearly all frames are resent, and it has to catch up from the few that aren't.
 pub fn Timer.measure(edit self, round_trip: Duration, frames_in_flight: Size) {
   claim @timing == old @timing and @samples == old @samples + 1
   claim @timeout >= @timing.min_margin
@@ -55,11 +61,20 @@ pub fn Timer.measure(edit self, round_trip: Duration, frames_in_flight: Size) {
     @deviation = sample / 2.0
   } else {
     error = sample - @mean
-    @mean += error / F64(min(@samples, max(frames_in_flight, 8)))
-    @deviation += (error.abs() - @deviation) / F64(max(frames_in_flight, 4))
+    span = F64(frames_in_flight) / (F64(@skipped) + 1.0)
+    @mean += error / min(F64(@samples), max(span, 8.0))
+    @deviation += (error.abs() - @deviation) / max(span, 4.0)
   }
 
+  @skipped = 0
   @timeout = @with_margin(@mean)
+}
+
+// Counts a frame that was acknowledged, but whose round trip isn't known.
+pub fn Timer.skip(edit self) {
+  claim identical(self, Timer { ..old self, skipped: @skipped })
+
+  count_one(edit @skipped)
 }
 
 // What the timeout would be if the mean round trip were this one.

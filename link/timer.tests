@@ -28,6 +28,18 @@ test "the timeout stays above a burst's slowest round trip, though they come in 
   expect timer.timeout < 500ms
 }
 
+test "the timeout catches up within a window of answers, however few of them are measured" {
+  var timer = Timer(Timing {})
+  for _ in 0..4096 { timer.measure(50ms, 256) }
+
+  stride = each(1, 16, 256)
+  for frame in 1..=256 {
+    if frame % stride == 0 { timer.measure(1s, 256) } else { timer.skip() }
+  }
+
+  expect timer.timeout > 1s
+}
+
 test "backing off doubles the timeout up to its limit, until a round trip is measured" {
   var timer = Timer(Timing {})
   for expected in [2s, 4s, 5s, 5s] {
