@@ -5,6 +5,15 @@
   computer's time. The simulated time depends on the radio's speed and delay.
 - SPEC.md doesn't say what happens when an end restarts. Nothing is saved, so both ends then have
   to start a new link, and a map that was unconfirmed on the old link may already be at the office.
+  Nothing notices if the old `link_id` is kept. A restarted sender can then call a map confirmed that
+  the office never got, and a restarted receiver can return the tail of a map as a whole one. Should
+  the link agree on a new id by itself? That takes a handshake, and a new kind of frame.
+- Should `max_timeout` default to at least twice `max_delay`? It's 5s whatever the radio, and with a
+  6s round trip every frame is sent twice. A longer one is slower to notice that an outage has ended.
+- Should a frame that's far later than the others be waited for? It's taken for lost and resent, so
+  if a tenth of frames straggle, about a tenth are resent for nothing. Waiting would stall the window.
+- Should a new frame go before the resend that silence brings? The resend goes first. So if the radio
+  is busy for longer than a timeout after each frame, each lost acknowledgment costs a needless resend.
 
 ## Rules that must always hold
 1. The office gets my maps intact and in the order that I sent them, and never gets one twice.
@@ -22,7 +31,7 @@
 ## Other rules
 - An empty message is delivered like any other.
 - After a whole timeout of silence the sender resends one frame, not the window, and doubles the
-  timeout. The timeout stays that long until a frame that wasn't resent is acknowledged.
+  timeout. It stays that long until a later frame is acknowledged without being resent.
 - A frame that a later one has passed is resent once its timeout is up, and it has also waited as
   long as the latest acknowledged frame did since it was first sent, plus the timeout's margin. That
   second wait ends `max_timeout` after the frame was first sent.

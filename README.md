@@ -53,7 +53,11 @@ fn main() {
 - **Read the clock for each call.** The sender waits out `max_delay` from the `now` that it's given,
   so a `now` that's stale shortens that wait.
 - **An unconfirmed map may have arrived,** if only its acknowledgments were lost. After `RadioDead`,
-  call `resume` and don't send it again. If an end restarts, both need a new `link_id`.
+  call `resume` and don't send it again.
+- **If an end restarts, both need a new `link_id`.** With the old one, maps can be lost or cut short,
+  and still be confirmed.
+- **Save the maps that `receive` returns before the receiver's next `next_frame`,** which confirms them.
+- **If a round trip can take over 5 s, raise `max_timeout`,** or every frame may be sent twice.
 - **Memory.** The receiver holds at most a window of frames, and the message that it's joining. The
   sender's frames are slices of the messages that you've queued.
 - **The checksum stops noise,** but not someone who forges frames.
@@ -94,7 +98,7 @@ frame, and add noise.
 - **No frame is refused.** The receiver keeps each piece that it hears, and its next answer names all
   that it has. Once it has every piece, it has returned every message, and hearing that answer
   confirms them all. Unless the link is dead, `next_frame` returns a frame whenever a new one has
-  room in the window and a number that's safe to use.
+  room in the window and the sender has freed a number for it. That it frees them is only tested.
 - **A dead radio.** `next_frame` fails exactly when frames are in flight and your whole
   `give_up_after` has passed since the latest of these: the first of them was sent, one was newly
   acknowledged, or you called `resume`. It lists just the unconfirmed messages, and `wake_at` is no
@@ -109,9 +113,11 @@ That proof stops at these assumptions:
 These are proved whatever the radio does, even if it forges frames:
 - **No crash.** Neither end's `receive` or `next_frame` panics or hangs, short of running out of
   memory or a counter passing 2^56.
-- **The window.** No more than a window of frames is in flight, or held by the receiver.
-- **Timeouts** stay above zero and within `max_timeout`. The first is `first_timeout`, a measured one
-  is at least `min_margin`, and backing off doubles one up to the limit.
+- **The window.** No more than a window of frames is in flight, or held early by the receiver. The
+  message that it's joining has no limit.
+- **The value of `timeout()`** stays above zero and within `max_timeout`. The first is
+  `first_timeout`, a measured one is at least `min_margin`, and backing off doubles one up to the
+  limit. When a frame is resent is only tested.
 
 A `next_frame` lends its buffer, and Stet allows no claims on such a function. So its claims are on
 the methods that it calls, and on its callers in link/whole.stet.
@@ -122,7 +128,8 @@ the methods that it calls, and on its callers in link/whole.stet.
   against a hostile one that replays frames at the last moment, with as few as two sequence numbers
   and a `max_delay` from 1 ms to an hour.
 - That timeouts follow round trips, ignore resent frames and back off in silence, and that few
-  resends are needless.
+  resends are needless. A radio that suddenly gets slower costs up to about a window of them, and
+  one that gets much more uneven costs a few windows.
 - That damaged frames and those of other links fail the checksum.
 - That no frame is longer than `payload_size` plus `frame_overhead`, and that the resend queue stays
   under twice the window.
