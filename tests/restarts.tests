@@ -107,3 +107,79 @@ test "a restarted receiver doesn't return a map a second time" {
   expect farm.run() fails RadioDead { unconfirmed: [0] }
   expect farm.office == ["monday"]
 }
+
+type Pause = short | delay_limit | long
+type Few = Int where 0 <= it <= 3
+
+type Step =
+  | send(Few)
+  | restart_sender
+  | restart_receiver
+  | transmit
+  | hand_across(Few)
+  | hear(u8)
+  | hear_all
+  | wait(Pause)
+
+// A farm, and what was sent on it. A map is its position in `harvested` and some padding.
+type Season {
+  farm: Farm,
+  harvested: List<Text> = [],
+
+  // How many of those were given to earlier starts of the sender.
+  earlier: Size = 0,
+}
+
+fn Season.send(edit self, padding: Size) {
+  map = "<{@harvested.size}{"-".repeat(padding)}>"
+  @farm.send(map)
+  @harvested.push(map)
+}
+
+fn Season.take_step(edit self, step: Step) {
+  match step {
+    :send(padding) => @send(padding)
+    :restart_sender => {
+      @farm.restart_sender()
+      @earlier = @harvested.size
+      @send(0)
+    }
+    :restart_receiver => @farm.restart_receiver()
+    :transmit => @farm.transmit()
+    :hand_across(more) => for _ in 0..=more { @farm.hand_across() }
+    :hear(pick) => if not @farm.air.is_empty() { @farm.hear(Int(pick) % @farm.air.size) }
+    :hear_all => @farm.hear_from(0)
+    :wait(:short) => @farm.wait(1s)
+    :wait(:delay_limit) => @farm.wait(usual.max_delay)
+    :wait(:long) => @farm.wait(3m)
+  }
+}
+
+fn Season.expect_no_harm(self) {
+  // The office has only whole maps that were sent, in order, and none twice.
+  expect @farm.office == @harvested.filter(map => @farm.office.has(map))
+
+  confirmed = @harvested[@earlier..@earlier + @farm.sender.confirmed()]
+  expect confirmed.all(map => @farm.office.has(map))
+}
+
+test "whichever end restarts, and whenever, no map is spoiled, repeated or wrongly confirmed" (
+  window: Few,
+  spare_numbers: Few,
+  steps: List<Step>,
+) {
+  number_count = 2 * (window + 1) + spare_numbers
+  settings = Settings { ..usual, window: window + 1, payload_size: 3, number_count }
+  var season = Season { farm: Farm(settings) }
+  season.send(3)
+  for step in steps {
+    season.take_step(step) catch _ { season.farm.sender.resume(season.farm.now) }
+    season.expect_no_harm()
+  }
+
+  // In the end, each map of the last start is either confirmed or reported.
+  var reported = 0
+  season.farm.run() catch dead { reported = dead.unconfirmed.size }
+  season.expect_no_harm()
+  expect season.earlier + season.farm.sender.confirmed() + reported == season.harvested.size
+}
