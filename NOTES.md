@@ -3,11 +3,6 @@
 ## Open questions
 - SPEC.md says that tens of megabytes cross "in seconds". This is read as seconds of the
   computer's time. The simulated time depends on the radio's speed and delay.
-- SPEC.md doesn't say what happens when an end restarts. Nothing is saved, so both ends then have
-  to start a new link, and a map that was unconfirmed on the old link may already be at the office.
-  Nothing notices if the old `link_id` is kept. A restarted sender can then call a map confirmed that
-  the office never got, and a restarted receiver can return the tail of a map as a whole one. Should
-  the link agree on a new id by itself? That takes a handshake, and a new kind of frame.
 - Should `max_timeout` default to at least twice `max_delay`? It's 5s whatever the radio, and with a
   6s round trip every frame is sent twice. A longer one is slower to notice that an outage has ended.
 - Should a frame that's far later than the others be waited for? It's taken for lost and resent, so
@@ -21,15 +16,22 @@
    to its delay limit.
 3. The sender keeps every frame until it's acknowledged, and only calls a map confirmed once the
    office has it.
-4. If the radio stays dead, I'm told exactly which maps are unconfirmed. If it works, they all
-   get through.
+4. If the radio stays dead, even from the very start, I'm told on time exactly which maps are
+   unconfirmed. If it works and neither end restarts, they all get through.
 5. Neither end holds more than a window of frames.
 6. The radio isn't filled with needless resends: timeouts follow measured round trips, ignore
    resent frames, and back off during silence.
 7. Nothing that comes out of the radio crashes either end.
+8. Whichever end restarts, whenever and however often, with old frames still in the air, the office
+   gets only whole maps that were sent, and none twice. No map is confirmed unless a receiver
+   returned it.
 
 ## Other rules
 - An empty message is delivered like any other.
+- The sender says hello once it has a message, and sends no piece until that's answered. A hello is
+  resent, counted as a resend and given up on as a piece is, but its round trip isn't measured.
+- A receiver keeps to the first start whose hello it hears, even if that's an old hello from a start
+  that has ended. A sender keeps to the first that answers. Other starts' frames count as rejected.
 - After a whole timeout of silence the sender resends one frame, not the window, and doubles the
   timeout. It stays that long until a later frame is acknowledged without being resent.
 - A frame that a later one has passed is resent once its timeout is up, and it has also waited as
@@ -39,5 +41,5 @@
 - A dead link transmits nothing until `resume` is called or a late acknowledgment brings news.
 - Ends whose `link_id`, `window`, `payload_size` or `number_count` differ ignore each other, so the
   sender reports a dead radio.
-- No frame is longer than `payload_size` plus 7 bytes. So that an acknowledgment fits, the window
+- No frame is longer than `payload_size` plus 15 bytes. So that an acknowledgment fits, the window
   can be at most 8 times `payload_size`.

@@ -15,10 +15,14 @@ where a real program would transmit them.
 import tasks
 import farm/radiolink { Receiver, Sender, Settings }
 
+// Each end needs a number that's new each time it starts, so don't use a constant.
+fn new_start_number() -> u32 { u32(Random.below(1 << 32)) }
+
 fn main() {
   // Give each new link a new id. max_delay is the longest that your radio can hold a frame.
   settings = Settings { link_id: 1, max_delay: 2s }
-  var harvester = Sender(settings), office = Receiver(settings)
+  var harvester = Sender(settings, new_start_number())
+  var office = Receiver(settings, new_start_number())
   harvester.send(copy "north field: 8.4 t/ha".bytes)
 
   start = Clock.monotonic()
@@ -38,6 +42,7 @@ fn main() {
 
 | Call | What it does |
 |-|-|
+| `Sender(settings, start)`, `Receiver(settings, start)` | Start an end. The other end's caller needn't know its start number. |
 | `sender.send(message)` | Queues a message of any size, and returns its id. Ids count from 0. |
 | `sender.next_frame(now)` | Returns a frame to transmit, if one is due. Call it whenever the radio is free. |
 | `sender.receive(bytes, now)` | Takes in what the radio heard. |
@@ -54,8 +59,12 @@ fn main() {
   so a `now` that's stale shortens that wait.
 - **An unconfirmed map may have arrived,** if only its acknowledgments were lost. After `RadioDead`,
   call `resume` and don't send it again.
-- **If an end restarts, both need a new `link_id`.** With the old one, maps can be lost or cut short,
-  and still be confirmed.
+- **If an end restarts, both need a new `link_id`.** A link begins with a hello and its answer, which
+  takes one round trip, and from then on each end ignores any other start of the other end. So with
+  the old id, the sender reports `RadioDead`. Nothing needs saving, but a new link can't tell whether
+  a map that was unconfirmed on the old one had arrived.
+- **A start number has to be new.** An end that uses one again passes for its earlier self, and then
+  maps can be lost, cut short or repeated.
 - **Save the maps that `receive` returns before the receiver's next `next_frame`,** which confirms them.
 - **If a round trip can take over 5 s, raise `max_timeout`,** or every frame may be sent twice.
 - **Memory.** The receiver holds at most a window of frames, and the message that it's joining. The

@@ -13,6 +13,7 @@ pub type Settings = settings.Settings
 pub type WindowSize = settings.WindowSize
 pub type PayloadSize = settings.PayloadSize
 pub type NumberCount = settings.NumberCount
+pub type StartNumber = settings.StartNumber
 pub type Timing = timer.Timing
 
 pub type Sender = sender.Sender

@@ -16,7 +16,7 @@ type World {
 
 fn World.new(window: WindowSize, number_count: NumberCount, max_delay: Duration = 1s) -> World {
   settings = Settings { link_id: 1, max_delay, window, payload_size: 2, number_count }
-  World { settings, sender: Sender(settings), receiver: Receiver(settings) }
+  World { settings, sender: Sender(settings, 0), receiver: Receiver(settings, 0) }
 }
 
 // Every byte differs from those near it, so a piece in the wrong place shows.
@@ -155,15 +155,25 @@ test "a radio that turns slow costs a few resends, and then the timeout has caug
   expect world.sender.counts.resends <= 8 and world.sender.timeout() > 600ms
 }
 
-data Forgery { kind: Few, number: u8, body: List<u8> }
+type KindByte = u8 where it <= 4
+data Forgery { kind: KindByte, number: u8, body: List<u8> }
 
 // The checksum keeps out noise but not an attacker, who can spoil messages. It can't crash an end.
 test "frames with a good checksum and any contents don't crash either end" (forged: List<Forgery>) {
   var world = World(12, 32)
   world.send(60)
+  starts = List.filled(8, u8(0))
+  if each(true, false) {
+    // The hello and its answer cross first.
+    for at in 0..2 {
+      world.transmit()
+      world.hear(at)
+    }
+  }
+
   for forgery in forged {
     world.transmit()
-    var bytes: List<u8> = concat([[u8(forgery.kind), forgery.number % 40, 0], forgery.body])
+    var bytes: List<u8> = concat([[forgery.kind, forgery.number % 40, 0], starts, forgery.body])
     bytes.put_le32(crc.crc32c(u32(frame.link_key(world.settings)), bytes))
     world.sender.receive(bytes, world.now)
     _ = world.receiver.receive(bytes)

@@ -24,9 +24,10 @@ pub fn Simulation.new(
 ) -> Simulation {
   require max(uplink.longest_delay(), downlink.longest_delay()) <= settings.max_delay
 
+  // These radios have carried no frames of earlier starts, so any start numbers are new.
   Simulation {
-    sender: Sender(settings, timing),
-    receiver: Receiver(settings),
+    sender: Sender(settings, 0, timing),
+    receiver: Receiver(settings, 0),
     uplink: Radio(uplink, 2 * i128(seed)),
     downlink: Radio(downlink, 2 * i128(seed) + 1),
   }
@@ -82,5 +83,8 @@ fn Simulation.step(edit self, now: Duration, deliver: fn(take List<u8>)) fails R
 // has returned. Before that, it also counts the new frames that are still in the air.
 pub fn Simulation.needless_resends(self) -> Int {
   counts = @uplink.counts
-  counts.transmitted - counts.lost - counts.damaged - @receiver.counts.pieces
+  got_through = counts.transmitted - counts.lost - counts.damaged
+
+  // The first to get through is a hello, and just that one is needed.
+  if got_through == 0 { 0 } else { got_through - 1 - @receiver.counts.pieces }
 }

@@ -256,8 +256,10 @@ test "running up to a time includes what arrives just then" {
   clear = Faults { latency: 20ms }
   var link = Simulation(field, clear, clear, 1), arrived = 0
   _ = link.send_maps([1])
-  link.run_until(20ms - 1us, _ => { arrived += 1 })
+
+  // The hello and its answer take 40ms.
+  link.run_until(60ms - 1us, _ => { arrived += 1 })
   expect arrived == 0
-  link.run_until(20ms, _ => { arrived += 1 })
+  link.run_until(60ms, _ => { arrived += 1 })
   expect arrived == 1
 }

@@ -1,8 +1,10 @@
 // The layout of a frame on the radio:
 //
-//   1 byte    its kind: 0 for a piece of a message, 1 for a message's last piece, and 2 for an
-//             acknowledgment
+//   1 byte    its kind: 0 for a piece of a message, 1 for a message's last piece, 2 for an
+//             acknowledgment, and 3 for a hello, which only asks for an acknowledgment
 //   2 bytes   a piece's sequence number, or the next number that the receiver needs
+//   4 bytes   the sender's start number
+//   4 bytes   the receiver's start number, or 0 in a hello
 //   the rest  a piece's bytes, or an acknowledgment's bitmap
 //   4 bytes   the CRC-32C of the link's key and then all of the above
 //
@@ -11,17 +13,20 @@
 must not panic
 
 import crc
-import ./settings { Settings }
+import ./settings { Settings, StartNumber }
 
-const header_size = 3
+const header_size = 11
 const checksum_size = 4
 
 // How many bytes a frame has besides its body.
 pub const overhead = header_size + checksum_size
 
-pub type Kind = piece | last_piece | ack
+pub type Kind = piece | last_piece | ack | hello
 
-pub data Frame { kind: Kind, number: u16, body: [u8] }
+// Which start of each end a frame passes between.
+pub data Starts { sender: StartNumber, receiver: StartNumber }
+
+pub data Frame { kind: Kind, number: u16, starts: Starts, body: [u8] }
 
 // The checksum of the settings on which both ends have to agree.
 pub type LinkKey = distinct u32
@@ -46,6 +51,8 @@ pub fn encode(frame: Frame, key: LinkKey, edit out: List<u8>) {
   out.clear()
   out.push(u8(Int(frame.kind)))
   out.put_le16(frame.number)
+  out.put_le32(frame.starts.sender)
+  out.put_le32(frame.starts.receiver)
   out.extend(frame.body)
   out.put_le32(crc.crc32c(u32(key), out))
 }
@@ -59,7 +66,8 @@ pub fn decode(bytes: [u8], key: LinkKey) -> Frame? {
   end = bytes.size - checksum_size
   if bytes.load_le32(end) != crc.crc32c(u32(key), bytes[..end]) { return none }
   kind = try Kind.all.get(bytes[0])
-  Frame { kind, number: bytes.load_le16(1), body: bytes[header_size..end] }
+  starts = Starts { sender: bytes.load_le32(3), receiver: bytes.load_le32(7) }
+  Frame { kind, number: bytes.load_le16(1), starts, body: bytes[header_size..end] }
 }
 
 // Whatever is encoded is decoded as the same frame.

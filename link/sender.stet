@@ -3,19 +3,21 @@
 must only panic explicitly
 
 import ./flight { Flight, Transmission }
-import ./frame { Frame, LinkKey }
+import ./frame { Frame, LinkKey, Starts }
 import ./numbering { Index, ReuseGate, count_one, distance, is_ack_clear, later, number_of }
 import ./outbox { MessageId, Outbox }
-import ./settings { Settings }
+import ./settings { Settings, StartNumber }
 import ./timer { Timer, Timing }
-import ./wire { is_ack, is_noise, is_piece, names, names_only_before }
+import ./wire { is_ack, is_between, is_hello, is_noise, is_piece, names, names_only_before }
 
 pub data SenderCounts {
-  // Frames that were transmitted for the first time.
+  // Pieces that were transmitted for the first time.
   pieces: Int = 0,
+
+  // Pieces and hellos that were transmitted again.
   resends: Int = 0,
 
-  // Frames that were damaged, or weren't from this link's receiver.
+  // Frames that were damaged, or weren't from the start of the receiver that it works with.
   rejected: Int = 0,
 }
 
@@ -29,11 +31,21 @@ RadioDead is Shown {
   }
 }
 
+type Outgoing = hello | piece(Index)
+
 // Each `now` is the time since any fixed start, on a clock that never goes back or jumps ahead.
 // Read it anew for each call, since a stale one shortens the wait for old frames to die out.
 pub type Sender {
   internal readonly settings: Settings,
   key: LinkKey,
+  internal readonly start: StartNumber,
+
+  // The one start of the receiver that it works with, which is the first to answer its hello. Every
+  // piece names it, so that no other start can return the same message, or part of one.
+  internal readonly partner: StartNumber? = none,
+
+  // Whether it has sent a hello, and is waiting for the answer.
+  is_calling: Bool = false,
   internal readonly outbox: Outbox,
   internal readonly flight: Flight,
   internal readonly gate: ReuseGate,
@@ -60,7 +72,7 @@ pub type Sender {
   news: List<Transmission> = [],
   frame_bytes: List<u8> = [],
 
-  // The frame that was last written to frame_bytes.
+  // The piece that was last written to frame_bytes.
   internal readonly written: ProofOnly<Index> = proof_only(0),
 }
   // The bytes of every frame that isn't confirmed are still here.
@@ -72,21 +84,28 @@ pub type Sender {
   claim @gate.batch_end <= @flight.oldest
   claim @flight.oldest + @flight.size() <= @gate.expired + @gate.reach
 
+  // No piece is sent until a hello has been answered, and no hello after that.
+  claim if @partner is none { @flight.sent() == 0 } else { not @is_calling }
+
   // Its parts go by the caller's settings.
   claim @key == frame.link_key(@settings) and @outbox.payload_size == @settings.payload_size
   claim @flight.window == @settings.window
   claim @gate.reach == @settings.number_count - @settings.window
   claim @gate.max_delay == @settings.max_delay
   claim every method except [next_frame] {
-    @settings == old @settings and @timer.timing == old @timer.timing
+    @settings == old @settings and @timer.timing == old @timer.timing and @start == old @start
   }
 
-pub fn Sender.new(settings: Settings, timing: Timing = Timing {}) -> Sender {
-  claim result.settings == settings and result.timer.timing == timing
+  // It never changes partners.
+  claim every method except [next_frame] { old @partner is none or @partner == old @partner }
+
+pub fn Sender.new(settings: Settings, start: StartNumber, timing: Timing = Timing {}) -> Sender {
+  claim result.settings == settings and result.start == start and result.timer.timing == timing
 
   Sender {
     settings,
     key: frame.link_key(settings),
+    start,
     outbox: Outbox(settings.payload_size),
     flight: Flight(settings.window),
     gate: ReuseGate(settings),
@@ -138,16 +157,30 @@ pub fn Sender.timeout(self) -> Duration { @timer.timeout }
 pub fn Sender.next_frame(edit self, now: Duration) -> edit [u8]? fails RadioDead {
   require now >= @now
 
-  index = try @choose_frame(now)
-  @write_frame(index)
+  match try @choose_frame(now) {
+    :hello => @write_hello()
+    :piece(index) => @write_piece(index)
+  }
+
   @frame_bytes[..]
 }
 
-fn Sender.write_frame(edit self, index: Index) {
+fn Sender.write_hello(edit self) {
+  claim never panics
+  claim terminates
+  claim is_hello(@frame_bytes, @settings, @start)
+  claim identical(self, Sender { ..old self, frame_bytes: @frame_bytes })
+
+  starts = Starts { sender: @start, receiver: 0 }
+  frame.encode(Frame { kind: :hello, number: 0, starts, body: [] }, @key, edit @frame_bytes)
+}
+
+fn Sender.write_piece(edit self, index: Index) {
   proved require @flight.is_waiting(index)
   claim never panics
   claim terminates
   claim is_piece(@frame_bytes, @settings, @outbox.stream, index) and @written == index
+  claim is_between(@frame_bytes, @settings, @start, @partner)
   claim identical(self, Sender { ..old self, frame_bytes: @frame_bytes, written: @written })
 
   @written = proof_only(index)
@@ -155,6 +188,7 @@ fn Sender.write_frame(edit self, index: Index) {
   piece = Frame {
     kind: if message.is_last(index) { :last_piece } else { :piece },
     number: number_of(index, @settings.number_count),
+    starts: Starts { sender: @start, receiver: @partner else never },
     body: message.piece(index),
   }
 
@@ -162,25 +196,27 @@ fn Sender.write_frame(edit self, index: Index) {
 }
 
 // Picks the frame that's due, and records that it's transmitted. A resend comes before a new frame.
-fn Sender.choose_frame(edit self, now: Duration) -> Index? fails RadioDead {
+fn Sender.choose_frame(edit self, now: Duration) -> Outgoing? fails RadioDead {
   claim fails == (old self).is_dead_at(now)
   claim if fails RadioDead(dead) { @lists_unconfirmed(dead.unconfirmed) }
   claim if fails { identical(self, Sender { ..old self, now }) }
 
   // The wait for news starts with the first frame in flight. No other frame starts it again.
   claim @waiting_since
-    == if (old @flight).size() == 0 and @flight.size() > 0 { now } else { old @waiting_since }
+    == if not (old self).awaits_answer() and @awaits_answer() { now } else { old @waiting_since }
 
-  claim if succeeds and result is some(index) { @flight.is_waiting(index) }
-  claim if succeeds and (old self).may_send_new() { result is not none }
-  claim identical(@outbox, old @outbox) and @now == now
+  claim if succeeds and result is some(:piece(index)) { @flight.is_waiting(index) }
+  claim if succeeds and (old self).may_send_new() { result is some(:piece(_)) }
+  claim if (old self).has_to_call() { succeeds and result is some(:hello) }
+  claim identical(@outbox, old @outbox) and @now == now and @partner == old @partner
   claim @gate.protects_all_of(old @gate, now)
 
   // Nothing is confirmed, and the frame that's picked is the only one that may be new.
   claim @flight.oldest == old @flight.oldest and @flight.size() >= (old @flight).size()
   claim if succeeds {
     every index: Index {
-      @flight.is_waiting(index) == ((old @flight).is_waiting(index) or result == index)
+      @flight.is_waiting(index)
+        == ((old @flight).is_waiting(index) or result == Outgoing.piece(index))
     }
   }
 
@@ -202,14 +238,22 @@ fn Sender.choose_frame(edit self, now: Duration) -> Index? fails RadioDead {
 
     @active_at = now
     count_one(edit @counts.resends)
-    return @flight.resend(now)
+    if @is_calling { return :hello }
+    return :piece(@flight.resend(now))
   }
 
-  if not @has_new_frame() or not @gate.allows(@flight.end()) { return none }
+  if @has_to_call() {
+    @is_calling = true
+    @waiting_since = now
+    @active_at = now
+    return :hello
+  }
+
+  if not @has_new_piece() or not @gate.allows(@flight.end()) { return none }
   if @flight.size() == 0 { @waiting_since = now }
   @active_at = now
   count_one(edit @counts.pieces)
-  @flight.send_new(now)
+  :piece(@flight.send_new(now))
 }
 
 // Gives a dead radio another give_up_after to come back. The link carries on where it was, so no
@@ -241,26 +285,37 @@ fn earlier(a: Duration?, b: Duration?) -> Duration? {
 
 // Whether frames have waited for the whole of the caller's give_up_after, with no news.
 pub spec fn Sender.is_dead_at(self, now: Duration) -> Bool {
-  @flight.size() > 0 and now >= @waiting_since + @timer.timing.give_up_after
+  (@is_calling or @flight.size() > 0) and now >= @waiting_since + @timer.timing.give_up_after
 }
 
+internal fn Sender.awaits_answer(self) -> Bool { @is_calling or @flight.size() > 0 }
+
 fn Sender.give_up_at(self) -> Duration? {
-  if @flight.size() == 0 { none } else { @waiting_since + @timer.timing.give_up_after }
+  if @awaits_answer() { @waiting_since + @timer.timing.give_up_after } else { none }
+}
+
+// Whether the first hello is due.
+fn Sender.has_to_call(self) -> Bool {
+  @partner is none and not @is_calling and not @outbox.messages.is_empty()
 }
 
 fn Sender.new_frame_at(self) -> Duration? {
-  if not @has_new_frame() { return none }
+  if @has_to_call() { return @now }
+  if not @has_new_piece() { return none }
   if @gate.allows(@flight.end()) { @now } else { @gate.opens_at() }
 }
 
-// Whether a frame has yet to be sent, and both the window and the gate have room for it.
+// Whether a piece has yet to be sent to its partner, and both the window and the gate have room.
 pub spec fn Sender.may_send_new(self) -> Bool {
-  @flight.sent() < @outbox.frame_count
+  @partner is not none
+    and @flight.sent() < @outbox.frame_count
     and @flight.size() < @settings.window
     and @flight.sent() < @gate.expired + @settings.number_count - @settings.window
 }
 
-fn Sender.has_new_frame(self) -> Bool { @flight.has_room() and @flight.end() < @outbox.frame_count }
+fn Sender.has_new_piece(self) -> Bool {
+  @partner is not none and @flight.has_room() and @flight.end() < @outbox.frame_count
+}
 
 // When the frame that has waited longest is to be resent.
 //
@@ -273,6 +328,7 @@ fn Sender.has_new_frame(self) -> Bool { @flight.has_room() and @flight.end() < @
 // frame's answer would pass for its resend's, and so bring more resends, and none would be
 // measured.
 fn Sender.resend_at(self) -> Duration? {
+  if @is_calling { return @active_at + @timer.timeout }
   transmission = try @flight.longest_waiting()
   if not @flight.is_overtaken(transmission) { return @active_at + @timer.timeout }
   max(transmission.at + @timer.timeout, transmission.first_at + @timer.timeout_for(@news_took))
@@ -296,6 +352,7 @@ pub fn Sender.receive(edit self, bytes: [u8], now: Duration) {
   // just the frames that it names stop waiting. If it's out of date, the window is left alone.
   claim every needed: Index {
     if is_ack(bytes, @settings, needed)
+        and is_between(bytes, @settings, @start, @partner)
         and is_ack_clear(@settings, old @flight.oldest, @flight.sent(), needed)
         and names_only_before(bytes, @settings, needed, @flight.sent()) {
       if needed < old @flight.oldest {
@@ -315,7 +372,22 @@ pub fn Sender.receive(edit self, bytes: [u8], now: Duration) {
     identical(self, Sender { ..old self, now, counts: @counts })
   }
 
-  // The wait starts again if a frame is newly acknowledged, and not otherwise.
+  // The first acknowledgment that's meant for it gives it its partner, and nothing else does.
+  claim every receiver: StartNumber {
+    if old @partner is none {
+      (@partner == receiver)
+        == (is_between(bytes, @settings, @start, receiver)
+          and any needed: Index { is_ack(bytes, @settings, needed) })
+    }
+  }
+
+  // What's from another start of the receiver, or for another start of its own, is only counted.
+  claim if not is_between(bytes, @settings, @start, @partner) {
+    identical(self, Sender { ..old self, now, counts: @counts })
+  }
+
+  // The wait starts again if a piece is newly acknowledged, and not otherwise.
+  claim @is_calling == (old @is_calling and @partner is none)
   claim @waiting_since
     == if @flight.waits_for_all_of(old @flight) { old @waiting_since } else { now }
 
@@ -324,6 +396,10 @@ pub fn Sender.receive(edit self, bytes: [u8], now: Duration) {
     count_one(edit @counts.rejected)
     return
   }
+
+  // This answers the hello, if nothing has yet. That isn't measured, since a piece may take longer.
+  @partner = ack.starts.receiver
+  @is_calling = false
 
   // One that doesn't fit was passed by a newer one, which said all that it does.
   count = distance(@flight.oldest, ack.number, @settings.number_count)
@@ -370,5 +446,6 @@ fn Sender.read_ack(self, bytes: [u8]) -> Frame? {
   from bytes
 
   ack = try frame.decode(bytes, @key)
-  if ack.kind is :ack and ack.number < @settings.number_count { ack } else { none }
+  is_for_it = @start == ack.starts.sender and (@partner is none or @partner == ack.starts.receiver)
+  if is_for_it and ack.kind is :ack and ack.number < @settings.number_count { ack } else { none }
 }

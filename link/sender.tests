@@ -1,26 +1,72 @@
 const small = Settings { link_id: 1, max_delay: 1s, window: 4, payload_size: 1, number_count: 16 }
+const today = Starts { sender: 5, receiver: 6 }
+
+// A sender that has heard from its receiver, and so needs no hello.
+fn answered(settings: Settings, timing: Timing = Timing {}) -> Sender {
+  var sender = Sender(settings, today.sender, timing)
+  sender.hear(0, 0, 0s)
+  sender
+}
 
 fn sending(message: Str, settings: Settings = small, timing: Timing = Timing {}) -> Sender {
-  var sender = Sender(settings, timing)
+  var sender = answered(settings, timing)
   sender.send(copy message.bytes)
   sender
 }
 
-// The bodies of all the frames that are due, which have a letter each.
+// The bodies of all the frames that are due, which have a letter each. A hello is shown as "?".
 fn Sender.transmit(edit self, now: Duration) -> Text {
   key = @key
   var letters = ""
   while @next_frame(now) is some(bytes) {
-    letters.add((frame.decode(bytes, key) else panic("it's well formed")).body.utf8_lossy())
+    sent = frame.decode(bytes, key) else panic("it's well formed")
+    if sent.kind is :hello { letters.add("?") } else { letters.add(sent.body.utf8_lossy()) }
   }
 
   letters
 }
 
-fn Sender.hear(edit self, needed: u16, bitmap: u8, now: Duration) {
+fn Sender.hear(edit self, needed: u16, bitmap: u8, now: Duration, starts: Starts = today) {
   var bytes = List<u8>()
-  frame.encode(Frame { kind: :ack, number: needed, body: [bitmap] }, @key, edit bytes)
+  frame.encode(Frame { kind: :ack, number: needed, starts, body: [bitmap] }, @key, edit bytes)
   @receive(bytes, now)
+}
+
+test "a hello goes once there's a message, and its pieces wait for the answer" {
+  var sender = Sender(small, today.sender)
+  expect sender.wake_at() is none and sender.transmit(1h) == ""
+  sender.send(copy "ab".bytes)
+  expect sender.wake_at() == 1h and sender.transmit(2h) == "?"
+  expect sender.wake_at() == 2h + 1s and sender.transmit(2h + 1s) == "?"
+
+  sender.hear(0, 0, 2h + 2s)
+  expect sender.wake_at() == 2h + 2s and sender.transmit(2h + 2s) == "ab"
+  expect sender.counts == SenderCounts { pieces: 2, resends: 1 } and sender.timeout() == 2s
+}
+
+test "a hello that nobody answers is reported on time, and the link can still begin after that" {
+  var sender = Sender(small, today.sender)
+  sender.send(['a'])
+  expect sender.transmit(1h) == "?"
+  sender.send(['b'])
+  expect sender.transmit(1h + 2m - 1us) == "?" and sender.wake_at() == 1h + 2m
+  expect sender.transmit(1h + 2m) fails RadioDead { unconfirmed: [0, 1] }
+
+  if each(true, false) {
+    sender.resume(2h)
+    expect sender.transmit(2h) == "?"
+  }
+
+  sender.hear(0, 0, 2h)
+  expect sender.transmit(2h) == "ab"
+}
+
+test "the answers of other starts are counted, and don't keep a link alive" {
+  var sender = sending("a")
+  _ = sender.transmit(0s)
+  sender.hear(1, 0, 1m, each(Starts { ..today, sender: 7 }, Starts { ..today, receiver: 7 }))
+  expect sender.counts.rejected == 1
+  expect sender.transmit(2m) fails RadioDead { unconfirmed: [0] }
 }
 
 test "a window of frames is kept in flight" {
@@ -170,7 +216,7 @@ test "it doesn't run through its numbers while old frames may still be on the ra
 
 // Three messages, of which the first is confirmed at 100ms and the last is only held.
 fn cut_off(timing: Timing = Timing {}) -> Sender {
-  var sender = Sender(small, timing)
+  var sender = answered(small, timing)
   for message in ["a", "bc", "d"] { sender.send(copy message.bytes) }
   _ = sender.transmit(0s)
   sender.hear(1, 0b100, 100ms)
@@ -237,7 +283,7 @@ test "a dead link carries on after resume, or after a late answer" {
 }
 
 test "time with nothing to send isn't silence" {
-  var sender = Sender(small)
+  var sender = answered(small)
   expect sender.transmit(5h) == ""
   sender.send(['a'])
   expect sender.transmit(9h) == "a" and sender.transmit(9h + 1s) == "a"

@@ -7,10 +7,14 @@ pub type NumberCount = Int where 2 <= it <= max_number_count
 pub type WindowSize = Int where 1 <= it <= max_number_count / 2
 pub type PayloadSize = Size where it >= 1
 
+// Tells one start of an end from its others, so it has to be new each time, as a random one is. The
+// other end's caller needn't know it.
+pub type StartNumber = u32
+
 // Ends that differ in link_id, window, payload_size or number_count don't hear each other.
 pub data Settings {
   // Tells this link's frames from those of its neighbors, and of links that came before it. If
-  // either end restarts, both have to start again with a new id.
+  // either end restarts, the link goes dead until both start again with a new id.
   link_id: u32,
 
   // The longest that a frame can take from one end's next_frame to the other's receive, including

@@ -79,7 +79,7 @@ spec fn is_truthful(frame: Broadcast, sender: Sender, receiver: Receiver) -> Boo
 }
 
 pub fn Link.new(settings: Settings, timing: Timing) -> Link {
-  Link { settings, sender: Sender(settings, timing), receiver: Receiver(settings) }
+  Link { settings, sender: Sender(settings, 0, timing), receiver: Receiver(settings, 0) }
 }
 
 pub fn Link.wait(edit self, time: Duration) {

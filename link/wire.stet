@@ -2,7 +2,7 @@
 
 import ./bitmap { is_set }
 import ./frame { decode, link_key }
-import ./settings { Settings }
+import ./settings { Settings, StartNumber }
 import ./stream { Stream, is_piece_at }
 
 // Whether the bytes were damaged, or are from another link.
@@ -10,10 +10,30 @@ pub spec fn is_noise(bytes: [u8], settings: Settings) -> Bool {
   decode(bytes, link_key(settings)) is none
 }
 
+// Whether the bytes are a hello from this start of the sender.
+pub spec fn is_hello(bytes: [u8], settings: Settings, sender: StartNumber) -> Bool {
+  decode(bytes, link_key(settings)) is some(hello)
+    and hello.kind is :hello
+    and hello.starts.sender == sender
+}
+
+// Whether the bytes are a piece or an acknowledgment that passes between these two starts.
+pub spec fn is_between(
+  bytes: [u8],
+  settings: Settings,
+  sender: StartNumber?,
+  receiver: StartNumber?,
+) -> Bool {
+  decode(bytes, link_key(settings)) is some(heard)
+    and heard.kind is not :hello
+    and sender == heard.starts.sender
+    and receiver == heard.starts.receiver
+}
+
 // Whether the bytes are the frame at this index of the stream.
 pub spec fn is_piece(bytes: [u8], settings: Settings, stream: Stream, index: Int) -> Bool {
   decode(bytes, link_key(settings)) is some(piece)
-    and piece.kind is not :ack
+    and piece.kind is :piece | :last_piece
     and piece.body.size <= settings.payload_size
     and is_piece_at(stream, index, piece.body, piece.kind is :last_piece)
     and piece.number == index % settings.number_count

@@ -1,6 +1,6 @@
 // Restarts the ends of a link without changing its link_id, while their old frames are in the air.
 
-import ../radiolink { RadioDead, Receiver, Sender, Settings }
+import ../radiolink { RadioDead, Receiver, Sender, Settings, StartNumber }
 
 const usual = Settings { link_id: 1, max_delay: 2s }
 
@@ -10,6 +10,7 @@ type Farm {
   settings: Settings,
   sender: Sender,
   receiver: Receiver,
+  latest_start: StartNumber = 0,
   now: Duration = 0s,
   air: List<InAir> = [],
 
@@ -18,11 +19,18 @@ type Farm {
 }
 
 fn Farm.new(settings: Settings) -> Farm {
-  Farm { settings, sender: Sender(settings), receiver: Receiver(settings) }
+  Farm { settings, sender: Sender(settings, 0), receiver: Receiver(settings, 0) }
 }
 
-fn Farm.restart_sender(edit self) { @sender = Sender(@settings) }
-fn Farm.restart_receiver(edit self) { @receiver = Receiver(@settings) }
+fn Farm.restart_sender(edit self) {
+  @latest_start += 1
+  @sender = Sender(@settings, @latest_start)
+}
+
+fn Farm.restart_receiver(edit self) {
+  @latest_start += 1
+  @receiver = Receiver(@settings, @latest_start)
+}
 
 fn Farm.send(edit self, map: Str) { @sender.send(copy map.bytes) }
 
@@ -106,6 +114,20 @@ test "a restarted receiver doesn't return a map a second time" {
   farm.hear_from(0)
   expect farm.run() fails RadioDead { unconfirmed: [0] }
   expect farm.office == ["monday"]
+}
+
+test "a new link_id at both ends carries on, among the old link's frames" {
+  var farm = Farm(usual)
+  farm.send("monday")
+  farm.run()
+
+  farm.settings = Settings { ..usual, link_id: 2 }
+  farm.restart_sender()
+  farm.restart_receiver()
+  farm.send("tuesday")
+  farm.hear_from(0)
+  farm.run()
+  expect farm.office == ["monday", "tuesday"] and farm.sender.confirmed() == 1
 }
 
 type Pause = short | delay_limit | long
