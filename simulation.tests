@@ -87,6 +87,22 @@ test "a quick radio that turns uneven has its timeout raised within a few window
   expect link.sender.counts.resends < 6 * 512 and link.sender.timeout() > 2s
 }
 
+// With the default payload_size, this is 2,000 pieces.
+const large_map = 1_024_000
+
+test "a radio that takes 3s each way doesn't have every frame sent twice" {
+  settings = Settings { link_id: 1, max_delay: 4s }
+  slow = Faults { latency: 3s }
+  var link = Simulation(settings, slow, slow, 1)
+  link.carry([large_map])
+  expect link.sender.counts.resends <= 5
+
+  lossy = Faults { ..slow, loss: 0.1 }
+  link = Simulation(settings, lossy, lossy, 1)
+  link.carry([large_map])
+  expect link.needless_resends() <= 40
+}
+
 type WideWindow = Int where 32 <= it <= 256
 type Millis = Int where 0 <= it <= 2000
 
