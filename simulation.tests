@@ -103,6 +103,27 @@ test "a radio that takes 3s each way doesn't have every frame sent twice" {
   expect link.needless_resends() <= 40
 }
 
+type AnyWindow = Int where 1 <= it <= 64
+type UnderHalfAMinute = Int where 0 <= it < 30_000
+
+// The round trip is under a minute, which is half of the default give_up_after.
+test "however slow a steady radio is, the default Timing only resends while it backs off" (
+  latency_ms: UnderHalfAMinute,
+  spare_delay_ms: u16,
+  byte_us: u8,
+  window: AnyWindow,
+  sizes: List<u8>,
+) {
+  radio = Faults { latency: latency_ms * 1ms, byte_time: byte_us * 1us }
+  settings = Settings { ..field, max_delay: radio.latency + spare_delay_ms * 1ms, window }
+  var link = Simulation(settings, radio, radio, 1)
+  link.carry(sizes.map(size => Size(size)) + [10 * window * field.payload_size])
+
+  // Each resend doubles the timeout, until it's longer than the round trip.
+  too_short = [1s, 2s, 4s, 8s, 16s, 32s].count(timeout => timeout <= 2 * radio.latency)
+  expect link.sender.counts.resends <= too_short
+}
+
 type WideWindow = Int where 32 <= it <= 256
 type Millis = Int where 0 <= it <= 2000
 
