@@ -3,8 +3,6 @@
 ## Open questions
 - SPEC.md says that tens of megabytes cross "in seconds". This is read as seconds of the
   computer's time. The simulated time depends on the radio's speed and delay.
-- Should `max_timeout` default to at least twice `max_delay`? It's 5s whatever the radio, and with a
-  6s round trip every frame is sent twice. A longer one is slower to notice that an outage has ended.
 - Should a frame that's far later than the others be waited for? It's taken for lost and resent, so
   if a tenth of frames straggle, about a tenth are resent for nothing. Waiting would stall the window.
 - Should a new frame go before the resend that silence brings? The resend goes first. So if the radio
@@ -37,6 +35,8 @@
 - A frame that a later one has passed is resent once its timeout is up, and it has also waited as
   long as the latest acknowledged frame did since it was first sent, plus the timeout's margin. That
   second wait ends `max_timeout` after the frame was first sent.
+- A `first_timeout` or `min_margin` that's over `max_timeout` is the caller's mistake. If
+  `max_timeout` wasn't given, that panics when the `Sender` is made.
 - Only an acknowledgment with news keeps a link alive, and time with nothing in flight isn't silence.
 - A dead link transmits nothing until `resume` is called or a late acknowledgment brings news.
 - Ends whose `link_id`, `window`, `payload_size` or `number_count` differ ignore each other, so the

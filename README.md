@@ -66,7 +66,9 @@ fn main() {
 - **A start number has to be new.** An end that uses one again passes for its earlier self, and then
   maps can be lost, cut short or repeated.
 - **Save the maps that `receive` returns before the receiver's next `next_frame`,** which confirms them.
-- **If a round trip can take over 5 s, raise `max_timeout`,** or every frame may be sent twice.
+- **Round trips have to be under `max_timeout`,** or every frame may be sent twice. Unless you give
+  one, it's twice `max_delay` plus 1 s, cut down to half of `give_up_after`, and then raised to 5 s if
+  it's below that. So if a round trip can take a minute, raise `give_up_after`.
 - **Memory.** The receiver holds at most a window of frames, and the message that it's joining. The
   sender's frames are slices of the messages that you've queued.
 - **The checksum stops noise,** but not someone who forges frames.

@@ -92,6 +92,7 @@ pub type Sender {
   claim @flight.window == @settings.window
   claim @gate.reach == @settings.number_count - @settings.window
   claim @gate.max_delay == @settings.max_delay
+  claim @timer.max_timeout == @timer.timing.max_timeout_for(@settings.max_delay)
   claim every method except [next_frame] {
     @settings == old @settings and @timer.timing == old @timer.timing and @start == old @start
   }
@@ -100,6 +101,7 @@ pub type Sender {
   claim every method except [next_frame] { old @partner is none or @partner == old @partner }
 
 pub fn Sender.new(settings: Settings, start: StartNumber, timing: Timing = Timing {}) -> Sender {
+  require max(timing.first_timeout, timing.min_margin) <= timing.max_timeout_for(settings.max_delay)
   claim result.settings == settings and result.start == start and result.timer.timing == timing
 
   Sender {
@@ -109,7 +111,7 @@ pub fn Sender.new(settings: Settings, start: StartNumber, timing: Timing = Timin
     outbox: Outbox(settings.payload_size),
     flight: Flight(settings.window),
     gate: ReuseGate(settings),
-    timer: Timer(timing),
+    timer: Timer(timing, settings.max_delay),
   }
 }
 

@@ -61,6 +61,34 @@ test "a hello that nobody answers is reported on time, and the link can still be
   expect sender.transmit(2h) == "ab"
 }
 
+// When a sender that nobody answers transmits, before it gives up at two minutes.
+fn calls_in_silence(max_delay: Duration, timing: Timing = Timing {}) -> List<Duration> {
+  var sender = Sender(Settings { link_id: 1, max_delay }, today.sender, timing)
+  var times = List<Duration>()
+  sender.send(['a'])
+  while sender.wake_at() is some(due) and due < 2m {
+    expect sender.transmit(due) == "?"
+    times.push(due)
+  }
+
+  expect sender.wake_at() == 2m
+  expect sender.transmit(2m) fails RadioDead { unconfirmed: [0] }
+  times
+}
+
+fn spaced(first: Duration, last: Duration, gap: Duration) -> List<Duration> {
+  List.filled_by((last - first) / gap + 1, count => first + gap * count)
+}
+
+test "backing off stops at a limit that follows max_delay, unless the caller gives one" {
+  early: List<Duration> = [0s, 1s, 3s, 7s]
+  expect calls_in_silence(4s) == early + spaced(15s, 114s, 9s)
+  expect calls_in_silence(4s, Timing { min_margin: 20ms }) == early + spaced(15s, 114s, 9s)
+  expect calls_in_silence(4s, Timing { max_timeout: 5s }) == early + spaced(12s, 117s, 5s)
+  expect calls_in_silence(100ms) == early + spaced(12s, 117s, 5s)
+  expect calls_in_silence(1h) == early + [15s, 31s, 63s]
+}
+
 test "the answers of other starts are counted, and don't keep a link alive" {
   var sender = sending("a")
   _ = sender.transmit(0s)

@@ -12,18 +12,32 @@ pub data Timing {
   // The least by which a timeout exceeds the mean round trip. It allows for late calls.
   min_margin: Duration = 10ms,
 
-  // Backing off stops here. If round trips take longer, frames are resent for nothing.
-  max_timeout: Duration = 5s,
+  // Backing off stops here. If round trips take longer, frames are resent for nothing. Unless it's
+  // given, it's twice max_delay plus 1s, cut down to half of give_up_after, and then raised to 5s.
+  max_timeout: Duration? = none,
 
   // The radio is reported dead once frames have waited this long with none acknowledged.
   give_up_after: Duration = 2m,
 }
-  where 0s < first_timeout <= max_timeout, "first_timeout has to be from 1us to max_timeout",
-    0s < min_margin <= max_timeout, "min_margin has to be from 1us to max_timeout",
-    give_up_after > 0s, "give_up_after has to be positive"
+  where first_timeout > 0s, "first_timeout has to be positive",
+    min_margin > 0s, "min_margin has to be positive",
+    give_up_after > 0s, "give_up_after has to be positive",
+    max_timeout is not some(limit) or max(first_timeout, min_margin) <= limit,
+    "first_timeout and min_margin can't be over max_timeout"
+
+// The max_timeout that a link with this max_delay goes by.
+pub fn Timing.max_timeout_for(self, max_delay: Duration) -> Duration {
+  claim if @max_timeout is some(given) { result == given } else { result >= 5s }
+
+  // The default outlasts the longest round trip, if that takes under half of give_up_after.
+  claim if @max_timeout is none and max_delay * 2 < @give_up_after / 2 { result > max_delay * 2 }
+
+  @max_timeout else max(min(max_delay * 2 + 1s, @give_up_after / 2), 5s)
+}
 
 pub type Timer {
   pub readonly timing: Timing,
+  pub readonly max_timeout: Duration,
   pub readonly timeout: Duration,
   pub readonly samples: Int = 0,
 
@@ -34,12 +48,13 @@ pub type Timer {
   mean: F64 = 0.0,
   deviation: F64 = 0.0,
 }
-  claim 0s < @timeout <= @timing.max_timeout
+  claim 0s < @timeout <= @max_timeout and @timing.min_margin <= @max_timeout
 
-pub fn Timer.new(timing: Timing) -> Timer {
+pub fn Timer.new(timing: Timing, max_delay: Duration) -> Timer {
+  require max(timing.first_timeout, timing.min_margin) <= timing.max_timeout_for(max_delay)
   claim result.timing == timing and result.timeout == timing.first_timeout
 
-  Timer { timing, timeout: timing.first_timeout }
+  Timer { timing, max_timeout: timing.max_timeout_for(max_delay), timeout: timing.first_timeout }
 }
 
 // Takes in a round trip, which also ends any backing off.
@@ -83,7 +98,7 @@ pub fn Timer.timeout_for(self, round_trip: Duration) -> Duration {
 }
 
 fn Timer.with_margin(self, seconds: F64) -> Duration {
-  longest = @timing.max_timeout
+  longest = @max_timeout
   margin = max(4.0 * @deviation, @timing.min_margin.float_seconds())
   wanted = Duration.from_float_seconds(seconds + margin) else longest
   wanted.clamp(@timing.min_margin, longest)
@@ -92,7 +107,7 @@ fn Timer.with_margin(self, seconds: F64) -> Duration {
 // Doubles the timeout. It stays that long until a round trip is measured, since the radio may have
 // become slower than the old timeout, and then every frame would be resent and none measured.
 pub fn Timer.back_off(edit self) {
-  claim @timeout == min(old @timeout * 2, @timing.max_timeout) and @timing == old @timing
+  claim @timeout == min(old @timeout * 2, @max_timeout) and @timing == old @timing
 
-  @timeout = min(@timeout * 2, @timing.max_timeout)
+  @timeout = min(@timeout * 2, @max_timeout)
 }

@@ -1,12 +1,12 @@
 test "the first round trip sets the timeout to three times as long" {
-  var timer = Timer(Timing {})
+  var timer = Timer(Timing {}, max_delay: 2s)
   expect timer.timeout == 1s
   timer.measure(100ms, 1)
   expect timer.timeout == 300ms
 }
 
 test "the timeout follows steady round trips, down and up" {
-  var timer = Timer(Timing {})
+  var timer = Timer(Timing {}, max_delay: 2s)
   in_flight = each(1, 64)
   for round_trip in [400ms, 50ms, 2s] {
     for _ in 0..100 * in_flight { timer.measure(round_trip, in_flight) }
@@ -15,7 +15,7 @@ test "the timeout follows steady round trips, down and up" {
 }
 
 test "the timeout stays above a burst's slowest round trip, though they come in rising order" {
-  var timer = Timer(Timing {})
+  var timer = Timer(Timing {}, max_delay: 2s)
   for burst in 0..20 {
     for frame in 0..200 {
       timer.measure(100ms + frame * 1ms, 200)
@@ -29,7 +29,7 @@ test "the timeout stays above a burst's slowest round trip, though they come in 
 }
 
 test "the timeout catches up within a window of answers, however few of them are measured" {
-  var timer = Timer(Timing {})
+  var timer = Timer(Timing {}, max_delay: 2s)
   for _ in 0..4096 { timer.measure(50ms, 256) }
 
   stride = each(1, 16, 256)
@@ -41,7 +41,7 @@ test "the timeout catches up within a window of answers, however few of them are
 }
 
 test "backing off doubles the timeout up to its limit, until a round trip is measured" {
-  var timer = Timer(Timing {})
+  var timer = Timer(Timing {}, max_delay: 2s)
   for expected in [2s, 4s, 5s, 5s] {
     timer.back_off()
     expect timer.timeout == expected
@@ -52,7 +52,7 @@ test "backing off doubles the timeout up to its limit, until a round trip is mea
 }
 
 test "the shortest and longest round trips give timeouts within the limits" {
-  var timer = Timer(Timing {})
+  var timer = Timer(Timing {}, max_delay: 2s)
   timer.measure(0s, 1)
   expect timer.timeout == 10ms
   timer.measure(Duration.from_seconds(Int.max_value()), 1)
@@ -61,9 +61,32 @@ test "the shortest and longest round trips give timeouts within the limits" {
 
 test "the margin and the limit are the caller's" {
   min_margin = each(1ms, 2s)
-  var timer = Timer(Timing { min_margin, max_timeout: 10m })
+  var timer = Timer(Timing { min_margin, max_timeout: 10m }, max_delay: 2s)
   for _ in 0..100 { timer.measure(30s, 1) }
   expect timer.timeout == 30s + min_margin
   timer.measure(1h, 1)
   expect timer.timeout == 10m
+}
+
+test "max_timeout follows max_delay, up to half of give_up_after, and is at least 5s" {
+  longest = Duration.from_seconds(Int.max_value())
+  (max_delay, give_up_after, expected) = each(
+    (0s, 2m, 5s),
+    (2s, 2m, 5s),
+    (2.1s, 2m, 5.2s),
+    (30s, 2m, 1m),
+    (longest, 2m, 1m),
+    (1h, longest, 2h + 1s),
+    (4s, 14s, 7s),
+    (4s, 3s, 5s),
+  )
+
+  expect Timing { give_up_after }.max_timeout_for(max_delay) == expected
+  for given in [2s, 5s, 9h] {
+    expect Timing { give_up_after, max_timeout: given }.max_timeout_for(max_delay) == given
+  }
+}
+
+test "first_timeout may be as long as the max_timeout that follows from max_delay" {
+  expect Timer(Timing { first_timeout: 9s }, max_delay: 4s).timeout == 9s
 }
