@@ -124,6 +124,14 @@ test "however slow a steady radio is, the default Timing only resends while it b
   expect link.sender.counts.resends <= too_short
 }
 
+test "a busy radio doesn't resend what has arrived when an acknowledgment is lost" {
+  busy = Faults { latency: 20ms, byte_time: 1ms }
+  settings = Settings { link_id: 1, max_delay: 2s }
+  var link = Simulation(settings, busy, Faults { ..busy, loss: 0.1 }, each(1, 2, 3))
+  link.carry([large_map])
+  expect link.sender.counts.resends <= 10
+}
+
 type WideWindow = Int where 32 <= it <= 256
 type Millis = Int where 0 <= it <= 2000
 
