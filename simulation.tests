@@ -135,6 +135,27 @@ test "a busy radio doesn't resend what has arrived when an acknowledgment is los
 type WideWindow = Int where 32 <= it <= 256
 type Millis = Int where 0 <= it <= 2000
 
+// The radio is busy with each piece for longer than a round trip, so the window never fills.
+test "however busy a radio is, lost acknowledgments bring no resend while there are new pieces" (
+  window: WideWindow,
+  latency_ms: u8,
+  spare_byte_us: u16,
+  seed: Int,
+) {
+  latency = latency_ms * 1ms
+  busy = Faults { latency, byte_time: latency / 10 + spare_byte_us * 1us + 1us }
+  settings = Settings { ..field, window }
+  var link = Simulation(settings, busy, Faults { ..busy, loss: each(0.1, 0.3) }, seed)
+  link.carry([1])
+  resends_before = link.sender.counts.resends
+
+  _ = link.send_maps([300 * field.payload_size])
+  while link.sender.counts.pieces <= 300 {
+    expect link.sender.counts.resends == resends_before
+    link.run_until(link.now + busy.byte_time * field.payload_size, _ => {})
+  }
+}
+
 // A radio that will slow down, and the window that's used over it.
 data Trip { window: WideWindow, latency_ms: u8, byte_us: u8, is_lossy: Bool, seed: Int }
 
