@@ -5,8 +5,6 @@
   computer's time. The simulated time depends on the radio's speed and delay.
 - Should a frame that's far later than the others be waited for? It's taken for lost and resent, so
   if a tenth of frames straggle, about a tenth are resent for nothing. Waiting would stall the window.
-- Should a new frame go before the resend that silence brings? The resend goes first. So if the radio
-  is busy for longer than a timeout after each frame, each lost acknowledgment costs a needless resend.
 
 ## Rules that must always hold
 1. The office gets my maps intact and in the order that I sent them, and never gets one twice.
@@ -18,7 +16,8 @@
    unconfirmed. If it works and neither end restarts, they all get through.
 5. Neither end holds more than a window of frames.
 6. The radio isn't filled with needless resends: timeouts follow measured round trips, ignore
-   resent frames, and back off during silence.
+   resent frames, and back off during silence. On a steady radio whose round trip is under
+   `max_timeout`, and that loses nothing, resends stop after the first few.
 7. Nothing that comes out of the radio crashes either end.
 8. Whichever end restarts, whenever and however often, with old frames still in the air, the office
    gets only whole maps that were sent, and none twice. No map is confirmed unless a receiver
@@ -30,11 +29,13 @@
   resent, counted as a resend and given up on as a piece is, but its round trip isn't measured.
 - A receiver keeps to the first start whose hello it hears, even if that's an old hello from a start
   that has ended. A sender keeps to the first that answers. Other starts' frames count as rejected.
-- After a whole timeout of silence the sender resends one frame, not the window, and doubles the
-  timeout. It stays that long until a later frame is acknowledged without being resent.
+- After a whole timeout of silence the sender sends a new piece if it can, and waits a whole timeout
+  again. Otherwise it resends one frame, not the window, and doubles the timeout, which stays that
+  long until a later piece is acknowledged without being resent. Neither puts off a dead-radio report.
+- A piece that's only acknowledged along with the new one that broke its silence isn't measured.
 - A frame that a later one has passed is resent once its timeout is up, and it has also waited as
   long as the latest acknowledged frame did since it was first sent, plus the timeout's margin. That
-  second wait ends `max_timeout` after the frame was first sent.
+  second wait ends `max_timeout` after the frame was first sent. It goes before any new piece.
 - A `first_timeout` or `min_margin` that's over `max_timeout` is the caller's mistake. If
   `max_timeout` wasn't given, that panics when the `Sender` is made.
 - Only an acknowledgment with news keeps a link alive, and time with nothing in flight isn't silence.

@@ -110,7 +110,7 @@ type UnderHalfAMinute = Int where 0 <= it < 30_000
 test "however slow a steady radio is, the default Timing only resends while it backs off" (
   latency_ms: UnderHalfAMinute,
   spare_delay_ms: u16,
-  byte_us: u8,
+  byte_us: u16,
   window: AnyWindow,
   sizes: List<u8>,
 ) {

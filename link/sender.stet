@@ -61,7 +61,8 @@ pub type Sender {
   // When a frame was last newly acknowledged, or else when the sender began to wait.
   waiting_since: Duration = 0s,
 
-  // When silence last brought a resend.
+  // When silence last brought a frame of any kind, and when it last brought a resend.
+  broke_silence_at: Duration = 0s,
   probed_at: Duration = 0s,
 
   // How long the latest news took, from its frame's first transmission. If the frame was resent,
@@ -197,7 +198,8 @@ fn Sender.write_piece(edit self, index: Index) {
   frame.encode(piece, @key, edit @frame_bytes)
 }
 
-// Picks the frame that's due, and records that it's transmitted. A resend comes before a new frame.
+// Picks the frame that's due, and records that it's transmitted. A piece that's lost comes before a
+// new one, and a new one before the resend that silence brings, since its answer shows as much.
 fn Sender.choose_frame(edit self, now: Duration) -> Outgoing? fails RadioDead {
   claim fails == (old self).is_dead_at(now)
   claim if fails RadioDead(dead) { @lists_unconfirmed(dead.unconfirmed) }
@@ -212,6 +214,14 @@ fn Sender.choose_frame(edit self, now: Duration) -> Outgoing? fails RadioDead {
   claim if (old self).has_to_call() { succeeds and result is some(:hello) }
   claim identical(@outbox, old @outbox) and @now == now and @partner == old @partner
   claim @gate.protects_all_of(old @gate, now)
+
+  // Silence alone never holds up a new piece, or doubles the timeout when there's one to send.
+  claim if succeeds and (old self).may_send_new() and not (old self).has_evidence_of_loss() {
+    result is some(:piece(index))
+      and index == (old @flight).sent()
+      and identical(@timer, old @timer)
+      and @active_at == now
+  }
 
   // Nothing is confirmed, and the frame that's picked is the only one that may be new.
   claim @flight.oldest == old @flight.oldest and @flight.size() >= (old @flight).size()
@@ -232,8 +242,12 @@ fn Sender.choose_frame(edit self, now: Duration) -> Outgoing? fails RadioDead {
   }
 
   @gate.update(@flight.oldest, now)
-  if @resend_at() is some(due) and now >= due {
-    if not @has_evidence_of_loss() {
+  can_send_new = @has_new_piece() and @gate.allows(@flight.end())
+  is_resend_due = @resend_at() is some(due) and now >= due
+  is_silent = is_resend_due and not @has_evidence_of_loss()
+  if is_silent { @broke_silence_at = now }
+  if is_resend_due and not (is_silent and can_send_new) {
+    if is_silent {
       @timer.back_off()
       @probed_at = now
     }
@@ -251,7 +265,7 @@ fn Sender.choose_frame(edit self, now: Duration) -> Outgoing? fails RadioDead {
     return :hello
   }
 
-  if not @has_new_piece() or not @gate.allows(@flight.end()) { return none }
+  if not can_send_new { return none }
   if @flight.size() == 0 { @waiting_since = now }
   @active_at = now
   count_one(edit @counts.pieces)
@@ -322,8 +336,8 @@ fn Sender.has_new_piece(self) -> Bool {
 // When the frame that has waited longest is to be resent.
 //
 // If no later one has got through, the radio may be dead or just slow, or only the answers may be
-// lost. So the sender waits for a whole timeout of silence, resends this one frame, and lets the
-// answer show what's missing.
+// lost. So the sender waits for a whole timeout of silence, sends a new piece or else just this
+// frame, and lets the answer show what's missing.
 //
 // Otherwise the radio works, and this frame is lost once its timeout is up, and it has also had as
 // long as the latest news took. The timeout alone may be out of date. If the radio has slowed, each
@@ -413,7 +427,11 @@ pub fn Sender.receive(edit self, bytes: [u8], now: Duration) {
     @active_at = now
     @waiting_since = now
     @news_took = now - latest.first_at
-    measure(@news, latest, @probed_at, now, in_flight, edit @timer)
+
+    // A frame that's answered before the new piece that broke its silence was only slow. It has to
+    // be measured, since on a slow and busy radio that's true of every frame.
+    silent_until = if latest.at >= @broke_silence_at { @broke_silence_at } else { @probed_at }
+    measure(@news, latest, silent_until, now, in_flight, edit @timer)
   }
 
   @outbox.release(@flight.oldest)
@@ -425,7 +443,7 @@ pub fn Sender.receive(edit self, bytes: [u8], now: Duration) {
 fn measure(
   news: [Transmission],
   latest: Transmission,
-  probed_at: Duration,
+  silent_until: Duration,
   now: Duration,
   in_flight: Size,
   edit timer: Timer,
@@ -436,7 +454,7 @@ fn measure(
   // for a resend's answer or through a silence are left out too, as their own answers were likely
   // lost.
   for transmission in news {
-    if transmission.is_resend or latest.is_resend or transmission.at < probed_at {
+    if transmission.is_resend or latest.is_resend or transmission.at < silent_until {
       timer.skip()
     } else {
       timer.measure(now - transmission.at, in_flight)

@@ -14,15 +14,17 @@ fn sending(message: Str, settings: Settings = small, timing: Timing = Timing {})
   sender
 }
 
-// The bodies of all the frames that are due, which have a letter each. A hello is shown as "?".
-fn Sender.transmit(edit self, now: Duration) -> Text {
+// The body of the next frame that's due, or "?" for a hello.
+fn Sender.transmit_one(edit self, now: Duration) -> Text? {
   key = @key
-  var letters = ""
-  while @next_frame(now) is some(bytes) {
-    sent = frame.decode(bytes, key) else panic("it's well formed")
-    if sent.kind is :hello { letters.add("?") } else { letters.add(sent.body.utf8_lossy()) }
-  }
+  sent = frame.decode(try @next_frame(now), key) else panic("it's well formed")
+  if sent.kind is :hello { "?" } else { sent.body.utf8_lossy() }
+}
 
+// The same for all the frames that are due, which have a letter each.
+fn Sender.transmit(edit self, now: Duration) -> Text {
+  var letters = ""
+  while @transmit_one(now) is some(letter) { letters.add(letter) }
   letters
 }
 
@@ -180,6 +182,53 @@ test "a frame that's lost goes ahead of new ones" {
   sender.hear(0, 0b10, 100ms)
   sender.send(copy "cd".bytes)
   expect sender.transmit(300ms) == "acd"
+}
+
+// A sender that has had one message confirmed, and then been given "a", "b" and "c".
+fn with_three_queued(window: Int = 256) -> Sender {
+  var sender = sending("first", Settings { link_id: 1, max_delay: 2s, window })
+  _ = sender.transmit(0s)
+  sender.hear(1, 0, 0s)
+  for message in ["a", "b", "c"] { sender.send(copy message.bytes) }
+  sender
+}
+
+test "silence brings a new piece if there is one, and only then a resend and a longer timeout" {
+  (window, new_pieces) = each((256, "abc"), (2, "ab"))
+  var sender = with_three_queued(window)
+  timeout = sender.timeout()
+  for letter in new_pieces.chars {
+    expect sender.transmit_one(sender.now + 10s) == "{letter}" and sender.timeout() == timeout
+  }
+
+  expect sender.wake_at() == sender.now + timeout
+  expect sender.transmit_one(sender.now + 10s) == "a" and sender.timeout() == timeout * 2
+
+  // The new pieces haven't put off the report.
+  expect sender.transmit(10s + 2m - 1us) succeeds
+  expect sender.transmit(10s + 2m) fails RadioDead { unconfirmed: [1, 2, 3] }
+}
+
+test "a frame that a later one passed goes before a new piece, however long the silence" {
+  var sender = with_three_queued()
+  expect sender.transmit_one(0s) == "a" and sender.transmit_one(0s) == "b"
+  sender.hear(1, 0b10, 40ms)
+  expect sender.transmit_one(10.04s) == "a" and sender.transmit_one(10.04s) == "c"
+}
+
+test "silence brings a resend if the new piece is still waiting for its number" {
+  var sender = sending("abcde", Settings { ..small, number_count: 8 })
+  _ = sender.transmit(0s)
+  sender.hear(1, 0, 100ms)
+  expect sender.transmit(400ms) == "b" and sender.timeout() == 600ms
+}
+
+test "a frame that waited through a silence is measured, unless it took a new piece's answer" {
+  var sender = sending("ab")
+  expect sender.transmit_one(0s) == "a" and sender.transmit_one(1.4s) == "b"
+  (needed, timeout) = each((1, 4.5s), (2, 300ms))
+  sender.hear(u16(needed), 0, 1.5s)
+  expect sender.timer.samples == 1 and sender.timeout() == timeout
 }
 
 test "a resent frame isn't measured, and neither are those that its answer also covers" {
