@@ -124,6 +124,26 @@ test "however slow a steady radio is, the default Timing only resends while it b
   expect link.sender.counts.resends <= too_short
 }
 
+test "resends stop on a steady radio that's just under max_timeout, however maps are spaced" (
+  latency_ms: UnderHalfAMinute,
+  byte_us: u16,
+  window: AnyWindow,
+  maps: List<(u8, u16)>,
+) {
+  radio = Faults { latency: 500ms + latency_ms * 1ms, byte_time: byte_us * 1us }
+  settings = Settings { ..field, max_delay: radio.latency, window }
+  timing = Timing { max_timeout: 2 * radio.latency + each(1us, 1s) }
+  var link = Simulation(settings, radio, radio, 1, timing)
+  for (size, pause_ms) in maps {
+    _ = link.send_maps([Size(size)])
+    link.run_until(link.now + pause_ms * 1ms, _ => {})
+  }
+
+  _ = link.send_maps([5 * window * field.payload_size])
+  link.run(_ => {})
+  expect link.sender.counts.resends <= 6
+}
+
 test "a busy radio doesn't resend what has arrived when an acknowledgment is lost" {
   busy = Faults { latency: 20ms, byte_time: 1ms }
   settings = Settings { link_id: 1, max_delay: 2s }
