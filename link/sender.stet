@@ -45,7 +45,7 @@ pub type Sender {
   internal readonly partner: StartNumber? = none,
 
   // Whether it has sent a hello, and is waiting for the answer.
-  is_calling: Bool = false,
+  internal readonly is_calling: Bool = false,
   internal readonly outbox: Outbox,
   internal readonly flight: Flight,
   internal readonly gate: ReuseGate,
@@ -87,6 +87,7 @@ pub type Sender {
 
   // No piece is sent until a hello has been answered, and no hello after that.
   claim if @partner is none { @flight.sent() == 0 } else { not @is_calling }
+  claim if @is_calling { not @outbox.messages.is_empty() }
 
   // Its parts go by the caller's settings.
   claim @key == frame.link_key(@settings) and @outbox.payload_size == @settings.payload_size

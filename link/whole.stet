@@ -13,10 +13,12 @@ import ./sender { RadioDead, Sender }
 import ./settings { Settings }
 import ./stream { Stream, finished, growing_changes_nothing, messages_only_follow }
 import ./timer { Timing }
-import ./wire { is_ack, is_piece, names }
+import ./wire { is_ack, is_between, is_hello, is_piece, names }
+
+type Role = hello | piece | ack
 
 // A frame that an end transmitted. Its index is that of its piece, or of the one that it asks for.
-data Broadcast { bytes: List<u8>, at: Duration, is_ack: Bool, index: ProofOnly<Index> }
+data Broadcast { bytes: List<u8>, at: Duration, role: Role, index: ProofOnly<Index> }
 
 pub type Link {
   settings: Settings,
@@ -52,6 +54,10 @@ pub type Link {
 
   // The rest is why those stay true.
   claim @sender.settings == @settings and @receiver.settings == @settings
+  claim @receiver.partner is none or @receiver.partner == @sender.start
+  claim if @sender.partner is some(start) {
+    start == @receiver.start and @receiver.partner is not none
+  }
   claim 0s <= @sender.now <= @now and @sender.outbox.added == @sent
   claim @receiver.inbox.follows(@sender.outbox.stream)
   claim @delivered == finished(@sender.outbox.stream, @receiver.inbox.needed)
@@ -61,21 +67,25 @@ pub type Link {
   }
   claim every frame in @air { is_truthful(frame, @sender, @receiver) }
   claim every frame in @air {
-    frame.at <= @now and @sender.gate.protects(frame.index, frame.at, @now)
+    frame.at <= @now
+      and (frame.role is :hello or @sender.gate.protects(frame.index, frame.at, @now))
   }
 
 // A piece is one that the sender has sent, and an acknowledgment only names what the receiver has.
 spec fn is_truthful(frame: Broadcast, sender: Sender, receiver: Receiver) -> Bool {
-  if frame.is_ack {
-    is_ack(frame.bytes, sender.settings, frame.index)
-      and frame.index <= receiver.inbox.needed
-      and every index: Int {
-        if names(frame.bytes, sender.settings, frame.index, index) { receiver.inbox.has(index) }
-      }
-  } else {
-    is_piece(frame.bytes, sender.settings, sender.outbox.stream, frame.index)
-      and frame.index < sender.flight.sent()
-  }
+  if frame.role is :hello { return is_hello(frame.bytes, sender.settings, sender.start) }
+  is_between(frame.bytes, sender.settings, sender.start, receiver.start)
+    and if frame.role is :ack {
+      receiver.partner == sender.start
+        and is_ack(frame.bytes, sender.settings, frame.index)
+        and frame.index <= receiver.inbox.needed
+        and every index: Int {
+          if names(frame.bytes, sender.settings, frame.index, index) { receiver.inbox.has(index) }
+        }
+    } else {
+      is_piece(frame.bytes, sender.settings, sender.outbox.stream, frame.index)
+        and frame.index < sender.flight.sent()
+    }
 }
 
 pub fn Link.new(settings: Settings, timing: Timing) -> Link {
@@ -118,7 +128,7 @@ pub fn Link.sender_transmits(edit self) fails RadioDead {
   }
 
   // Transmitting more doesn't put the report off, or bring it forward.
-  claim if (old @sender).frames_in_flight() > 0 {
+  claim if (old @sender).awaits_answer() {
     every time: Duration { @sender.is_dead_at(time) == (old @sender).is_dead_at(time) }
   }
 
@@ -126,7 +136,8 @@ pub fn Link.sender_transmits(edit self) fails RadioDead {
   claim if succeeds and (old @sender).may_send_new() { @air.size == old @air.size + 1 }
 
   bytes = copy (@sender.next_frame(@now) else return)
-  @air.push(Broadcast { bytes, at: @now, is_ack: false, index: @sender.written })
+  role: Role = if @sender.is_calling { :hello } else { :piece }
+  @air.push(Broadcast { bytes, at: @now, role, index: @sender.written })
 }
 
 pub fn Link.receiver_transmits(edit self) {
@@ -136,13 +147,13 @@ pub fn Link.receiver_transmits(edit self) {
   claim @air.size == old @air.size + if old @receiver.is_ack_due { 1 } else { 0 }
   claim if old @receiver.is_ack_due {
     ack = @air[@air.size - 1]
-    ack.is_ack and ack.index == @receiver.inbox.needed and every index: Index {
+    ack.role is :ack and ack.index == @receiver.inbox.needed and every index: Index {
       names(ack.bytes, @settings, ack.index, index) == @receiver.inbox.has(index)
     }
   }
 
   bytes = copy (@receiver.next_frame() else return)
-  @air.push(Broadcast { bytes, at: @now, is_ack: true, index: proof_only(@receiver.inbox.needed) })
+  @air.push(Broadcast { bytes, at: @now, role: :ack, index: proof_only(@receiver.inbox.needed) })
 }
 
 // Whether the radio could still deliver the frame at this position in `air`.
@@ -154,10 +165,10 @@ pub fn Link.receiver_hears(edit self, at: Size) {
   require @is_on_air(at)
 
   // No piece is refused, or left unanswered.
-  claim if not @air[at].is_ack { @receiver.inbox.has(@air[at].index) and @receiver.is_ack_due }
+  claim if @air[at].role is :piece { @receiver.inbox.has(@air[at].index) and @receiver.is_ack_due }
 
   frame = @air[at]
-  proof if not frame.is_ack {
+  proof if frame.role is :piece {
     no_piece_is_mistaken(
       @settings,
       @sender.gate,
@@ -175,13 +186,13 @@ pub fn Link.sender_hears(edit self, at: Size) {
   require @is_on_air(at)
 
   // No acknowledgment is refused, and one of the last piece confirms every map.
-  claim if @air[at].is_ack { @sender.flight.oldest >= @air[at].index }
-  claim if @air[at].is_ack and @air[at].index == @sender.outbox.frame_count {
+  claim if @air[at].role is :ack { @sender.flight.oldest >= @air[at].index }
+  claim if @air[at].role is :ack and @air[at].index == @sender.outbox.frame_count {
     @sender.confirmed() == @sent.size
   }
 
   frame = @air[at]
-  proof if frame.is_ack {
+  proof if frame.role is :ack {
     no_ack_is_mistaken(
       @settings,
       @sender.gate,

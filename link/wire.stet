@@ -14,7 +14,9 @@ pub spec fn is_noise(bytes: [u8], settings: Settings) -> Bool {
 pub spec fn is_hello(bytes: [u8], settings: Settings, sender: StartNumber) -> Bool {
   decode(bytes, link_key(settings)) is some(hello)
     and hello.kind is :hello
+    and hello.number == 0
     and hello.starts.sender == sender
+    and hello.body.is_empty()
 }
 
 // Whether the bytes are a piece or an acknowledgment that passes between these two starts.
