@@ -98,19 +98,21 @@ needless resend for every 500 frames (test/full_size.stet). A small window has m
 a lost acknowledgment is less often followed by another.
 
 ## What's proved
-link/whole.stet joins a real `Sender` and `Receiver` by the calls that you make, and these hold for
-all settings, all messages and any order of calls. Its radio may drop, repeat, reorder or echo any
-frame, and add noise.
-- **Once, whole and in order.** What the receiver has returned is always the first so many messages
-  that were sent, however often the numbers wrap.
-- **Confirmed means delivered.** A message is only confirmed once the receiver has returned it.
+link/whole.stet joins real `Sender`s and `Receiver`s by the calls that you make, and these hold for
+all settings, all messages, any order of calls and any number of restarts. Its radio may drop,
+repeat, reorder or echo any frame, give it to any start of either end, and add noise.
+- **Once, whole and in order.** What a start of the receiver has returned is always the first so many
+  messages of one start of the sender, however often the numbers wrap. No other start returns any of
+  that sender's messages.
+- **Confirmed means delivered.** A message is only confirmed once a receiver has returned it.
 - **Nothing is forgotten.** A frame stays in line to be resent until the receiver has it, and
   `message(id)` gives back each message that the receiver hasn't returned.
-- **No frame is refused.** The receiver keeps each piece that it hears, and its next answer names all
-  that it has. Once it has every piece, it has returned every message, and hearing that answer
-  confirms them all. Unless the link is dead, `next_frame` returns a frame whenever a new one has
-  room in the window and the sender has freed a number for it. That it frees them is only tested.
-- **A dead radio.** `next_frame` fails exactly when frames are in flight and your whole
+- **No frame is refused** between a sender and the receiver whose answer it heard first. The receiver
+  keeps each piece that it hears, and its next answer names all that it has. Once it has every piece,
+  it has returned every message, and hearing that answer confirms them all. Unless the link is dead,
+  `next_frame` returns a frame whenever a new piece has room in the window and the sender has freed a
+  number for it. That it frees them is only tested.
+- **A dead radio.** `next_frame` fails exactly when a hello or pieces are in flight and your whole
   `give_up_after` has passed since the latest of these: the first of them was sent, one was newly
   acknowledged, or you called `resume`. It lists just the unconfirmed messages, and `wake_at` is no
   later than that time.
@@ -119,7 +121,8 @@ That proof stops at these assumptions:
 - No frame arrives more than `max_delay` after its `next_frame`, and each `now` is the true time.
 - Whatever an end hears is either a frame of this link, unchanged, or fails the checksum. So it
   doesn't cover a forgery, or the one in about 2^32 random frames that passes by chance.
-- Neither end restarts, or is replaced by a copy from earlier.
+- No end uses a start number twice with one `link_id`, or is replaced by a copy from earlier. Two
+  random start numbers are the same about once in 2^32.
 
 These are proved whatever the radio does, even if it forges frames:
 - **No crash.** Neither end's `receive` or `next_frame` panics or hangs, short of running out of
@@ -134,10 +137,10 @@ A `next_frame` lends its buffer, and Stet allows no claims on such a function. S
 the methods that it calls, and on its callers in link/whole.stet.
 
 ## What's only tested
-- That everything gets through in the end while the radio works. That takes resends at the right
-  times, and numbers coming free again when `wake_at` says. It's tested over the simulated radio, and
-  against a hostile one that replays frames at the last moment, with as few as two sequence numbers
-  and a `max_delay` from 1 ms to an hour.
+- That everything gets through in the end while the radio works. That takes a hello that's
+  answered, resends at the right times, and numbers coming free again when `wake_at` says. It's tested
+  over the simulated radio, and against a hostile one that replays frames at the last moment, with as
+  few as two sequence numbers and a `max_delay` from 1 ms to an hour.
 - That timeouts follow round trips, ignore resent frames and back off in silence, and that few
   resends are needless. A radio that suddenly gets slower costs up to about a window of them, and
   one that gets much more uneven costs a few windows.

@@ -42,7 +42,7 @@ pub fn Inbox.accept(edit self, place: Size, bytes: [u8], is_last: Bool) -> List<
   require place < @window()
   spec frame = old @needed + place
 
-  claim @window() == (old self).window()
+  claim @window() == (old self).window() and @needed >= old @needed
 
   // It has this frame and all that it had before, and no others.
   claim every other: Index { @has(other) == (other == frame or (old self).has(other)) }

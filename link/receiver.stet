@@ -54,6 +54,7 @@ pub fn Receiver.new(settings: Settings, start: StartNumber) -> Receiver {
 pub fn Receiver.receive(edit self, bytes: [u8]) -> List<List<u8>> {
   claim never panics except [later, count_one]
   claim terminates
+  claim @inbox.needed >= old @inbox.needed
 
   // It keeps a piece whose number is clear, owes an answer, and returns the stream's next messages.
   claim every stream: Stream {

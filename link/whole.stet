@@ -1,95 +1,190 @@
 // A whole link, for the proof that its ends keep their promise to each other. Nothing imports it.
 //
-// It makes the calls that a caller does, on a real Sender and Receiver. Its methods can be called
+// It makes the calls that a caller does, on real Senders and Receivers. Its methods can be called
 // in any order, so its claims hold whatever the radio drops, repeats, reorders or echoes. All
 // that's asked of the radio is in the `require` of the methods in which an end hears something.
+//
+// It keeps every start of each end, and any of them can hear any frame. So a restart is just a new
+// start, after which the old one happens never to be called again.
 
 import ../proved { no_ack_is_mistaken, no_piece_is_mistaken }
-import ./frame { decode, link_key }
+import ./frame { Starts, decode, link_key }
 import ./numbering { Index, count_one, later }
 import ./outbox { MessageId }
 import ./receiver { Receiver }
 import ./sender { RadioDead, Sender }
-import ./settings { Settings }
+import ./settings { Settings, StartNumber }
 import ./stream { Stream, finished, growing_changes_nothing, messages_only_follow }
 import ./timer { Timing }
-import ./wire { is_ack, is_between, is_hello, is_piece, names }
+import ./wire { is_ack, is_between, is_hello, is_piece, names, names_only_before }
 
 type Role = hello | piece | ack
 
 // A frame that an end transmitted. Its index is that of its piece, or of the one that it asks for.
-data Broadcast { bytes: List<u8>, at: Duration, role: Role, index: ProofOnly<Index> }
+data Broadcast {
+  bytes: List<u8>,
+  at: Duration,
+  role: Role,
+  starts: Starts,
+  index: ProofOnly<Index>,
+}
+
+// One start of the sender, and the messages that it was given.
+type Harvester { sender: Sender, sent: List<List<u8>> = [] }
+
+// One start of the receiver, and the messages that it returned.
+type Office { receiver: Receiver, delivered: List<List<u8>> = [] }
 
 pub type Link {
   settings: Settings,
-  sender: Sender,
-  receiver: Receiver,
+  harvesters: Map<StartNumber, Harvester> = Map(),
+  offices: Map<StartNumber, Office> = Map(),
   now: Duration = 0s,
 
   // All that was ever transmitted.
   air: List<Broadcast> = [],
-
-  // The messages that the sender was given, and those that the receiver returned.
-  sent: List<List<u8>> = [],
-  delivered: List<List<u8>> = [],
 }
-  // The office gets my maps intact and in order, and never gets one twice.
-  claim @delivered.is_prefix_of(@sent)
+  // The office gets my maps intact and in order, and never gets one twice. Each start of it gets
+  // only the maps of one sender, whose only partner it is, so no other start gets them too.
+  claim every start, office in @offices {
+    office.delivered.is_empty()
+      or (office.receiver.partner is some(partner)
+        and @harvesters.get(partner) is some(harvester)
+        and harvester.sender.partner == start
+        and office.delivered.is_prefix_of(harvester.sent))
+  }
 
   // A map is only called confirmed once the office has it.
-  claim @sender.confirmed() <= @delivered.size
+  claim every start, harvester in @harvesters {
+    harvester.sender.confirmed() <= @delivered_from(start).size
+  }
 
   // The sender only stops resending a frame once the office has it.
-  claim every index in 0..@sender.flight.sent() {
-    @sender.flight.is_waiting(index) or @receiver.inbox.has(index)
+  claim every _, harvester in @harvesters {
+    every index in 0..harvester.sender.flight.sent() {
+      harvester.sender.flight.is_waiting(index)
+        or (harvester.sender.partner is some(partner)
+          and @offices.get(partner) is some(office)
+          and office.receiver.inbox.has(index))
+    }
   }
 
   // No map is lost: the office has it, or else the sender can give it back.
-  claim every id in @delivered.size..@sent.size {
-    @sender.message(id) is some(bytes) and bytes == @sent[id]
+  claim every start, harvester in @harvesters {
+    every id in @delivered_from(start).size..harvester.sent.size {
+      harvester.sender.message(id) is some(bytes) and bytes == harvester.sent[id]
+    }
   }
 
   // Once all the pieces have been heard, the office has every map.
-  claim if @receiver.inbox.needed == @sender.outbox.frame_count { @delivered == @sent }
+  claim every _, office in @offices {
+    if office.receiver.partner is some(partner)
+        and @harvesters.get(partner) is some(harvester)
+        and office.receiver.inbox.needed == harvester.sender.outbox.frame_count {
+      office.delivered == harvester.sent
+    }
+  }
 
   // The rest is why those stay true.
-  claim @sender.settings == @settings and @receiver.settings == @settings
-  claim @receiver.partner is none or @receiver.partner == @sender.start
-  claim if @sender.partner is some(start) {
-    start == @receiver.start and @receiver.partner is not none
-  }
-  claim 0s <= @sender.now <= @now and @sender.outbox.added == @sent
-  claim @receiver.inbox.follows(@sender.outbox.stream)
-  claim @delivered == finished(@sender.outbox.stream, @receiver.inbox.needed)
-  claim @sender.flight.oldest <= @receiver.inbox.needed <= @sender.flight.sent()
-  claim every index: Int {
-    if @receiver.inbox.has(index) { index < @sender.flight.sent() }
-  }
-  claim every frame in @air { is_truthful(frame, @sender, @receiver) }
-  claim every frame in @air {
-    frame.at <= @now
-      and (frame.role is :hello or @sender.gate.protects(frame.index, frame.at, @now))
+  claim @now >= 0s
+  claim every start, harvester in @harvesters {
+    sender = harvester.sender
+    sender.settings == @settings
+      and sender.start == start
+      and sender.now <= @now
+      and sender.outbox.added == harvester.sent
   }
 
-// A piece is one that the sender has sent, and an acknowledgment only names what the receiver has.
-spec fn is_truthful(frame: Broadcast, sender: Sender, receiver: Receiver) -> Bool {
-  if frame.role is :hello { return is_hello(frame.bytes, sender.settings, sender.start) }
-  is_between(frame.bytes, sender.settings, sender.start, receiver.start)
+  claim every start, office in @offices {
+    office.receiver.settings == @settings and office.receiver.start == start
+  }
+
+  claim every start, harvester in @harvesters {
+    if harvester.sender.partner is some(partner) {
+      @offices.get(partner) is some(office)
+        and office.receiver.partner == start
+        and harvester.sender.flight.oldest <= office.receiver.inbox.needed
+    }
+  }
+
+  claim every _, office in @offices {
+    if office.receiver.partner is some(partner) {
+      @harvesters.get(partner) is some(harvester) and has_only_from(office, harvester.sender)
+    } else {
+      office.receiver.inbox.follows(Stream {}) and office.delivered.is_empty()
+    }
+  }
+
+  claim every frame in @air { frame.at <= @now and @is_truthful(frame) }
+  claim every frame in @air {
+    if frame.role is not :hello
+        and @harvesters.get(frame.starts.sender) is some(harvester)
+        and (harvester.sender.partner is none
+          or harvester.sender.partner == frame.starts.receiver) {
+      harvester.sender.gate.protects(frame.index, frame.at, @now)
+    }
+  }
+
+// The maps of one start of the sender that the office has.
+spec fn Link.delivered_from(self, start: StartNumber) -> [[u8]] {
+  if @harvesters.get(start) is some(harvester)
+      and harvester.sender.partner is some(partner)
+      and @offices.get(partner) is some(office)
+      and office.receiver.partner == start {
+    office.delivered
+  } else {
+    []
+  }
+}
+
+// Whether all that an office has is pieces that this sender sent to it.
+spec fn has_only_from(office: Office, sender: Sender) -> Bool {
+  inbox = office.receiver.inbox
+  sent_to_it = if sender.partner == office.receiver.start { sender.flight.sent() } else { 0 }
+  inbox.follows(sender.outbox.stream)
+    and office.delivered == finished(sender.outbox.stream, inbox.needed)
+    and inbox.needed <= sent_to_it
+    and every index: Int {
+      if inbox.has(index) { index < sent_to_it }
+    }
+}
+
+// A piece is one that a sender has sent to its partner, and an acknowledgment only names what its
+// receiver has.
+spec fn Link.is_truthful(self, frame: Broadcast) -> Bool {
+  harvester = @harvesters.get(frame.starts.sender) else return false
+  if frame.role is :hello { return is_hello(frame.bytes, @settings, frame.starts.sender) }
+
+  office = @offices.get(frame.starts.receiver) else return false
+  sender = harvester.sender
+  receiver = office.receiver
+  is_between(frame.bytes, @settings, frame.starts.sender, frame.starts.receiver)
+    and receiver.partner == frame.starts.sender
     and if frame.role is :ack {
-      receiver.partner == sender.start
-        and is_ack(frame.bytes, sender.settings, frame.index)
+      is_ack(frame.bytes, @settings, frame.index)
         and frame.index <= receiver.inbox.needed
         and every index: Int {
-          if names(frame.bytes, sender.settings, frame.index, index) { receiver.inbox.has(index) }
+          if names(frame.bytes, @settings, frame.index, index) { receiver.inbox.has(index) }
         }
     } else {
-      is_piece(frame.bytes, sender.settings, sender.outbox.stream, frame.index)
+      sender.partner == frame.starts.receiver
+        and is_piece(frame.bytes, @settings, sender.outbox.stream, frame.index)
         and frame.index < sender.flight.sent()
     }
 }
 
-pub fn Link.new(settings: Settings, timing: Timing) -> Link {
-  Link { settings, sender: Sender(settings, 0, timing), receiver: Receiver(settings, 0) }
+pub fn Link.new(settings: Settings) -> Link { Link { settings } }
+
+pub fn Link.start_sender(edit self, start: StartNumber, timing: Timing) {
+  require not @harvesters.has(start)
+
+  @harvesters[start] = Harvester { sender: Sender(@settings, start, timing) }
+}
+
+pub fn Link.start_receiver(edit self, start: StartNumber) {
+  require not @offices.has(start)
+
+  @offices[start] = Office { receiver: Receiver(@settings, start) }
 }
 
 pub fn Link.wait(edit self, time: Duration) {
@@ -98,62 +193,92 @@ pub fn Link.wait(edit self, time: Duration) {
   @now += time
 }
 
-pub fn Link.resume(edit self) {
+pub fn Link.resume(edit self, start: StartNumber) {
+  require @harvesters.has(start)
   claim never panics
 
-  @sender.resume(@now)
+  @harvesters[start].sender.resume(@now)
 }
 
-pub fn Link.send(edit self, message: List<u8>) -> MessageId {
-  claim result == old @sent.size and @sent == old @sent + [message]
+pub fn Link.send(edit self, start: StartNumber, message: List<u8>) -> MessageId {
+  require @harvesters.has(start)
+  spec before = (old @harvesters)[start]
 
-  spec before = @sender.outbox.stream
-  id = @sender.send(message)
-  proof growing_changes_nothing(before, @sender.outbox.stream, @receiver.inbox.needed)
-  @sent.push(message)
+  claim result == before.sent.size and @harvesters[start].sent == before.sent + [message]
+
+  edit harvester = @harvesters[start]
+  id = harvester.sender.send(message)
+  spec stream = before.sender.outbox.stream
+  prove every _, office in @offices {
+    if has_only_from(office, before.sender) { has_only_from(office, harvester.sender) }
+  } by {
+    growing_changes_nothing(stream, harvester.sender.outbox.stream, office.receiver.inbox.needed)
+  }
+
+  harvester.sent.push(message)
   id
 }
 
-pub fn Link.sender_transmits(edit self) fails RadioDead {
+pub fn Link.sender_transmits(edit self, start: StartNumber) fails RadioDead {
+  require @harvesters.has(start)
+  spec before = (old @harvesters)[start].sender
+
   claim never panics except [later, count_one]
-  claim fails == (old @sender).is_dead_at(@now)
+  claim fails == before.is_dead_at(@now)
 
   // The report lists the maps that aren't confirmed, and the office has all that it leaves out.
   claim if fails RadioDead(dead) {
-    dead.unconfirmed.size == @sent.size - @sender.confirmed()
-      and (every at, id in dead.unconfirmed { id == @sender.confirmed() + at })
-      and every id in @delivered.size..@sent.size {
-        dead.unconfirmed[id - @sender.confirmed()] == id
+    sent = @harvesters[start].sent
+    confirmed = @harvesters[start].sender.confirmed()
+    dead.unconfirmed.size == sent.size - confirmed
+      and (every at, id in dead.unconfirmed { id == confirmed + at })
+      and every id in @delivered_from(start).size..sent.size {
+        dead.unconfirmed[id - confirmed] == id
       }
   }
 
   // Transmitting more doesn't put the report off, or bring it forward.
-  claim if (old @sender).awaits_answer() {
-    every time: Duration { @sender.is_dead_at(time) == (old @sender).is_dead_at(time) }
-  }
-
-  // It doesn't sit on a new frame that the window and the gate have room for.
-  claim if succeeds and (old @sender).may_send_new() { @air.size == old @air.size + 1 }
-
-  bytes = copy (@sender.next_frame(@now) else return)
-  role: Role = if @sender.is_calling { :hello } else { :piece }
-  @air.push(Broadcast { bytes, at: @now, role, index: @sender.written })
-}
-
-pub fn Link.receiver_transmits(edit self) {
-  claim never panics
-
-  // If an answer is due, it names all that the receiver has.
-  claim @air.size == old @air.size + if old @receiver.is_ack_due { 1 } else { 0 }
-  claim if old @receiver.is_ack_due {
-    ack = @air[@air.size - 1]
-    ack.role is :ack and ack.index == @receiver.inbox.needed and every index: Index {
-      names(ack.bytes, @settings, ack.index, index) == @receiver.inbox.has(index)
+  claim if before.awaits_answer() {
+    every time: Duration {
+      @harvesters[start].sender.is_dead_at(time) == before.is_dead_at(time)
     }
   }
 
-  bytes = copy (@receiver.next_frame() else return)
-  @air.push(Broadcast { bytes, at: @now, role: :ack, index: proof_only(@receiver.inbox.needed) })
+  // It doesn't sit on a new frame that the window and the gate have room for.
+  claim if succeeds and before.may_send_new() { @air.size == old @air.size + 1 }
+
+  edit sender = @harvesters[start].sender
+  bytes = copy (sender.next_frame(@now) else return)
+  role: Role = if sender.is_calling { :hello } else { :piece }
+  starts = Starts { sender: start, receiver: sender.partner else 0 }
+  @air.push(Broadcast { bytes, at: @now, role, starts, index: sender.written })
+}
+
+pub fn Link.receiver_transmits(edit self, start: StartNumber) {
+  require @offices.has(start)
+  spec before = (old @offices)[start].receiver
+
+  claim never panics
+
+  // If an answer is due, it names all that the receiver has.
+  claim @air.size == old @air.size + if before.is_ack_due { 1 } else { 0 }
+  claim if before.is_ack_due {
+    ack = @air[@air.size - 1]
+    ack.role is :ack and ack.index == before.inbox.needed and every index: Index {
+      names(ack.bytes, @settings, ack.index, index) == before.inbox.has(index)
+    }
+  }
+
+  edit receiver = @offices[start].receiver
+  bytes = copy (receiver.next_frame() else return)
+  starts = Starts { sender: receiver.partner else never, receiver: start }
+  @air.push(Broadcast {
+    bytes,
+    at: @now,
+    role: :ack,
+    starts,
+    index: proof_only(receiver.inbox.needed),
+  })
 }
 
 // Whether the radio could still deliver the frame at this position in `air`.
@@ -161,61 +286,91 @@ pub fn Link.is_on_air(self, at: Size) -> Bool {
   at < @air.size and @now - @air[at].at <= @settings.max_delay
 }
 
-pub fn Link.receiver_hears(edit self, at: Size) {
-  require @is_on_air(at)
+pub fn Link.receiver_hears(edit self, start: StartNumber, at: Size) {
+  require @offices.has(start), @is_on_air(at)
 
-  // No piece is refused, or left unanswered.
-  claim if @air[at].role is :piece { @receiver.inbox.has(@air[at].index) and @receiver.is_ack_due }
+  // No piece that's meant for it is refused, or left unanswered.
+  claim if @air[at].role is :piece and @air[at].starts.receiver == start {
+    @offices[start].receiver.inbox.has(@air[at].index) and @offices[start].receiver.is_ack_due
+  }
 
   frame = @air[at]
-  proof if frame.role is :piece {
+  spec sender = @harvesters[frame.starts.sender].sender
+  edit office = @offices[start]
+  proof if frame.role is :piece and frame.starts.receiver == start {
     no_piece_is_mistaken(
       @settings,
-      @sender.gate,
-      @sender.flight.sent(),
-      @receiver.inbox.needed,
+      sender.gate,
+      sender.flight.sent(),
+      office.receiver.inbox.needed,
       frame.index,
     )
   }
 
-  @delivered.append(@receiver.receive(frame.bytes))
-  proof keeps_promise(@sender, @receiver.inbox.needed)
+  office.delivered.append(office.receiver.receive(frame.bytes))
+  proof if sender.partner == start { keeps_promise(sender, office.receiver.inbox.needed) }
 }
 
-pub fn Link.sender_hears(edit self, at: Size) {
-  require @is_on_air(at)
+pub fn Link.sender_hears(edit self, start: StartNumber, at: Size) {
+  require @harvesters.has(start), @is_on_air(at)
+  spec heard = (old @air)[at]
+  spec partner = (old @harvesters)[start].sender.partner
+  spec is_for_it = heard.role is :ack
+    and heard.starts.sender == start
+    and (partner is none or partner == heard.starts.receiver)
 
-  // No acknowledgment is refused, and one of the last piece confirms every map.
-  claim if @air[at].role is :ack { @sender.flight.oldest >= @air[at].index }
-  claim if @air[at].role is :ack and @air[at].index == @sender.outbox.frame_count {
-    @sender.confirmed() == @sent.size
+  // No acknowledgment from its partner is refused, and one of the last piece confirms every map.
+  claim if is_for_it { @harvesters[start].sender.partner == heard.starts.receiver }
+  claim if is_for_it { @harvesters[start].sender.flight.oldest >= heard.index }
+  claim if is_for_it and heard.index == @harvesters[start].sender.outbox.frame_count {
+    @harvesters[start].sender.confirmed() == @harvesters[start].sent.size
   }
 
-  frame = @air[at]
-  proof if frame.role is :ack {
+  edit sender = @harvesters[start].sender
+  proof if is_for_it {
     no_ack_is_mistaken(
       @settings,
-      @sender.gate,
-      @sender.flight.sent(),
-      @sender.flight.oldest,
-      frame.index,
+      sender.gate,
+      sender.flight.sent(),
+      sender.flight.oldest,
+      heard.index,
     )
   }
 
-  @sender.receive(frame.bytes, @now)
-  proof keeps_promise(@sender, @receiver.inbox.needed)
+  spec before = sender
+  sender.receive(@air[at].bytes, @now)
+
+  prove sender.flight.sent() == before.flight.sent()
+    and sender.outbox.stream == before.outbox.stream
+
+  // It either ignores the frame, or stops waiting for just some pieces that its partner has.
+  prove if not is_for_it {
+    sender.partner == before.partner and identical(sender.flight, before.flight)
+  }
+
+  proof if is_for_it {
+    spec inbox = @offices[heard.starts.receiver].receiver.inbox
+    prove sender.partner == heard.starts.receiver
+    prove names_only_before(heard.bytes, @settings, heard.index, sender.flight.sent())
+    prove every index in 0..sender.flight.sent() {
+      sender.flight.is_waiting(index) or inbox.has(index)
+    }
+
+    keeps_promise(sender, inbox.needed)
+  }
 }
 
-pub fn Link.receiver_hears_noise(edit self, bytes: [u8]) {
-  require decode(bytes, link_key(@settings)) is none
+pub fn Link.receiver_hears_noise(edit self, start: StartNumber, bytes: [u8]) {
+  require @offices.has(start), decode(bytes, link_key(@settings)) is none
 
-  @delivered.append(@receiver.receive(bytes))
+  edit office = @offices[start]
+  office.delivered.append(office.receiver.receive(bytes))
 }
 
-pub fn Link.sender_hears_noise(edit self, bytes: [u8]) {
-  require decode(bytes, link_key(@settings)) is none
+pub fn Link.sender_hears_noise(edit self, start: StartNumber, bytes: [u8]) {
+  require @harvesters.has(start), decode(bytes, link_key(@settings)) is none
 
-  @sender.receive(bytes, @now)
+  @harvesters[start].sender.receive(bytes, @now)
 }
 
 // The pieces before `needed` come to the first of the messages sent, including all that are

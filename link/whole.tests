@@ -2,40 +2,66 @@
 // exchange.
 
 const small = Settings { link_id: 1, max_delay: 1s, window: 2, payload_size: 2, number_count: 4 }
+const combine = 10
+const barn = 20
+
+fn started() -> Link {
+  var link = Link(small)
+  link.start_sender(combine, Timing {})
+  link.start_receiver(barn)
+  link
+}
 
 test "the link that's proved carries a map, over a radio that repeats, reorders and echoes" {
-  var link = Link(small, Timing {})
-  expect link.send(copy "barley".bytes) == 0
-  link.sender_transmits()
-  link.receiver_hears(0)
-  link.receiver_transmits()
-  link.sender_hears(1)
-  for _ in 0..3 { link.sender_transmits() }
+  var link = started()
+  expect link.send(combine, copy "barley".bytes) == 0
+  link.sender_transmits(combine)
+  link.receiver_hears(barn, 0)
+  link.receiver_transmits(barn)
+  link.sender_hears(combine, 1)
+  for _ in 0..3 { link.sender_transmits(combine) }
   expect link.air.size == 4
 
-  for at in [3, 3, 0, 2] { link.receiver_hears(at) }
-  link.receiver_transmits()
-  link.receiver_hears(4)
-  link.receiver_hears_noise("static")
-  for at in [0, 2] { link.sender_hears(at) }
-  link.sender_hears_noise("static")
-  link.sender_hears(4)
+  for at in [3, 3, 0, 2] { link.receiver_hears(barn, at) }
+  link.receiver_transmits(barn)
+  link.receiver_hears(barn, 4)
+  link.receiver_hears_noise(barn, "static")
+  for at in [0, 2] { link.sender_hears(combine, at) }
+  link.sender_hears_noise(combine, "static")
+  link.sender_hears(combine, 4)
 
   // The last piece waits until the first two can't be heard again.
   link.wait(1s)
-  link.sender_transmits()
+  link.sender_transmits(combine)
   expect link.air.size == 5 and link.is_on_air(2)
   link.wait(1us)
-  link.sender_transmits()
+  link.sender_transmits(combine)
   expect link.air.size == 6 and not link.is_on_air(2)
 
-  link.receiver_hears(5)
-  expect link.delivered == [copy "barley".bytes]
+  link.receiver_hears(barn, 5)
+  expect link.offices[barn].delivered == [copy "barley".bytes]
   link.wait(2m)
-  expect link.sender_transmits() fails RadioDead { unconfirmed: [0] }
+  expect link.sender_transmits(combine) fails RadioDead { unconfirmed: [0] }
 
-  link.resume()
-  link.receiver_transmits()
-  link.sender_hears(6)
-  expect link.sender.confirmed() == 1 and link.delivered.size == 1
+  link.resume(combine)
+  link.receiver_transmits(barn)
+  link.sender_hears(combine, 6)
+  expect link.harvesters[combine].sender.confirmed() == 1
+  expect link.offices[barn].delivered.size == 1
+}
+
+test "when two starts of the office answer one hello, the one that's heard first gets the map" {
+  var link = started()
+  link.start_receiver(barn + 1)
+  _ = link.send(combine, ['a'])
+  link.sender_transmits(combine)
+  for office in link.offices.keys() {
+    link.receiver_hears(office, 0)
+    link.receiver_transmits(office)
+  }
+
+  for at in [2, 1] { link.sender_hears(combine, at) }
+  link.sender_transmits(combine)
+  for office in link.offices.keys() { link.receiver_hears(office, 3) }
+  expect link.offices.map((_, office) => office.delivered.size) == [0, 1]
 }
