@@ -1,10 +1,7 @@
 # Notes
 
 ## Open questions
-- SPEC.md says that tens of megabytes cross "in seconds". This is read as seconds of the
-  computer's time. The simulated time depends on the radio's speed and delay.
-- Should a frame that's far later than the others be waited for? It's taken for lost and resent, so
-  if a tenth of frames straggle, about a tenth are resent for nothing. Waiting would stall the window.
+None.
 
 ## Rules that must always hold
 1. The office gets my maps intact and in the order that I sent them, and never gets one twice.
@@ -24,6 +21,7 @@
    returned it.
 
 ## Other rules
+- The "seconds" in which tens of megabytes cross are the computer's, and not simulated time.
 - An empty message is delivered like any other.
 - The sender says hello once it has a message, and sends no piece until that's answered. A hello is
   resent, counted as a resend and given up on as a piece is, but its round trip isn't measured.

@@ -69,6 +69,8 @@ fn main() {
 - **Round trips have to be under `max_timeout`,** or every frame may be sent twice. Unless you give
   one, it's twice `max_delay` plus 1 s, cut down to half of `give_up_after`, and then raised to 5 s if
   it's below that. So if a round trip can take a minute, raise `give_up_after`.
+- **A frame that's far later than the others is taken for lost,** and resent. A larger `min_margin`
+  waits for such frames, and slows the link.
 - **Memory.** The receiver holds at most a window of frames, and the message that it's joining. The
   sender's frames are slices of the messages that you've queued.
 - **The checksum stops noise,** but not someone who forges frames.
@@ -131,7 +133,11 @@ These are proved whatever the radio does, even if it forges frames:
   message that it's joining has no limit.
 - **The value of `timeout()`** stays above zero and within `max_timeout`. The first is
   `first_timeout`, a measured one is at least `min_margin`, and backing off doubles one up to the
-  limit. When a frame is resent is only tested.
+  limit. A `max_timeout` that you give is used exactly. Otherwise it's at least 5 s, and it's over
+  twice `max_delay` if half of `give_up_after` is.
+- **Silence doesn't hold up a new piece.** If one can go, and the frame that has waited longest hasn't
+  been passed by a later one, the new piece goes and the timeout stays as it is. Apart from that, when
+  a frame is resent is only tested.
 
 A `next_frame` lends its buffer, and Stet allows no claims on such a function. So its claims are on
 the methods that it calls, and on its callers in link/whole.stet.
@@ -142,8 +148,9 @@ the methods that it calls, and on its callers in link/whole.stet.
   over the simulated radio, and against a hostile one that replays frames at the last moment, with as
   few as two sequence numbers and a `max_delay` from 1 ms to an hour.
 - That timeouts follow round trips, ignore resent frames and back off in silence, and that few
-  resends are needless. A radio that suddenly gets slower costs up to about a window of them, and
-  one that gets much more uneven costs a few windows.
+  resends are needless. A steady radio that loses nothing costs one for each time that the timeout
+  has to double. One that suddenly gets slower costs up to about a window of them, and one that gets
+  much more uneven costs a few windows.
 - That damaged frames and those of other links fail the checksum.
 - That no frame is longer than `payload_size` plus `frame_overhead`, and that the resend queue stays
   under twice the window.
