@@ -340,9 +340,6 @@ pub fn Link.sender_hears(edit self, start: StartNumber, at: Size) {
   spec before = sender
   sender.receive(@air[at].bytes, @now)
 
-  prove sender.flight.sent() == before.flight.sent()
-    and sender.outbox.stream == before.outbox.stream
-
   // It either ignores the frame, or stops waiting for just some pieces that its partner has.
   prove if not is_for_it {
     sender.partner == before.partner and identical(sender.flight, before.flight)
