@@ -10,23 +10,42 @@ None.
 3. The sender keeps every frame until it's acknowledged, and only calls a map confirmed once the
    office has it.
 4. If the radio stays dead, even from the very start, I'm told on time exactly which maps are
-   unconfirmed. If it works and neither end restarts, they all get through.
+   unconfirmed, before or after a restart. Once it works and the restarts stop, every map that I
+   queued and saved gets through, if both callers save when asked. Old frames can't keep it stuck.
 5. Neither end holds more than a window of frames.
 6. The radio isn't filled with needless resends: timeouts follow measured round trips, ignore
    resent frames, and back off during silence. On a steady radio whose round trip is under
    `max_timeout`, and that loses nothing, resends stop after the first few.
 7. Nothing that comes out of the radio crashes either end.
-8. Whichever end restarts, whenever and however often, with old frames still in the air, the office
-   gets only whole maps that were sent, and none twice. No map is confirmed unless a receiver
-   returned it.
+8. Whichever end starts again without a record, whenever and however often, with old frames still in
+   the air, the office gets only whole maps that were sent, and none twice. No map is confirmed
+   unless a receiver returned it.
+9. If both callers save when asked, then whichever end loses power, whenever and however often, the
+   office receives my maps whole, in order and once each. A map is received once the office has
+   saved it with its record, and none is confirmed before that.
+10. A record that's older than the last one asked for never gets a map confirmed that the office
+    never got, or joins parts of two maps. If the office lacks a confirmed map, or has one that isn't
+    what the sender queued under that id, the link refuses as it does a stranger.
 
 ## Other rules
 - The "seconds" in which tens of megabytes cross are the computer's, and not simulated time.
 - An empty message is delivered like any other.
 - The sender says hello once it has a message, and sends no piece until that's answered. A hello is
   resent, counted as a resend and given up on as a piece is, but its round trip isn't measured.
-- A receiver keeps to the first start whose hello it hears, even if that's an old hello from a start
-  that has ended. A sender keeps to the first that answers. Other starts' frames count as rejected.
+- A receiver keeps to the first sender whose hello it hears, even if that's an old hello from a start
+  that has ended. A sender keeps to the first receiver that answers. Each takes back a later start of
+  its partner that was made from a record. Other starts' frames count as rejected.
+- An end may ask for a save only when it starts, when it meets a new start of the other end, and once
+  for each map. The sender's one for a map comes when it's queued, and not when it's confirmed.
+- A sender's record takes at most 128 bytes, plus 16 for each unconfirmed map. The office's takes at
+  most 128, plus what it has joined of an unfinished map.
+- Starting fails with an error if the record is damaged, is the other end's or has another `link_id`,
+  `window`, `payload_size` or `number_count`, or if the maps aren't the ones that it needs.
+- After a restart, a map that the office has isn't sent again, and an unfinished one goes on from the
+  end of what the office has joined. Pieces that it only held early are sent again.
+- The link also refuses if the office has just part of a map that the sender didn't queue. A refusal
+  isn't remembered: the sender tries each answer against what it has queued by then.
+- The counts and the measured timeout aren't in a record, and begin anew with each start.
 - After a whole timeout of silence the sender sends a new piece if it can, and waits a whole timeout
   again. Otherwise it resends one frame, not the window, and doubles the timeout, which stays that
   long until a later piece is acknowledged without being resent. Neither puts off a dead-radio report.
@@ -40,5 +59,6 @@ None.
 - A dead link transmits nothing until `resume` is called or a late acknowledgment brings news.
 - Ends whose `link_id`, `window`, `payload_size` or `number_count` differ ignore each other, so the
   sender reports a dead radio.
-- No frame is longer than `payload_size` plus 15 bytes. So that an acknowledgment fits, the window
-  can be at most 8 times `payload_size`.
+- No piece or acknowledgment is longer than `payload_size` plus 15 bytes, and no frame at all is longer
+  than `payload_size` plus `frame_overhead`. So that an acknowledgment fits, the window can be at most
+  8 times `payload_size`.
