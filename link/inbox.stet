@@ -19,7 +19,7 @@ pub type Inbox {
   first_slot: Size = 0,
 
   // The message that's being joined.
-  partial: List<u8> = [],
+  pub readonly partial: List<u8> = [],
 } where first_slot < slots.size
   claim @slots.size <= @held.capacity()
   claim every place in 0..@held.capacity() {

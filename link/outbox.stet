@@ -6,6 +6,7 @@
 must only panic explicitly
 
 import ./numbering { Index, later }
+import ./progress { Fingerprint, Progress, followed_by }
 import ./settings { PayloadSize }
 import ./stream { Piece, Stream, finished, growing_changes_nothing, is_piece_at, unfinished }
 
@@ -20,6 +21,9 @@ pub type Message {
   pub readonly payload_size: PayloadSize,
   pub readonly first_frame: Index,
   pub readonly end_frame: Index,
+
+  // The fingerprint of all the messages before it.
+  earlier: Fingerprint,
 } where first_frame < end_frame
   claim (@end_frame - @first_frame - 1) * @payload_size <= @bytes.size
   claim @bytes.size <= (@end_frame - @first_frame) * @payload_size
@@ -44,8 +48,9 @@ pub type Outbox {
   // How many messages have been confirmed, which is the id of the first that's still here.
   pub readonly confirmed: MessageId = 0,
 
-  // How many frames all the messages so far come to.
+  // How many frames all the messages so far come to, and their fingerprint.
   pub readonly frame_count: Index = 0,
+  pub readonly fingerprint: Fingerprint = 0,
 
   // Every message that was ever added, and the pieces that they were cut into.
   pub readonly added: ProofOnly<List<List<u8>>> = proof_only([]),
@@ -93,7 +98,13 @@ pub fn Outbox.add(edit self, take bytes: List<u8>) -> MessageId {
   id = later(@confirmed, @messages.size)
   first_frame = @frame_count
   end_frame = later(first_frame, max(bytes.size.ceil_div(@payload_size), 1))
-  message = Message { bytes, payload_size: @payload_size, first_frame, end_frame }
+  message = Message {
+    bytes,
+    payload_size: @payload_size,
+    first_frame,
+    end_frame,
+    earlier: @fingerprint,
+  }
 
   // The new pieces join into this message, and leave the earlier messages as they were.
   spec grown = extended(@stream, message, end_frame)
@@ -105,6 +116,7 @@ pub fn Outbox.add(edit self, take bytes: List<u8>) -> MessageId {
 
   @added = proof_only(@added + [message.bytes])
   @stream = proof_only(grown)
+  @fingerprint = followed_by(@fingerprint, message.bytes)
   @messages.push_back(message)
   @frame_count = end_frame
   id
@@ -126,6 +138,18 @@ pub fn Outbox.message_with(self, frame: Index) -> read Message {
   }
 
   @messages[low]
+}
+
+// Whether an office that has got this far has every confirmed message, and nothing but what was
+// added here.
+pub fn Outbox.agrees_with(self, office: Progress) -> Bool {
+  claim if result { @start_of(0) <= office.needed <= @frame_count }
+
+  if office.needed < @start_of(0) or office.needed > @frame_count { return false }
+  if office.needed == @frame_count { return office.fingerprint == followed_by(@fingerprint, []) }
+  message = @message_with(office.needed)
+  joined = message.bytes[..(office.needed - message.first_frame) * message.payload_size]
+  office.fingerprint == followed_by(message.earlier, joined)
 }
 
 // Drops the messages whose frames all come before `oldest`, and no others.

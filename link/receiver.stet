@@ -5,6 +5,7 @@ must only panic explicitly
 import ./frame { Frame, LinkKey, Starts }
 import ./inbox { Inbox }
 import ./numbering { Index, count_one, distance, is_piece_clear, later, number_of }
+import ./progress { Fingerprint, Progress, followed_by }
 import ./settings { Settings, StartNumber }
 import ./stream { Stream, finished }
 import ./wire { is_ack, is_between, is_hello, is_noise, is_piece, names }
@@ -28,6 +29,10 @@ pub type Receiver {
   // The one start of the sender that it works with, which is the first whose hello it hears.
   internal readonly partner: StartNumber? = none,
   internal readonly inbox: Inbox,
+
+  // How many messages it has returned, which is the id of the next one, and their fingerprint.
+  pub readonly returned: Size = 0,
+  fingerprint: Fingerprint = 0,
   pub readonly is_ack_due: Bool = false,
   pub readonly counts: ReceiverCounts = ReceiverCounts {},
 
@@ -109,7 +114,14 @@ pub fn Receiver.receive(edit self, bytes: [u8]) -> List<List<u8>> {
   }
 
   count_one(edit @counts.pieces)
-  @inbox.accept(place, heard.body, heard.kind is :last_piece)
+  messages = @inbox.accept(place, heard.body, heard.kind is :last_piece)
+  for message in messages { @fingerprint = followed_by(@fingerprint, message) }
+  @returned = later(@returned, messages.size)
+  messages
+}
+
+internal fn Receiver.progress(self) -> Progress {
+  Progress { needed: @inbox.needed, fingerprint: followed_by(@fingerprint, @inbox.partial) }
 }
 
 fn Receiver.read_frame(self, bytes: [u8]) -> Frame? {
