@@ -3,6 +3,7 @@
 pub module
 
 import ./link/frame
+import ./link/greeting
 import ./link/outbox
 import ./link/receiver
 import ./link/sender
@@ -24,5 +25,6 @@ pub type MessageId = outbox.MessageId
 pub type Receiver = receiver.Receiver
 pub type ReceiverCounts = receiver.ReceiverCounts
 
-// The longest frame has this many bytes more than payload_size.
-pub const frame_overhead = frame.overhead
+// No frame has more than this many bytes over payload_size. A piece or an acknowledgment has at
+// most 15 over, but a greeting after a restart is as long even if payload_size is 1.
+pub const frame_overhead = max(frame.overhead, greeting.longest - 1)

@@ -31,14 +31,14 @@ fn World.transmit(edit self) {
   is_due = @sender.wake_at() is some(due) and due <= @now
   @transmit_pieces(is_due) catch _ { @sender.resume(@now) }
   if @receiver.next_frame() is some(ack) {
-    expect ack.size <= @settings.payload_size + frame_overhead
+    expect ack.size <= @settings.payload_size + frame.overhead
     @air.push(InAir { bytes: copy ack, is_ack: true, sent_at: @now })
   }
 }
 
 fn World.transmit_pieces(edit self, is_due: Bool) {
   while @sender.next_frame(@now) is some(piece) {
-    expect is_due and piece.size <= @settings.payload_size + frame_overhead
+    expect is_due and piece.size <= @settings.payload_size + frame.overhead
     @air.push(InAir { bytes: copy piece, is_ack: false, sent_at: @now })
   }
 
@@ -155,7 +155,7 @@ test "a radio that turns slow costs a few resends, and then the timeout has caug
   expect world.sender.counts.resends <= 8 and world.sender.timeout() > 600ms
 }
 
-type KindByte = u8 where it <= 4
+type KindByte = u8 where it <= 6
 data Forgery { kind: KindByte, number: u8, body: List<u8> }
 
 // The checksum keeps out noise but not an attacker, who can spoil messages. It can't crash an end.

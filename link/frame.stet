@@ -1,11 +1,12 @@
 // The layout of a frame on the radio:
 //
 //   1 byte    its kind: 0 for a piece of a message, 1 for a message's last piece, 2 for an
-//             acknowledgment, and 3 for a hello, which only asks for an acknowledgment
+//             acknowledgment, 3 for a hello, which only asks for an answer, 4 for a hello after a
+//             restart, and 5 for a welcome, which is the answer after a restart
 //   2 bytes   a piece's sequence number, or the next number that the receiver needs
 //   4 bytes   the sender's start number
 //   4 bytes   the receiver's start number, or 0 in a hello
-//   the rest  a piece's bytes, or an acknowledgment's bitmap
+//   the rest  a piece's bytes, an acknowledgment's bitmap, or what greeting.stet says
 //   4 bytes   the CRC-32C of the link's key and then all of the above
 //
 // Numbers are little-endian. The key isn't sent, so a frame from another link looks damaged.
@@ -21,7 +22,7 @@ const checksum_size = 4
 // How many bytes a frame has besides its body.
 pub const overhead = header_size + checksum_size
 
-pub type Kind = piece | last_piece | ack | hello
+pub type Kind = piece | last_piece | ack | hello | hello_again | welcome
 
 // Which start of each end a frame passes between.
 pub data Starts { sender: StartNumber, receiver: StartNumber }

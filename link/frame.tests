@@ -32,7 +32,7 @@ test "a frame with any bit flipped, or cut short anywhere, is refused" {
 }
 
 test "a frame of an unknown kind is refused, even with a good checksum" {
-  var bytes: List<u8> = [4, 0, 0, 1, 2, 3, 4, 5, 6, 7, 8]
+  var bytes: List<u8> = [6, 0, 0, 1, 2, 3, 4, 5, 6, 7, 8]
   bytes.put_le32(crc.crc32c(u32(link_key(field)), bytes))
   expect decode(bytes, link_key(field)) is none
 }

@@ -1,6 +1,6 @@
 // How the ends tell, after a restart, that what the office has is what the sender queued.
 
-must not panic
+must only panic explicitly
 
 import xxh
 import ./numbering { Index }

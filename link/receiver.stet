@@ -132,7 +132,7 @@ fn Receiver.read_frame(self, bytes: [u8]) -> Frame? {
   is_for_it = match heard.kind {
     :hello => @partner is none or @partner == heard.starts.sender
     :piece | :last_piece => @partner == heard.starts.sender and @start == heard.starts.receiver
-    :ack => false
+    :ack | :hello_again | :welcome => false
   }
 
   if is_possible and is_for_it { heard } else { none }

@@ -27,7 +27,7 @@ pub spec fn is_between(
   receiver: StartNumber?,
 ) -> Bool {
   decode(bytes, link_key(settings)) is some(heard)
-    and heard.kind is not :hello
+    and heard.kind is :piece | :last_piece | :ack
     and sender == heard.starts.sender
     and receiver == heard.starts.receiver
 }
