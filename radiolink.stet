@@ -6,6 +6,7 @@ import ./link/frame
 import ./link/greeting
 import ./link/outbox
 import ./link/receiver
+import ./link/record
 import ./link/sender
 import ./link/settings
 import ./link/timer
@@ -24,6 +25,8 @@ pub type MessageId = outbox.MessageId
 
 pub type Receiver = receiver.Receiver
 pub type ReceiverCounts = receiver.ReceiverCounts
+
+pub type BadRecord = record.BadRecord
 
 // No frame has more than this many bytes over payload_size. A piece or an acknowledgment has at
 // most 15 over, but a greeting after a restart is as long even if payload_size is 1.

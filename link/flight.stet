@@ -46,7 +46,9 @@ pub type Flight {
     if @is_waiting(frame) { @queue.items().has(frame) }
   }
 
-pub fn Flight.new(window: WindowSize) -> Flight { Flight { window, acked: Bitmap(window) } }
+pub fn Flight.new(window: WindowSize, oldest: Index = 0) -> Flight {
+  Flight { window, oldest, acked: Bitmap(window) }
+}
 
 pub fn Flight.size(self) -> Size { @transmissions.size }
 

@@ -26,11 +26,18 @@ pub type Inbox {
     if @held.has(place) { 0 < place < @slots.size }
   }
 
-pub fn Inbox.new(window: WindowSize) -> Inbox {
-  claim result.window() == window and result.needed == 0
-  claim every stream: Stream { result.follows(stream) }
+// One that has had the frames before `needed`, and joined the last of them into `partial`.
+pub fn Inbox.new(window: WindowSize, needed: Index = 0, take partial: List<u8> = []) -> Inbox {
+  claim result.window() == window and result.needed == needed and result.partial == old partial
+  claim every frame: Int { result.has(frame) == (frame < needed) }
+  claim every stream: Stream {
+    if needed <= stream.pieces.size and old partial == unfinished(stream, needed) {
+      result.follows(stream)
+    }
+  }
 
-  Inbox { held: Bitmap(window), slots: List.filled(window, Piece { bytes: [], is_last: false }) }
+  slots = List.filled(window, Piece { bytes: [], is_last: false })
+  Inbox { needed, held: Bitmap(window), slots, partial }
 }
 
 pub fn Inbox.window(self) -> Size { @slots.size }

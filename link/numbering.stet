@@ -68,11 +68,14 @@ pub type ReuseGate {
 }
   claim @expired <= @batch_end
 
-pub fn ReuseGate.new(settings: Settings) -> ReuseGate {
+// One for two starts that have just met, and go on from the frame `first`. Frames name both starts,
+// so none that's on the radio can be mistaken for theirs.
+pub fn ReuseGate.new(settings: Settings, first: Index = 0) -> ReuseGate {
   claim result.max_delay == settings.max_delay
   claim result.reach == settings.number_count - settings.window
 
-  ReuseGate { max_delay: settings.max_delay, reach: settings.number_count - settings.window }
+  reach = settings.number_count - settings.window
+  ReuseGate { max_delay: settings.max_delay, reach, expired: first, batch_end: first }
 }
 
 // Whether the frame may be sent for the first time.

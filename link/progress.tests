@@ -1,6 +1,6 @@
 import ./frame { Frame, Starts }
 import ./outbox { Outbox }
-import ./receiver { Receiver }
+import ./receiver { Receiver, progress_of }
 import ./settings { Settings }
 
 const small = Settings { link_id: 1, max_delay: 1s, window: 1, payload_size: 2 }
@@ -31,6 +31,8 @@ fn office_with(messages: [Str], count: Size) -> Receiver {
 
   office
 }
+
+fn Receiver.progress(self) -> Progress { progress_of(@inbox, @fingerprint) }
 
 const crops: [Str; 4] = ["wheat", "", "oats", "rye"]
 

@@ -3,12 +3,14 @@
 must only panic explicitly
 
 import ./frame { Frame, LinkKey, Starts }
+import ./greeting { Hello, Start, Welcome, hello_in }
 import ./inbox { Inbox }
 import ./numbering { Index, count_one, distance, is_piece_clear, later, number_of }
 import ./progress { Fingerprint, Progress, followed_by }
+import ./record { BadRecord, OfficeRecord, start_after }
 import ./settings { Settings, StartNumber }
 import ./stream { Stream, finished }
-import ./wire { is_ack, is_between, is_hello, is_noise, is_piece, names }
+import ./wire { as_hello, as_welcome, is_ack, is_between, is_noise, is_piece, names }
 
 pub data ReceiverCounts {
   // Pieces that arrived for the first time.
@@ -17,23 +19,32 @@ pub data ReceiverCounts {
   // Pieces that had arrived before.
   duplicates: Int = 0,
 
-  // Frames that were damaged, or weren't from the start of the sender that it works with.
+  // Frames that were damaged, or didn't pass between this start and its partner.
   rejected: Int = 0,
 }
 
 pub type Receiver {
   internal readonly settings: Settings,
   key: LinkKey,
-  internal readonly start: StartNumber,
+  internal readonly start: Start,
 
   // The one start of the sender that it works with, which is the first whose hello it hears.
-  internal readonly partner: StartNumber? = none,
+  internal readonly partner: Start? = none,
   internal readonly inbox: Inbox,
 
   // How many messages it has returned, which is the id of the next one, and their fingerprint.
   pub readonly returned: Size = 0,
-  fingerprint: Fingerprint = 0,
+  internal readonly fingerprint: Fingerprint = 0,
+
+  // How far it had got when this start met its partner, which is where their pieces begin.
+  internal readonly opening: Progress,
+
+  // Whether it has a frame to transmit, and whether that's a welcome.
   pub readonly is_ack_due: Bool = false,
+  internal readonly is_welcome_due: Bool = false,
+
+  // Whether a new record has to be saved before it next transmits.
+  pub readonly must_save: Bool = true,
   pub readonly counts: ReceiverCounts = ReceiverCounts {},
 
   // These are kept so that writing an acknowledgment doesn't allocate.
@@ -42,20 +53,70 @@ pub type Receiver {
 }
   claim @key == frame.link_key(@settings) and @inbox.window() == @settings.window
   claim if @is_ack_due { @partner is not none }
+  claim if @is_welcome_due { @is_ack_due }
   claim every method except [next_frame] {
     @settings == old @settings
       and @start == old @start
       and (old @partner is none or @partner == old @partner)
   }
 
+// Starts without a record, as a stranger to any sender that has met an office.
 pub fn Receiver.new(settings: Settings, start: StartNumber) -> Receiver {
-  claim result.settings == settings and result.start == start
+  claim result.settings == settings and result.start == Start.first(start)
 
-  Receiver { settings, key: frame.link_key(settings), start, inbox: Inbox(settings.window) }
+  inbox = Inbox(settings.window)
+  Receiver {
+    settings,
+    key: frame.link_key(settings),
+    start: Start.first(start),
+    opening: progress_of(inbox, 0),
+    inbox,
+  }
 }
 
+// Starts from the record that was last saved, and carries on with the same sender.
+pub fn Receiver.restart(settings: Settings, start: StartNumber, record: [u8]) -> Receiver
+    fails BadRecord {
+  claim never panics
+
+  saved = OfficeRecord.read(record, settings)
+  inbox = Inbox(settings.window, saved.needed, saved.partial)
+  Receiver {
+    settings,
+    key: frame.link_key(settings),
+    start: start_after(saved.start, start),
+    partner: saved.partner,
+    returned: saved.returned,
+    fingerprint: saved.fingerprint,
+    opening: progress_of(inbox, saved.fingerprint),
+    inbox,
+  }
+}
+
+internal fn progress_of(inbox: Inbox, returned: Fingerprint) -> Progress {
+  Progress { needed: inbox.needed, fingerprint: followed_by(returned, inbox.partial) }
+}
+
+// What a later start needs to carry on from here. Save it together with the messages that have been
+// returned since the last one, so that both are saved or neither is.
+pub fn Receiver.record(self) -> List<u8> {
+  claim result.size <= 128 + @inbox.partial.size
+
+  OfficeRecord {
+    start: @start,
+    partner: @partner,
+    returned: @returned,
+    fingerprint: @fingerprint,
+    needed: @inbox.needed,
+    partial: @inbox.partial,
+  }.write(@settings)
+}
+
+// Says that `record()`, as it is now, has been saved.
+pub fn Receiver.mark_saved(edit self) { @must_save = false }
+
 // Takes in anything that the radio heard, and returns the messages that it completes, in order.
-// The next acknowledgment confirms them, so if they have to be saved, do that before sending it.
+// The next acknowledgment confirms them, so save them before sending it.
 pub fn Receiver.receive(edit self, bytes: [u8]) -> List<List<u8>> {
   claim never panics except [later, count_one]
   claim terminates
@@ -84,10 +145,8 @@ pub fn Receiver.receive(edit self, bytes: [u8]) -> List<List<u8>> {
   }
 
   // The first hello gives it its partner, and each hello from that partner is answered.
-  claim every sender: StartNumber {
-    if is_hello(bytes, @settings, sender) and (old @partner is none or old @partner == sender) {
-      @partner == sender and @is_ack_due
-    }
+  claim if as_hello(bytes, @settings) is some(hello) and (old self).takes(hello) {
+    @partner == hello.sender and @is_ack_due
   }
 
   // It keeps nothing that's from another start of the sender, or for another start of its own.
@@ -100,13 +159,21 @@ pub fn Receiver.receive(edit self, bytes: [u8]) -> List<List<u8>> {
     return []
   }
 
-  // A duplicate is answered too, since it may mean that the last answer was lost.
-  @is_ack_due = true
-  if heard.kind is :hello {
-    @partner = heard.starts.sender
+  if hello_in(heard) is some(hello) {
+    @greet(hello.sender)
     return []
   }
 
+  // The sender is still talking to an earlier start, and has to hear of this one.
+  if heard.starts.receiver != @start.number {
+    count_one(edit @counts.rejected)
+    @owe_welcome()
+    return []
+  }
+
+  // A duplicate is answered too, since it may mean that the last answer was lost.
+  @is_ack_due = true
+  @is_welcome_due = false
   place = distance(@inbox.needed, heard.number, @settings.number_count)
   if place >= @inbox.window() or @inbox.held.has(place) {
     count_one(edit @counts.duplicates)
@@ -117,11 +184,31 @@ pub fn Receiver.receive(edit self, bytes: [u8]) -> List<List<u8>> {
   messages = @inbox.accept(place, heard.body, heard.kind is :last_piece)
   for message in messages { @fingerprint = followed_by(@fingerprint, message) }
   @returned = later(@returned, messages.size)
+  if not messages.is_empty() { @must_save = true }
   messages
 }
 
-internal fn Receiver.progress(self) -> Progress {
-  Progress { needed: @inbox.needed, fingerprint: followed_by(@fingerprint, @inbox.partial) }
+// Whether it works with the start that this hello is from, or is free to.
+internal fn Receiver.takes(self, hello: Hello) -> Bool {
+  @partner is none or @partner == hello.sender
+}
+
+fn Receiver.greet(edit self, sender: Start) {
+  if @partner != sender {
+    @partner = sender
+    @must_save = true
+  }
+
+  if @start.is_first() and sender.is_first() { @is_ack_due = true } else { @owe_welcome() }
+}
+
+// Makes a welcome the next answer. An acknowledgment that's due comes first, since it shows that
+// the partner has had its welcome.
+fn Receiver.owe_welcome(edit self) {
+  proved require @partner is not none
+
+  if not @is_ack_due { @is_welcome_due = true }
+  @is_ack_due = true
 }
 
 fn Receiver.read_frame(self, bytes: [u8]) -> Frame? {
@@ -130,8 +217,9 @@ fn Receiver.read_frame(self, bytes: [u8]) -> Frame? {
   heard = try frame.decode(bytes, @key)
   is_possible = heard.number < @settings.number_count and heard.body.size <= @settings.payload_size
   is_for_it = match heard.kind {
-    :hello => @partner is none or @partner == heard.starts.sender
-    :piece | :last_piece => @partner == heard.starts.sender and @start == heard.starts.receiver
+    :hello => hello_in(heard) is some(hello) and @takes(hello)
+    :piece | :last_piece => @partner?.number == heard.starts.sender
+      and (@start.number == heard.starts.receiver or not @start.is_first())
     :ack | :hello_again | :welcome => false
   }
 
@@ -142,12 +230,34 @@ fn Receiver.read_frame(self, bytes: [u8]) -> Frame? {
 // the radio is free. Each says all that the earlier ones did, so one is enough for many pieces.
 pub fn Receiver.next_frame(edit self) -> edit [u8]? {
   if not @is_ack_due { return none }
-  @write_ack()
+  if @is_welcome_due { @write_welcome() } else { @write_ack() }
   @ack_bytes[..]
 }
 
+fn Receiver.write_welcome(edit self) {
+  proved require @is_welcome_due
+  claim never panics
+  claim terminates
+  claim identical(self, Receiver {
+    ..old self,
+    is_ack_due: false,
+    is_welcome_due: false,
+    ack_bytes: @ack_bytes,
+  })
+
+  claim as_welcome(@ack_bytes, @settings) is some(welcome)
+    and @partner == welcome.sender
+    and welcome.office == @start
+    and welcome.progress == @opening
+
+  @is_ack_due = false
+  @is_welcome_due = false
+  welcome = Welcome { sender: @partner else never, office: @start, progress: @opening }
+  welcome.write(@key, edit @ack_bytes)
+}
+
 fn Receiver.write_ack(edit self) {
-  proved require @is_ack_due
+  proved require @is_ack_due and not @is_welcome_due
   claim never panics
   claim terminates
   claim identical(@inbox, old @inbox) and not @is_ack_due
@@ -162,7 +272,7 @@ fn Receiver.write_ack(edit self) {
   @is_ack_due = false
   @inbox.held.write(edit @bitmap_bytes)
   number = number_of(@inbox.needed, @settings.number_count)
-  starts = Starts { sender: @partner else never, receiver: @start }
+  starts = Starts { sender: @partner?.number else never, receiver: @start.number }
   ack = Frame { kind: :ack, number, starts, body: @bitmap_bytes }
   frame.encode(ack, @key, edit @ack_bytes)
 }

@@ -4,14 +4,17 @@ must only panic explicitly
 
 import ./flight { Flight, Transmission }
 import ./frame { Frame, LinkKey, Starts }
+import ./greeting { Hello, Start, Welcome, welcome_in }
 import ./numbering { Index, ReuseGate, count_one, distance, is_ack_clear, later, number_of }
 import ./outbox { MessageId, Outbox }
 import ./settings { Settings, StartNumber }
 import ./timer { Timer, Timing }
-import ./wire { is_ack, is_between, is_hello, is_noise, is_piece, names, names_only_before }
+import ./wire {
+  as_hello, as_welcome, is_ack, is_between, is_noise, is_piece, names, names_only_before,
+}
 
 pub data SenderCounts {
-  // Pieces that were transmitted for the first time.
+  // Pieces that were transmitted for the first time to a start of the receiver.
   pieces: Int = 0,
 
   // Pieces and hellos that were transmitted again.
@@ -38,11 +41,12 @@ type Outgoing = hello | piece(Index)
 pub type Sender {
   internal readonly settings: Settings,
   key: LinkKey,
-  internal readonly start: StartNumber,
+  internal readonly start: Start,
 
-  // The one start of the receiver that it works with, which is the first to answer its hello. Every
-  // piece names it, so that no other start can return the same message, or part of one.
-  internal readonly partner: StartNumber? = none,
+  // The one start of the receiver that it works with, which is the first to answer its hello, or a
+  // later one made from that one's record. Every piece names it, so that no other start can return
+  // the same message, or part of one.
+  internal readonly partner: Start? = none,
 
   // Whether it has sent a hello, and is waiting for the answer.
   internal readonly is_calling: Bool = false,
@@ -99,17 +103,23 @@ pub type Sender {
     @settings == old @settings and @timer.timing == old @timer.timing and @start == old @start
   }
 
-  // It never changes partners.
-  claim every method except [next_frame] { old @partner is none or @partner == old @partner }
+  // It only changes partners for a later start of the same office.
+  claim every method except [next_frame] {
+    if old @partner is some(before) {
+      @partner is some(partner) and (partner == before or partner.replaces(before))
+    }
+  }
 
 pub fn Sender.new(settings: Settings, start: StartNumber, timing: Timing = Timing {}) -> Sender {
   require max(timing.first_timeout, timing.min_margin) <= timing.max_timeout_for(settings.max_delay)
-  claim result.settings == settings and result.start == start and result.timer.timing == timing
+  claim result.settings == settings
+    and result.start == Start.first(start)
+    and result.timer.timing == timing
 
   Sender {
     settings,
     key: frame.link_key(settings),
-    start,
+    start: Start.first(start),
     outbox: Outbox(settings.payload_size),
     flight: Flight(settings.window),
     gate: ReuseGate(settings),
@@ -172,11 +182,10 @@ pub fn Sender.next_frame(edit self, now: Duration) -> edit [u8]? fails RadioDead
 fn Sender.write_hello(edit self) {
   claim never panics
   claim terminates
-  claim is_hello(@frame_bytes, @settings, @start)
+  claim as_hello(@frame_bytes, @settings) == Hello { sender: @start, office_origin: none }
   claim identical(self, Sender { ..old self, frame_bytes: @frame_bytes })
 
-  starts = Starts { sender: @start, receiver: 0 }
-  frame.encode(Frame { kind: :hello, number: 0, starts, body: [] }, @key, edit @frame_bytes)
+  Hello { sender: @start, office_origin: none }.write(@key, edit @frame_bytes)
 }
 
 fn Sender.write_piece(edit self, index: Index) {
@@ -192,7 +201,7 @@ fn Sender.write_piece(edit self, index: Index) {
   piece = Frame {
     kind: if message.is_last(index) { :last_piece } else { :piece },
     number: number_of(index, @settings.number_count),
-    starts: Starts { sender: @start, receiver: @partner else never },
+    starts: Starts { sender: @start.number, receiver: @partner?.number else never },
     body: message.piece(index),
   }
 
@@ -361,9 +370,13 @@ pub fn Sender.receive(edit self, bytes: [u8], now: Duration) {
   claim never panics except [later, count_one]
   claim terminates
 
-  claim @now == now and @gate.protects_all_of(old @gate, now)
+  spec welcome = as_welcome(bytes, old @settings)
+
+  claim @now == now
   claim @outbox.added == old @outbox.added and @outbox.stream == old @outbox.stream
-  claim @flight.sent() == (old @flight).sent()
+  claim if welcome is none {
+    @flight.sent() == (old @flight).sent() and @gate.protects_all_of(old @gate, now)
+  }
 
   // If an acknowledgment's number is clear, and it isn't out of date, the window moves up to it and
   // just the frames that it names stop waiting. If it's out of date, the window is left alone.
@@ -391,31 +404,35 @@ pub fn Sender.receive(edit self, bytes: [u8], now: Duration) {
 
   // The first acknowledgment that's meant for it gives it its partner, and nothing else does.
   claim every receiver: StartNumber {
-    if old @partner is none {
-      (@partner == receiver)
-        == (is_between(bytes, @settings, @start, receiver)
+    if old @partner is none and welcome is none {
+      (@partner == Start.first(receiver))
+        == (is_between(bytes, @settings, @start, Start.first(receiver))
           and any needed: Index { is_ack(bytes, @settings, needed) })
     }
   }
 
   // What's from another start of the receiver, or for another start of its own, is only counted.
-  claim if not is_between(bytes, @settings, @start, @partner) {
+  claim if welcome is none and not is_between(bytes, @settings, @start, @partner) {
     identical(self, Sender { ..old self, now, counts: @counts })
   }
 
   // The wait starts again if a piece is newly acknowledged, and not otherwise.
   claim @is_calling == (old @is_calling and @partner is none)
   claim @waiting_since
-    == if @flight.waits_for_all_of(old @flight) { old @waiting_since } else { now }
+    == if welcome is not none or @flight.waits_for_all_of(old @flight) {
+      old @waiting_since
+    } else {
+      now
+    }
 
   @now = now
   ack = @read_ack(bytes) else {
-    count_one(edit @counts.rejected)
+    @receive_other(bytes)
     return
   }
 
   // This answers the hello, if nothing has yet. That isn't measured, since a piece may take longer.
-  @partner = ack.starts.receiver
+  if @partner is none { @partner = Start.first(ack.starts.receiver) }
   @is_calling = false
 
   // One that doesn't fit was passed by a newer one, which said all that it does.
@@ -437,6 +454,39 @@ pub fn Sender.receive(edit self, bytes: [u8], now: Duration) {
 
   @outbox.release(@flight.oldest)
   @gate.update(@flight.oldest, now)
+}
+
+// Takes in what isn't an acknowledgment from its partner.
+fn Sender.receive_other(edit self, bytes: [u8]) {
+  if frame.decode(bytes, @key) is some(heard) and welcome_in(heard) is some(welcome) {
+    if welcome.sender == @start and welcome.office == @partner { return }
+    if @takes(welcome) {
+      @carry_on(welcome)
+      return
+    }
+  }
+
+  count_one(edit @counts.rejected)
+}
+
+// Whether a welcome is meant for it, is from a new start of its office, and shows that the office
+// has what it should.
+internal fn Sender.takes(self, welcome: Welcome) -> Bool {
+  welcome.sender == @start
+    and (@partner is not some(partner) or welcome.office.replaces(partner))
+    and @outbox.agrees_with(welcome.progress)
+}
+
+// Goes on from what a new start of the office has, whatever the earlier ones acknowledged.
+fn Sender.carry_on(edit self, welcome: Welcome) {
+  proved require @takes(welcome)
+
+  needed = welcome.progress.needed
+  @partner = welcome.office
+  @is_calling = false
+  @flight = Flight(@settings.window, needed)
+  @gate = ReuseGate(@settings, needed)
+  @outbox.release(needed)
 }
 
 // Measures the round trips of the frames that an acknowledgment is the first to name. Each of them
@@ -467,6 +517,7 @@ fn Sender.read_ack(self, bytes: [u8]) -> Frame? {
   from bytes
 
   ack = try frame.decode(bytes, @key)
-  is_for_it = @start == ack.starts.sender and (@partner is none or @partner == ack.starts.receiver)
+  is_for_it = @start.number == ack.starts.sender
+    and (@partner is none or @partner?.number == ack.starts.receiver)
   if is_for_it and ack.kind is :ack and ack.number < @settings.number_count { ack } else { none }
 }

@@ -9,6 +9,7 @@
 
 import ../proved { no_ack_is_mistaken, no_piece_is_mistaken }
 import ./frame { Starts, decode, link_key }
+import ./greeting { Hello, Start }
 import ./numbering { Index, count_one, later }
 import ./outbox { MessageId }
 import ./receiver { Receiver }
@@ -16,7 +17,7 @@ import ./sender { RadioDead, Sender }
 import ./settings { Settings, StartNumber }
 import ./stream { Stream, finished, growing_changes_nothing, messages_only_follow }
 import ./timer { Timing }
-import ./wire { is_ack, is_between, is_hello, is_piece, names, names_only_before }
+import ./wire { as_hello, is_ack, is_between, is_piece, names, names_only_before }
 
 type Role = hello | piece | ack
 
@@ -49,8 +50,8 @@ pub type Link {
   claim every start, office in @offices {
     office.delivered.is_empty()
       or (office.receiver.partner is some(partner)
-        and @harvesters.get(partner) is some(harvester)
-        and harvester.sender.partner == start
+        and @harvesters.get(partner.number) is some(harvester)
+        and harvester.sender.partner == Start.first(start)
         and office.delivered.is_prefix_of(harvester.sent))
   }
 
@@ -64,7 +65,7 @@ pub type Link {
     every index in 0..harvester.sender.flight.sent() {
       harvester.sender.flight.is_waiting(index)
         or (harvester.sender.partner is some(partner)
-          and @offices.get(partner) is some(office)
+          and @offices.get(partner.number) is some(office)
           and office.receiver.inbox.has(index))
     }
   }
@@ -79,7 +80,7 @@ pub type Link {
   // Once all the pieces have been heard, the office has every map.
   claim every _, office in @offices {
     if office.receiver.partner is some(partner)
-        and @harvesters.get(partner) is some(harvester)
+        and @harvesters.get(partner.number) is some(harvester)
         and office.receiver.inbox.needed == harvester.sender.outbox.frame_count {
       office.delivered == harvester.sent
     }
@@ -90,26 +91,26 @@ pub type Link {
   claim every start, harvester in @harvesters {
     sender = harvester.sender
     sender.settings == @settings
-      and sender.start == start
+      and sender.start == Start.first(start)
       and sender.now <= @now
       and sender.outbox.added == harvester.sent
   }
 
   claim every start, office in @offices {
-    office.receiver.settings == @settings and office.receiver.start == start
+    office.receiver.settings == @settings and office.receiver.start == Start.first(start)
   }
 
   claim every start, harvester in @harvesters {
     if harvester.sender.partner is some(partner) {
-      @offices.get(partner) is some(office)
-        and office.receiver.partner == start
+      @offices.get(partner.number) is some(office)
+        and office.receiver.partner == Start.first(start)
         and harvester.sender.flight.oldest <= office.receiver.inbox.needed
     }
   }
 
   claim every _, office in @offices {
     if office.receiver.partner is some(partner) {
-      @harvesters.get(partner) is some(harvester) and has_only_from(office, harvester.sender)
+      @harvesters.get(partner.number) is some(harvester) and has_only_from(office, harvester.sender)
     } else {
       office.receiver.inbox.follows(Stream {}) and office.delivered.is_empty()
     }
@@ -120,7 +121,7 @@ pub type Link {
     if frame.role is not :hello
         and @harvesters.get(frame.starts.sender) is some(harvester)
         and (harvester.sender.partner is none
-          or harvester.sender.partner == frame.starts.receiver) {
+          or harvester.sender.partner == Start.first(frame.starts.receiver)) {
       harvester.sender.gate.protects(frame.index, frame.at, @now)
     }
   }
@@ -129,8 +130,8 @@ pub type Link {
 spec fn Link.delivered_from(self, start: StartNumber) -> [[u8]] {
   if @harvesters.get(start) is some(harvester)
       and harvester.sender.partner is some(partner)
-      and @offices.get(partner) is some(office)
-      and office.receiver.partner == start {
+      and @offices.get(partner.number) is some(office)
+      and office.receiver.partner == Start.first(start) {
     office.delivered
   } else {
     []
@@ -153,13 +154,16 @@ spec fn has_only_from(office: Office, sender: Sender) -> Bool {
 // receiver has.
 spec fn Link.is_truthful(self, frame: Broadcast) -> Bool {
   harvester = @harvesters.get(frame.starts.sender) else return false
-  if frame.role is :hello { return is_hello(frame.bytes, @settings, frame.starts.sender) }
+  if frame.role is :hello {
+    return as_hello(frame.bytes, @settings)
+      == Hello { sender: harvester.sender.start, office_origin: none }
+  }
 
   office = @offices.get(frame.starts.receiver) else return false
   sender = harvester.sender
   receiver = office.receiver
-  is_between(frame.bytes, @settings, frame.starts.sender, frame.starts.receiver)
-    and receiver.partner == frame.starts.sender
+  is_between(frame.bytes, @settings, sender.start, receiver.start)
+    and receiver.partner == Start.first(frame.starts.sender)
     and if frame.role is :ack {
       is_ack(frame.bytes, @settings, frame.index)
         and frame.index <= receiver.inbox.needed
@@ -167,7 +171,7 @@ spec fn Link.is_truthful(self, frame: Broadcast) -> Bool {
           if names(frame.bytes, @settings, frame.index, index) { receiver.inbox.has(index) }
         }
     } else {
-      sender.partner == frame.starts.receiver
+      sender.partner == Start.first(frame.starts.receiver)
         and is_piece(frame.bytes, @settings, sender.outbox.stream, frame.index)
         and frame.index < sender.flight.sent()
     }
@@ -250,7 +254,7 @@ pub fn Link.sender_transmits(edit self, start: StartNumber) fails RadioDead {
   edit sender = @harvesters[start].sender
   bytes = copy (sender.next_frame(@now) else return)
   role: Role = if sender.is_calling { :hello } else { :piece }
-  starts = Starts { sender: start, receiver: sender.partner else 0 }
+  starts = Starts { sender: start, receiver: sender.partner?.number else 0 }
   @air.push(Broadcast { bytes, at: @now, role, starts, index: sender.written })
 }
 
@@ -271,7 +275,7 @@ pub fn Link.receiver_transmits(edit self, start: StartNumber) {
 
   edit receiver = @offices[start].receiver
   bytes = copy (receiver.next_frame() else return)
-  starts = Starts { sender: receiver.partner else never, receiver: start }
+  starts = Starts { sender: receiver.partner?.number else never, receiver: start }
   @air.push(Broadcast {
     bytes,
     at: @now,
@@ -308,7 +312,9 @@ pub fn Link.receiver_hears(edit self, start: StartNumber, at: Size) {
   }
 
   office.delivered.append(office.receiver.receive(frame.bytes))
-  proof if sender.partner == start { keeps_promise(sender, office.receiver.inbox.needed) }
+  proof if sender.partner == Start.first(start) {
+    keeps_promise(sender, office.receiver.inbox.needed)
+  }
 }
 
 pub fn Link.sender_hears(edit self, start: StartNumber, at: Size) {
@@ -317,10 +323,13 @@ pub fn Link.sender_hears(edit self, start: StartNumber, at: Size) {
   spec partner = (old @harvesters)[start].sender.partner
   spec is_for_it = heard.role is :ack
     and heard.starts.sender == start
-    and (partner is none or partner == heard.starts.receiver)
+    and (partner is none or partner == Start.first(heard.starts.receiver))
 
   // No acknowledgment from its partner is refused, and one of the last piece confirms every map.
-  claim if is_for_it { @harvesters[start].sender.partner == heard.starts.receiver }
+  claim if is_for_it {
+    @harvesters[start].sender.partner == Start.first(heard.starts.receiver)
+  }
+
   claim if is_for_it { @harvesters[start].sender.flight.oldest >= heard.index }
   claim if is_for_it and heard.index == @harvesters[start].sender.outbox.frame_count {
     @harvesters[start].sender.confirmed() == @harvesters[start].sent.size
@@ -347,7 +356,7 @@ pub fn Link.sender_hears(edit self, start: StartNumber, at: Size) {
 
   proof if is_for_it {
     spec inbox = @offices[heard.starts.receiver].receiver.inbox
-    prove sender.partner == heard.starts.receiver
+    prove sender.partner == Start.first(heard.starts.receiver)
     prove names_only_before(heard.bytes, @settings, heard.index, sender.flight.sent())
     prove every index in 0..sender.flight.sent() {
       sender.flight.is_waiting(index) or inbox.has(index)

@@ -2,7 +2,8 @@
 
 import ./bitmap { is_set }
 import ./frame { decode, link_key }
-import ./settings { Settings, StartNumber }
+import ./greeting { Hello, Start, Welcome, hello_in, welcome_in }
+import ./settings { Settings }
 import ./stream { Stream, is_piece_at }
 
 // Whether the bytes were damaged, or are from another link.
@@ -10,26 +11,22 @@ pub spec fn is_noise(bytes: [u8], settings: Settings) -> Bool {
   decode(bytes, link_key(settings)) is none
 }
 
-// Whether the bytes are a hello from this start of the sender.
-pub spec fn is_hello(bytes: [u8], settings: Settings, sender: StartNumber) -> Bool {
-  decode(bytes, link_key(settings)) is some(hello)
-    and hello.kind is :hello
-    and hello.number == 0
-    and hello.starts.sender == sender
-    and hello.body.is_empty()
+// The hello that the bytes are, if they're one.
+pub spec fn as_hello(bytes: [u8], settings: Settings) -> Hello? {
+  hello_in(try decode(bytes, link_key(settings)))
+}
+
+// The welcome that the bytes are, if they're one.
+pub spec fn as_welcome(bytes: [u8], settings: Settings) -> Welcome? {
+  welcome_in(try decode(bytes, link_key(settings)))
 }
 
 // Whether the bytes are a piece or an acknowledgment that passes between these two starts.
-pub spec fn is_between(
-  bytes: [u8],
-  settings: Settings,
-  sender: StartNumber?,
-  receiver: StartNumber?,
-) -> Bool {
+pub spec fn is_between(bytes: [u8], settings: Settings, sender: Start?, receiver: Start?) -> Bool {
   decode(bytes, link_key(settings)) is some(heard)
     and heard.kind is :piece | :last_piece | :ack
-    and sender == heard.starts.sender
-    and receiver == heard.starts.receiver
+    and sender?.number == heard.starts.sender
+    and receiver?.number == heard.starts.receiver
 }
 
 // Whether the bytes are the frame at this index of the stream.

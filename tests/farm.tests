@@ -1,0 +1,121 @@
+// Both ends of a link, with callers that save whenever they're asked, and a radio that's worked by
+// hand.
+
+import ../radiolink { RadioDead, Receiver, Sender, Settings, StartNumber, frame_overhead }
+
+pub const usual = Settings { link_id: 1, max_delay: 2s }
+
+pub data InAir { bytes: List<u8>, sent_at: Duration }
+
+pub data Farm {
+  settings: Settings,
+  sender: Sender,
+  receiver: Receiver,
+  latest_start: StartNumber = 0,
+  now: Duration = 0s,
+  air: List<InAir> = [],
+  is_office_on: Bool = true,
+
+  // What's on the combine's disk.
+  maps: List<Text> = [],
+
+  // What's on the office's disk, and the maps that it has yet to save.
+  office_record: List<u8> = [],
+  office: List<Text> = [],
+  unsaved: List<Text> = [],
+  office_saves: Size = 0,
+
+  // The bytes of each piece that was transmitted.
+  pieces: List<Text> = [],
+}
+
+pub fn Farm.new(settings: Settings = usual) -> Farm {
+  var farm = Farm { settings, sender: Sender(settings, 0), receiver: Receiver(settings, 0) }
+  farm.save_if_asked()
+  farm
+}
+
+pub fn Farm.new_start(edit self) -> StartNumber {
+  @latest_start += 1
+  @latest_start
+}
+
+pub fn Farm.save_office(edit self) {
+  @office_record = @receiver.record()
+  @office.append(@unsaved.take())
+  @receiver.mark_saved()
+  @office_saves += 1
+}
+
+pub fn Farm.save_if_asked(edit self) {
+  if @receiver.must_save { @save_office() }
+}
+
+pub fn Farm.restart_office(edit self) {
+  start = @new_start()
+  @receiver = Receiver.restart(@settings, start, @office_record) catch e { panic("{e}") }
+  @unsaved.clear()
+  @is_office_on = true
+}
+
+pub fn Farm.send(edit self, map: Str) {
+  expect @sender.send(copy map.bytes) == @maps.size
+  @maps.push(map)
+}
+
+// Each of these two returns whether the end had a frame to transmit.
+pub fn Farm.office_transmits(edit self) -> Bool {
+  if not @is_office_on { return false }
+  if @receiver.must_save { @save_office() }
+  @launch(copy (@receiver.next_frame() else return false))
+  true
+}
+
+pub fn Farm.sender_transmits(edit self) -> Bool {
+  frame = copy (@sender.next_frame(@now) else return false)
+  if frame[0] <= 1 { @pieces.push(frame[11..frame.size - 4].utf8_lossy()) }
+  @launch(frame)
+  true
+}
+
+fn Farm.launch(edit self, take bytes: List<u8>) {
+  expect bytes.size <= @settings.payload_size + frame_overhead
+  @air.push(InAir { bytes, sent_at: @now })
+}
+
+// Both ends hear the frame. It stays in the air, so it may arrive again.
+pub fn Farm.hear(edit self, at: Int) {
+  @sender.receive(@air[at].bytes, @now)
+  if not @is_office_on { return }
+  for map in @receiver.receive(@air[at].bytes) { @unsaved.push(map.utf8_lossy()) }
+}
+
+pub fn Farm.wait(edit self, time: Duration) {
+  @now += time
+  earliest = @now - @settings.max_delay
+  @air.retain(frame => frame.sent_at >= earliest)
+}
+
+// Hands one frame straight across, an answer if there's one, or else waits until a frame is due.
+pub fn Farm.step(edit self) {
+  if @office_transmits() or @sender_transmits() {
+    @hear(@air.size - 1)
+  } else {
+    @wait((@sender.wake_at() else panic("nothing is left to do")) - @now)
+  }
+}
+
+// Runs until every map is confirmed, or the radio is reported dead.
+pub fn Farm.run(edit self) {
+  while @sender.wake_at() is not none { @step() }
+}
+
+pub fn Farm.deliver(edit self, map: Str) {
+  @send(map)
+  @run()
+}
+
+// Runs until this start of the office has had so many pieces, and they're acknowledged.
+pub fn Farm.run_to_piece(edit self, count: Size) {
+  while @receiver.counts.pieces < count or @receiver.is_ack_due { @step() }
+}
