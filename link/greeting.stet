@@ -29,6 +29,13 @@ pub fn Start.replaces(self, other: Start) -> Bool {
   @origin == other.origin and @generation > other.generation
 }
 
+// Whether an end that goes from one partner to another stays with the same origin, and doesn't go
+// back.
+pub fn keeps_partner(before: Start?, after: Start?) -> Bool {
+  before is not some(earlier)
+    or (after is some(start) and (start == earlier or start.replaces(earlier)))
+}
+
 pub data Hello { sender: Start, office_origin: StartNumber? }
 pub data Welcome { sender: Start, office: Start, progress: Progress }
 

@@ -91,6 +91,14 @@ pub fn Inbox.accept(edit self, place: Size, bytes: [u8], is_last: Bool) -> List<
   messages
 }
 
+// Drops the pieces that came early.
+pub fn Inbox.forget_held(edit self) {
+  claim identical(self, Inbox { ..old self, held: @held })
+  claim every frame: Int { @has(frame) == (frame < @needed) }
+
+  @held.slide(@held.capacity())
+}
+
 fn Inbox.hold(edit self, place: Size, bytes: [u8], is_last: Bool) {
   require 0 < place < @window()
 

@@ -84,6 +84,31 @@ spec fn is_in_stream(stream: Stream, message: Message, id: Int) -> Bool {
 
 pub fn Outbox.new(payload_size: PayloadSize) -> Outbox { Outbox { payload_size } }
 
+// One that goes on after some messages that are confirmed. Their bytes are gone, so proofs see a
+// stand-in for them.
+pub fn Outbox.after(
+  payload_size: PayloadSize,
+  confirmed: MessageId,
+  frame_count: Index,
+  fingerprint: Fingerprint,
+) -> Outbox {
+  proved require confirmed <= frame_count
+
+  spec stream = stand_in(confirmed, frame_count)
+  Outbox {
+    payload_size,
+    confirmed,
+    frame_count,
+    fingerprint,
+    added: proof_only(finished(stream, frame_count)),
+    stream: proof_only(stream),
+  }
+}
+
+pub fn Outbox.confirmed_fingerprint(self) -> Fingerprint {
+  @messages.first()?.earlier else @fingerprint
+}
+
 // The first frame of the message at a position, or past the last message, of the next to be added.
 pub fn Outbox.start_of(self, at: Int) -> Index { @messages.get(at)?.first_frame else @frame_count }
 

@@ -3,7 +3,7 @@
 must only panic explicitly
 
 import ./frame { Frame, LinkKey, Starts }
-import ./greeting { Hello, Start, Welcome, hello_in }
+import ./greeting { Hello, Start, Welcome, hello_in, keeps_partner }
 import ./inbox { Inbox }
 import ./numbering { Index, count_one, distance, is_piece_clear, later, number_of }
 import ./progress { Fingerprint, Progress, followed_by }
@@ -28,7 +28,8 @@ pub type Receiver {
   key: LinkKey,
   internal readonly start: Start,
 
-  // The one start of the sender that it works with, which is the first whose hello it hears.
+  // The one start of the sender that it works with, which is the first whose hello it hears, or a
+  // later one made from that one's record.
   internal readonly partner: Start? = none,
   internal readonly inbox: Inbox,
 
@@ -55,9 +56,7 @@ pub type Receiver {
   claim if @is_ack_due { @partner is not none }
   claim if @is_welcome_due { @is_ack_due }
   claim every method except [next_frame] {
-    @settings == old @settings
-      and @start == old @start
-      and (old @partner is none or @partner == old @partner)
+    @settings == old @settings and @start == old @start and keeps_partner(old @partner, @partner)
   }
 
 // Starts without a record, as a stranger to any sender that has met an office.
@@ -144,14 +143,14 @@ pub fn Receiver.receive(edit self, bytes: [u8]) -> List<List<u8>> {
     result.is_empty() and identical(self, Receiver { ..old self, counts: @counts })
   }
 
-  // The first hello gives it its partner, and each hello from that partner is answered.
+  // A hello that it takes gives it its partner, and is answered.
   claim if as_hello(bytes, @settings) is some(hello) and (old self).takes(hello) {
     @partner == hello.sender and @is_ack_due
   }
 
   // It keeps nothing that's from another start of the sender, or for another start of its own.
   claim if not is_between(bytes, @settings, old @partner, @start) {
-    result.is_empty() and identical(@inbox, old @inbox)
+    result.is_empty() and (@partner != old @partner or identical(@inbox, old @inbox))
   }
 
   heard = @read_frame(bytes) else {
@@ -190,12 +189,18 @@ pub fn Receiver.receive(edit self, bytes: [u8]) -> List<List<u8>> {
 
 // Whether it works with the start that this hello is from, or is free to.
 internal fn Receiver.takes(self, hello: Hello) -> Bool {
-  @partner is none or @partner == hello.sender
+  (hello.office_origin is none or hello.office_origin == @start.origin)
+    and keeps_partner(@partner, hello.sender)
 }
 
 fn Receiver.greet(edit self, sender: Start) {
   if @partner != sender {
+    // The new start only checks what has been joined, so it's left to send the rest.
+    @inbox.forget_held()
+    @opening = progress_of(@inbox, @fingerprint)
     @partner = sender
+    @is_ack_due = false
+    @is_welcome_due = false
     @must_save = true
   }
 
@@ -217,10 +222,10 @@ fn Receiver.read_frame(self, bytes: [u8]) -> Frame? {
   heard = try frame.decode(bytes, @key)
   is_possible = heard.number < @settings.number_count and heard.body.size <= @settings.payload_size
   is_for_it = match heard.kind {
-    :hello => hello_in(heard) is some(hello) and @takes(hello)
+    :hello | :hello_again => hello_in(heard) is some(hello) and @takes(hello)
     :piece | :last_piece => @partner?.number == heard.starts.sender
       and (@start.number == heard.starts.receiver or not @start.is_first())
-    :ack | :hello_again | :welcome => false
+    :ack | :welcome => false
   }
 
   if is_possible and is_for_it { heard } else { none }

@@ -17,7 +17,7 @@ import ./progress { Fingerprint }
 import ./settings { Settings, StartNumber }
 
 // Why an end can't start from a record.
-pub type BadRecord = damaged | other_end | other_settings
+pub type BadRecord = damaged | other_end | other_settings | wrong_messages
 
 BadRecord is Shown {
   fn text(self) -> Text {
@@ -25,6 +25,7 @@ BadRecord is Shown {
       :damaged => "the record is damaged"
       :other_end => "the record is the other end's"
       :other_settings => "the record has another link_id, window, payload_size or number_count"
+      :wrong_messages => "the messages aren't the ones that the record needs"
     }
   }
 }
@@ -33,6 +34,53 @@ type End = sender | office
 
 const header_size = 21
 const checksum_size = 4
+
+pub data SenderRecord {
+  start: Start,
+  office_origin: StartNumber?,
+
+  // How many messages are confirmed, how many frames they came to, and their fingerprint.
+  confirmed: Size,
+  confirmed_frames: Index,
+  confirmed_fingerprint: Fingerprint,
+
+  // How many messages follow those, and the fingerprint of them all.
+  unconfirmed: Size,
+  fingerprint: Fingerprint,
+}
+
+pub fn SenderRecord.write(self, settings: Settings) -> List<u8> {
+  claim result.size <= 128
+  claim SenderRecord.read(result, settings) == self
+
+  var bytes = header(:sender, settings)
+  put_start(@start, edit bytes)
+  bytes.push(if @office_origin is none { 0 } else { 1 })
+  bytes.put_le32(@office_origin else 0)
+  bytes.put_le64(u64(@confirmed))
+  bytes.put_le64(u64(@confirmed_frames))
+  bytes.put_le64(@confirmed_fingerprint)
+  bytes.put_le64(u64(@unconfirmed))
+  bytes.put_le64(@fingerprint)
+  bytes.put_le32(crc.crc32c(0, bytes))
+  bytes
+}
+
+pub fn SenderRecord.read(bytes: [u8], settings: Settings) -> SenderRecord fails BadRecord {
+  claim never panics
+
+  fields = fields_of(bytes, :sender, settings)
+  if fields.size != 61 { fail :damaged }
+  SenderRecord {
+    start: start_at(fields, 0),
+    office_origin: if fields[16] == 0 { none } else { fields.load_le32(17) },
+    confirmed: size_at(fields, 21),
+    confirmed_frames: size_at(fields, 29),
+    confirmed_fingerprint: fields.load_le64(37),
+    unconfirmed: size_at(fields, 45),
+    fingerprint: fields.load_le64(53),
+  }
+}
 
 pub data OfficeRecord {
   start: Start,

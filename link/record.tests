@@ -1,5 +1,15 @@
 const field = Settings { link_id: 7, max_delay: 1s }
 
+const combine = SenderRecord {
+  start: Start { number: 1, origin: 2, generation: 3 },
+  office_origin: 4,
+  confirmed: 5,
+  confirmed_frames: 6,
+  confirmed_fingerprint: 7,
+  unconfirmed: 8,
+  fingerprint: 9,
+}
+
 const barn = OfficeRecord {
   start: Start { number: 1, origin: 2, generation: 3 },
   partner: Start { number: 4, origin: 5, generation: 6 },
@@ -13,7 +23,18 @@ fn sealed(bytes: [u8]) -> List<u8> { concat([bytes, crc.crc32c(0, bytes).le_byte
 
 const field_header: List<u8> = [7, 0, 0, 0, 0, 1, 0, 0, 0, 0, 1, 0, 0, 2, 0, 0, 0, 0, 0, 0]
 
-// Records outlive the program that wrote them, so this mustn't change.
+// Records outlive the program that wrote them, so these mustn't change.
+test "the sender's layout, worked by hand" {
+  expect combine.write(field) == sealed(concat([
+    [0],
+    field_header,
+    [1, 0, 0, 0, 2, 0, 0, 0, 3, 0, 0, 0, 0, 0, 0, 0],
+    [1, 4, 0, 0, 0],
+    [5, 0, 0, 0, 0, 0, 0, 0, 6, 0, 0, 0, 0, 0, 0, 0, 7, 0, 0, 0, 0, 0, 0, 0],
+    [8, 0, 0, 0, 0, 0, 0, 0, 9, 0, 0, 0, 0, 0, 0, 0],
+  ]))
+}
+
 test "the office's layout, worked by hand" {
   expect barn.write(field) == sealed(concat([
     [1],

@@ -4,9 +4,10 @@ must only panic explicitly
 
 import ./flight { Flight, Transmission }
 import ./frame { Frame, LinkKey, Starts }
-import ./greeting { Hello, Start, Welcome, welcome_in }
+import ./greeting { Hello, Start, Welcome, keeps_partner, welcome_in }
 import ./numbering { Index, ReuseGate, count_one, distance, is_ack_clear, later, number_of }
 import ./outbox { MessageId, Outbox }
+import ./record { BadRecord, SenderRecord, start_after }
 import ./settings { Settings, StartNumber }
 import ./timer { Timer, Timing }
 import ./wire {
@@ -47,6 +48,12 @@ pub type Sender {
   // later one made from that one's record. Every piece names it, so that no other start can return
   // the same message, or part of one.
   internal readonly partner: Start? = none,
+
+  // The origin of the office that this start or an earlier one has met.
+  internal readonly office_origin: StartNumber? = none,
+
+  // Whether a new record has to be saved before it next transmits.
+  pub readonly must_save: Bool = true,
 
   // Whether it has sent a hello, and is waiting for the answer.
   internal readonly is_calling: Bool = false,
@@ -90,7 +97,7 @@ pub type Sender {
   claim @flight.oldest + @flight.size() <= @gate.expired + @gate.reach
 
   // No piece is sent until a hello has been answered, and no hello after that.
-  claim if @partner is none { @flight.sent() == 0 } else { not @is_calling }
+  claim if @partner is none { @flight.size() == 0 } else { not @is_calling }
   claim if @is_calling { not @outbox.messages.is_empty() }
 
   // Its parts go by the caller's settings.
@@ -104,12 +111,13 @@ pub type Sender {
   }
 
   // It only changes partners for a later start of the same office.
+  claim if @partner is some(partner) { @office_origin == partner.origin }
   claim every method except [next_frame] {
-    if old @partner is some(before) {
-      @partner is some(partner) and (partner == before or partner.replaces(before))
-    }
+    keeps_partner(old @partner, @partner)
+      and (old @office_origin is none or @office_origin == old @office_origin)
   }
 
+// Starts without a record, as a stranger to any office that has met a sender.
 pub fn Sender.new(settings: Settings, start: StartNumber, timing: Timing = Timing {}) -> Sender {
   require max(timing.first_timeout, timing.min_margin) <= timing.max_timeout_for(settings.max_delay)
   claim result.settings == settings
@@ -127,12 +135,72 @@ pub fn Sender.new(settings: Settings, start: StartNumber, timing: Timing = Timin
   }
 }
 
+// The ids of the messages that `restart` has to be given with this record.
+pub fn Sender.messages_needed(settings: Settings, record: [u8]) -> List<MessageId> fails BadRecord {
+  saved = SenderRecord.read(record, settings)
+  List.filled_by(saved.unconfirmed, at => later(saved.confirmed, at))
+}
+
+// Starts from the record that was last saved, and carries on with the same office. `messages` are
+// those that `messages_needed` lists, in that order.
+pub fn Sender.restart(
+  settings: Settings,
+  start: StartNumber,
+  record: [u8],
+  take messages: List<List<u8>>,
+  timing: Timing = Timing {},
+) -> Sender fails BadRecord {
+  require max(timing.first_timeout, timing.min_margin) <= timing.max_timeout_for(settings.max_delay)
+  claim never panics except [later]
+
+  saved = SenderRecord.read(record, settings)
+  first = saved.confirmed_frames
+  if saved.confirmed > first { fail :damaged }
+  if messages.size != saved.unconfirmed { fail :wrong_messages }
+  var outbox =
+    Outbox.after(settings.payload_size, saved.confirmed, first, saved.confirmed_fingerprint)
+  for message in take messages { _ = outbox.add(message) }
+  if outbox.fingerprint != saved.fingerprint { fail :wrong_messages }
+
+  Sender {
+    settings,
+    key: frame.link_key(settings),
+    start: start_after(saved.start, start),
+    office_origin: saved.office_origin,
+    outbox,
+    flight: Flight(settings.window, first),
+    gate: ReuseGate(settings, first),
+    timer: Timer(timing, settings.max_delay),
+  }
+}
+
+// What a later start needs to carry on from here, besides the messages that aren't confirmed. Save
+// those first.
+pub fn Sender.record(self) -> List<u8> {
+  claim result.size <= 128
+
+  SenderRecord {
+    start: @start,
+    office_origin: @office_origin,
+    confirmed: @outbox.confirmed,
+    confirmed_frames: @outbox.start_of(0),
+    confirmed_fingerprint: @outbox.confirmed_fingerprint(),
+    unconfirmed: @outbox.messages.size,
+    fingerprint: @outbox.fingerprint,
+  }.write(@settings)
+}
+
+// Says that `record()`, as it is now, has been saved.
+pub fn Sender.mark_saved(edit self) { @must_save = false }
+
 // Queues a message of any size. It's kept until it's confirmed.
 pub fn Sender.send(edit self, take message: List<u8>) -> ignorable MessageId {
   claim result == old @outbox.added.size and @outbox.added == old @outbox.added + [old message]
   claim (old @outbox.stream).pieces.is_prefix_of(@outbox.stream.pieces)
-  claim identical(self, Sender { ..old self, outbox: @outbox })
+  claim identical(self, Sender { ..old self, outbox: @outbox, must_save: true })
 
+  // If a piece went first, a restart could give this id to another message.
+  @must_save = true
   @outbox.add(message)
 }
 
@@ -182,10 +250,10 @@ pub fn Sender.next_frame(edit self, now: Duration) -> edit [u8]? fails RadioDead
 fn Sender.write_hello(edit self) {
   claim never panics
   claim terminates
-  claim as_hello(@frame_bytes, @settings) == Hello { sender: @start, office_origin: none }
+  claim as_hello(@frame_bytes, @settings) == Hello { sender: @start, office_origin: @office_origin }
   claim identical(self, Sender { ..old self, frame_bytes: @frame_bytes })
 
-  Hello { sender: @start, office_origin: none }.write(@key, edit @frame_bytes)
+  Hello { sender: @start, office_origin: @office_origin }.write(@key, edit @frame_bytes)
 }
 
 fn Sender.write_piece(edit self, index: Index) {
@@ -404,7 +472,7 @@ pub fn Sender.receive(edit self, bytes: [u8], now: Duration) {
 
   // The first acknowledgment that's meant for it gives it its partner, and nothing else does.
   claim every receiver: StartNumber {
-    if old @partner is none and welcome is none {
+    if (old self).is_new() and welcome is none {
       (@partner == Start.first(receiver))
         == (is_between(bytes, @settings, @start, Start.first(receiver))
           and any needed: Index { is_ack(bytes, @settings, needed) })
@@ -432,8 +500,7 @@ pub fn Sender.receive(edit self, bytes: [u8], now: Duration) {
   }
 
   // This answers the hello, if nothing has yet. That isn't measured, since a piece may take longer.
-  if @partner is none { @partner = Start.first(ack.starts.receiver) }
-  @is_calling = false
+  if @partner is none { @meet(Start.first(ack.starts.receiver)) }
 
   // One that doesn't fit was passed by a newer one, which said all that it does.
   count = distance(@flight.oldest, ack.number, @settings.number_count)
@@ -473,6 +540,7 @@ fn Sender.receive_other(edit self, bytes: [u8]) {
 // has what it should.
 internal fn Sender.takes(self, welcome: Welcome) -> Bool {
   welcome.sender == @start
+    and (@office_origin is none or @office_origin == welcome.office.origin)
     and (@partner is not some(partner) or welcome.office.replaces(partner))
     and @outbox.agrees_with(welcome.progress)
 }
@@ -482,12 +550,25 @@ fn Sender.carry_on(edit self, welcome: Welcome) {
   proved require @takes(welcome)
 
   needed = welcome.progress.needed
-  @partner = welcome.office
-  @is_calling = false
+  @meet(welcome.office)
   @flight = Flight(@settings.window, needed)
   @gate = ReuseGate(@settings, needed)
   @outbox.release(needed)
 }
+
+fn Sender.meet(edit self, office: Start) {
+  proved require keeps_partner(@partner, office)
+  proved require @office_origin is none or @office_origin == office.origin
+
+  // A later start has to know this office from a stranger, which would return its messages again.
+  if @office_origin is none { @must_save = true }
+  @office_origin = office.origin
+  @partner = office
+  @is_calling = false
+}
+
+// Whether it has no record behind it and has met nobody, so that its hello needs no welcome.
+internal fn Sender.is_new(self) -> Bool { @start.is_first() and @office_origin is none }
 
 // Measures the round trips of the frames that an acknowledgment is the first to name. Each of them
 // counts, since the latest alone would favor the quick ones when frames are reordered.
@@ -517,7 +598,7 @@ fn Sender.read_ack(self, bytes: [u8]) -> Frame? {
   from bytes
 
   ack = try frame.decode(bytes, @key)
-  is_for_it = @start.number == ack.starts.sender
-    and (@partner is none or @partner?.number == ack.starts.receiver)
+  is_for_it =
+    @start.number == ack.starts.sender and (@is_new() or @partner?.number == ack.starts.receiver)
   if is_for_it and ack.kind is :ack and ack.number < @settings.number_count { ack } else { none }
 }

@@ -13,11 +13,16 @@ pub data Farm {
   receiver: Receiver,
   latest_start: StartNumber = 0,
   now: Duration = 0s,
+
+  // When the sender's clock began.
+  sender_started_at: Duration = 0s,
   air: List<InAir> = [],
   is_office_on: Bool = true,
 
   // What's on the combine's disk.
   maps: List<Text> = [],
+  sender_record: List<u8> = [],
+  sender_saves: Size = 0,
 
   // What's on the office's disk, and the maps that it has yet to save.
   office_record: List<u8> = [],
@@ -47,7 +52,14 @@ pub fn Farm.save_office(edit self) {
   @office_saves += 1
 }
 
+pub fn Farm.save_sender(edit self) {
+  @sender_record = @sender.record()
+  @sender.mark_saved()
+  @sender_saves += 1
+}
+
 pub fn Farm.save_if_asked(edit self) {
+  if @sender.must_save { @save_sender() }
   if @receiver.must_save { @save_office() }
 }
 
@@ -57,6 +69,20 @@ pub fn Farm.restart_office(edit self) {
   @unsaved.clear()
   @is_office_on = true
 }
+
+// Maps that were queued since the record was saved are forgotten.
+pub fn Farm.restart_sender(edit self) {
+  start = @new_start()
+  ids = Sender.messages_needed(@settings, @sender_record) catch e { panic("{e}") }
+  maps = ids.map(id => copy @maps[id].bytes)
+  @sender = Sender.restart(@settings, start, @sender_record, maps) catch e { panic("{e}") }
+  @maps.truncate(@sender.confirmed() + ids.size)
+  @sender_started_at = @now
+}
+
+pub fn Farm.sender_clock(self) -> Duration { @now - @sender_started_at }
+
+pub fn Farm.resume(edit self) { @sender.resume(@sender_clock()) }
 
 pub fn Farm.send(edit self, map: Str) {
   expect @sender.send(copy map.bytes) == @maps.size
@@ -72,7 +98,9 @@ pub fn Farm.office_transmits(edit self) -> Bool {
 }
 
 pub fn Farm.sender_transmits(edit self) -> Bool {
-  frame = copy (@sender.next_frame(@now) else return false)
+  if @sender.must_save { @save_sender() }
+  now = @sender_clock()
+  frame = copy (@sender.next_frame(now) else return false)
   if frame[0] <= 1 { @pieces.push(frame[11..frame.size - 4].utf8_lossy()) }
   @launch(frame)
   true
@@ -85,7 +113,7 @@ fn Farm.launch(edit self, take bytes: List<u8>) {
 
 // Both ends hear the frame. It stays in the air, so it may arrive again.
 pub fn Farm.hear(edit self, at: Int) {
-  @sender.receive(@air[at].bytes, @now)
+  @sender.receive(@air[at].bytes, @sender_clock())
   if not @is_office_on { return }
   for map in @receiver.receive(@air[at].bytes) { @unsaved.push(map.utf8_lossy()) }
 }
@@ -101,7 +129,7 @@ pub fn Farm.step(edit self) {
   if @office_transmits() or @sender_transmits() {
     @hear(@air.size - 1)
   } else {
-    @wait((@sender.wake_at() else panic("nothing is left to do")) - @now)
+    @wait((@sender.wake_at() else panic("nothing is left to do")) - @sender_clock())
   }
 }
 

@@ -15,7 +15,9 @@ fn numbers(first: Int, end: Int) -> List<Int> { List.filled_by(end - first, at =
 test "ids and counts go on after a restart" {
   var farm = Farm()
   farm.deliver("monday")
-  farm.restart_office()
+  (is_sender_off, is_office_off) = each((true, false), (false, true), (true, true))
+  if is_sender_off { farm.restart_sender() }
+  if is_office_off { farm.restart_office() }
   expect farm.receiver.returned == 1
 
   farm.deliver("tuesday")
@@ -23,11 +25,26 @@ test "ids and counts go on after a restart" {
   expect farm.receiver.returned == 2 and farm.sender.confirmed() == 2
 }
 
+test "a map that the office has is confirmed without being sent again" {
+  var farm = Farm()
+  farm.send("monday")
+  while farm.unsaved.is_empty() { farm.step() }
+
+  // Nobody hears the acknowledgment.
+  expect farm.office_transmits() and farm.office == ["monday"]
+  farm.restart_sender()
+  farm.restart_office()
+  farm.run()
+  expect farm.pieces == ["monday"] and farm.office == ["monday"] and farm.unsaved.is_empty()
+  expect farm.sender.confirmed() == 1
+}
+
 test "a map that the office hadn't saved is returned again, and only then confirmed" {
   var farm = Farm()
   farm.send("monday")
   while farm.unsaved.is_empty() { farm.step() }
   expect farm.receiver.must_save
+  if each(true, false) { farm.restart_sender() }
   farm.restart_office()
   expect farm.receiver.returned == 0
 
@@ -38,6 +55,28 @@ test "a map that the office hadn't saved is returned again, and only then confir
 
   farm.run()
   expect farm.office == ["monday"] and farm.sender.confirmed() == 1
+}
+
+test "a restarted sender sends just the rest of a map" {
+  var farm = Farm()
+  farm.send(large_map())
+  expect farm.sender.record().size <= 144
+  farm.run_to_piece(1500)
+  farm.restart_sender()
+  farm.run()
+  expect farm.pieces_from(1500) == numbers(1500, 2000)
+  expect farm.office == [large_map()] and farm.sender.confirmed() == 1
+}
+
+test "each end asks for a save when it starts, when it meets the other, and once for each map" {
+  var farm = Farm()
+  farm.deliver(large_map())
+  farm.save_if_asked()
+  expect farm.sender_saves == 3 and farm.office_saves == 3
+
+  farm.deliver("tuesday")
+  farm.save_if_asked()
+  expect farm.sender_saves == 4 and farm.office_saves == 4
 }
 
 test "a map goes on from what the office saved, though it had acknowledged more" {
@@ -57,6 +96,36 @@ test "a map goes on from what the office saved, though it had acknowledged more"
   expect farm.office == [large_map()] and farm.sender.confirmed() == 1
 }
 
+test "a sender only starts from a sound record, with its own settings and maps" {
+  var farm = Farm()
+  farm.send("monday")
+  record = farm.sender.record()
+  monday: List<List<u8>> = [copy "monday".bytes]
+  expect Sender.messages_needed(usual, record) == [0]
+  expect Sender.restart(Settings { ..usual, max_delay: 4s }, 1, record, monday).unconfirmed() == [0]
+
+  for bit in 0..8 * record.size {
+    var damaged = copy record
+    damaged[bit / 8] ^= u8(1) << (bit % 8)
+    expect Sender.messages_needed(usual, damaged) fails :damaged
+    expect Sender.restart(usual, 1, damaged, monday) fails :damaged
+  }
+
+  for size in 0..record.size {
+    expect Sender.restart(usual, 1, record[..size], monday) fails :damaged
+  }
+
+  for other in [Settings { ..usual, link_id: 2 }, Settings { ..usual, payload_size: 511 }] {
+    expect Sender.restart(other, 1, record, monday) fails :other_settings
+  }
+
+  expect Sender.restart(usual, 1, record, [copy "mondax".bytes]) fails :wrong_messages
+  expect Sender.restart(usual, 1, record, []) fails :wrong_messages
+  expect Sender.restart(usual, 1, record, monday + [[]]) fails :wrong_messages
+  expect Receiver.restart(usual, 1, record) fails :other_end
+  expect Sender.restart(usual, 1, farm.office_record, monday) fails :other_end
+}
+
 test "an office whose backup lacks a confirmed map is refused, and its true record isn't" {
   var farm = Farm()
   farm.deliver("monday")
@@ -70,7 +139,7 @@ test "an office whose backup lacks a confirmed map is refused, and its true reco
 
   farm.office_record = newest
   farm.restart_office()
-  farm.sender.resume(farm.now)
+  farm.resume()
   farm.run()
   expect farm.office == ["monday", "tuesday", "wednesday"]
 }

@@ -54,3 +54,12 @@ proof fn stays_in_stream(stream: Stream, grown: Stream, message: Message, id: In
   growing_changes_nothing(stream, grown, message.first_frame)
   growing_changes_nothing(stream, grown, message.end_frame)
 }
+
+// A stream of so many empty pieces, which come to so many messages.
+spec fn stand_in(messages: Int, frames: Int) -> Stream {
+  decreases max(frames, 0)
+
+  if frames <= 0 { return Stream {} }
+  piece = Piece { bytes: [], is_last: frames <= messages }
+  Stream { pieces: stand_in(messages, frames - 1).pieces + [piece] }
+}
