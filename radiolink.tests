@@ -31,7 +31,9 @@ fn World.transmit(edit self) {
   is_due = @sender.wake_at() is some(due) and due <= @now
   @transmit_pieces(is_due) catch _ { @sender.resume(@now) }
   if @receiver.next_frame() is some(ack) {
-    expect ack.size <= @settings.payload_size + frame.overhead
+    is_welcome = ack[0] == Int(frame.Kind.welcome)
+    expect ack.size
+      <= @settings.payload_size + if is_welcome { frame_overhead } else { frame.overhead }
     @air.push(InAir { bytes: copy ack, is_ack: true, sent_at: @now })
   }
 }

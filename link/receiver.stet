@@ -220,15 +220,16 @@ fn Receiver.read_frame(self, bytes: [u8]) -> Frame? {
   from bytes
 
   heard = try frame.decode(bytes, @key)
-  is_possible = heard.number < @settings.number_count and heard.body.size <= @settings.payload_size
   is_for_it = match heard.kind {
     :hello | :hello_again => hello_in(heard) is some(hello) and @takes(hello)
     :piece | :last_piece => @partner?.number == heard.starts.sender
       and (@start.number == heard.starts.receiver or not @start.is_first())
+      and heard.number < @settings.number_count
+      and heard.body.size <= @settings.payload_size
     :ack | :welcome => false
   }
 
-  if is_possible and is_for_it { heard } else { none }
+  if is_for_it { heard } else { none }
 }
 
 // Returns an acknowledgment to transmit, if any frame has come since the last one. Call it whenever

@@ -118,6 +118,10 @@ pub fn Farm.hear(edit self, at: Int) {
   for map in @receiver.receive(@air[at].bytes) { @unsaved.push(map.utf8_lossy()) }
 }
 
+pub fn Farm.hear_all_newest_first(edit self) {
+  for at in reverse 0..@air.size { @hear(at) }
+}
+
 pub fn Farm.wait(edit self, time: Duration) {
   @now += time
   earliest = @now - @settings.max_delay

@@ -96,6 +96,41 @@ test "a map goes on from what the office saved, though it had acknowledged more"
   expect farm.office == [large_map()] and farm.sender.confirmed() == 1
 }
 
+test "the ends can restart by turns after every piece, among all their old frames" {
+  var farm = Farm(Settings { ..usual, payload_size: 2, window: 1, number_count: 2 })
+  farm.send("aabbccddeeff")
+  farm.send("gg")
+  for piece in 0..7 {
+    farm.run_to_piece(farm.receiver.counts.pieces + 1)
+    farm.save_office()
+    if piece % 2 == 0 { farm.restart_sender() } else { farm.restart_office() }
+    farm.hear_all_newest_first()
+  }
+
+  farm.run()
+  expect farm.office == ["aabbccddeeff", "gg"] and farm.sender.confirmed() == 2
+}
+
+test "old frames don't hold the link up, even if they all come again after each new one" {
+  var farm = Farm(Settings { ..usual, payload_size: 2, window: 1 })
+  farm.send("aabbccddeeff")
+  is_newest_first = each(true, false)
+  for round in 0..40 {
+    _ = farm.office_transmits()
+    _ = farm.sender_transmits()
+    if round is 3 | 4 | 9 | 14 { farm.restart_sender() }
+    if round is 7 | 8 | 14 { farm.restart_office() }
+    if is_newest_first {
+      farm.hear_all_newest_first()
+    } else {
+      for at in 0..farm.air.size { farm.hear(at) }
+    }
+  }
+
+  // No time has passed, so that took no timeout.
+  expect farm.office == ["aabbccddeeff"] and farm.sender.confirmed() == 1
+}
+
 test "a sender only starts from a sound record, with its own settings and maps" {
   var farm = Farm()
   farm.send("monday")
@@ -126,6 +161,44 @@ test "a sender only starts from a sound record, with its own settings and maps" 
   expect Sender.restart(usual, 1, farm.office_record, monday) fails :other_end
 }
 
+test "a sender whose backup gives an id to another map is refused, however often it restarts" {
+  var farm = Farm()
+  farm.deliver("monday")
+  kept = farm.sender.record()
+  farm.deliver("tuesday")
+
+  farm.sender_record = kept
+  farm.restart_sender()
+  farm.send("wednesday")
+  expect farm.maps == ["monday", "wednesday"]
+  for _ in 0..3 {
+    expect farm.run() fails RadioDead { unconfirmed: [1] }
+    expect farm.office == ["monday", "tuesday"] and farm.sender_clock() == 2m
+    farm.restart_sender()
+  }
+}
+
+test "a sender's backup doesn't finish another map that the office has begun" {
+  var farm = Farm(Settings { ..usual, payload_size: 2, window: 4 })
+  kept = farm.sender.record()
+  farm.send("aabbccdd")
+  farm.run_to_piece(1)
+
+  // The office only holds this one, as the piece before it is lost.
+  expect farm.sender_transmits() and farm.sender_transmits()
+  farm.hear(farm.air.size - 1)
+
+  farm.sender_record = kept
+  farm.restart_sender()
+  if each(true, false) {
+    expect farm.deliver("AABBCCDD") fails RadioDead { unconfirmed: [0] }
+    expect farm.office.is_empty()
+  } else {
+    farm.deliver("aaBBCCDD")
+    expect farm.office == ["aaBBCCDD"]
+  }
+}
+
 test "an office whose backup lacks a confirmed map is refused, and its true record isn't" {
   var farm = Farm()
   farm.deliver("monday")
@@ -142,4 +215,50 @@ test "an office whose backup lacks a confirmed map is refused, and its true reco
   farm.resume()
   farm.run()
   expect farm.office == ["monday", "tuesday", "wednesday"]
+}
+
+// "monday" is confirmed, the office is off, and a restarted sender has given up on "a" and "b".
+fn cut_off() -> Farm {
+  var farm = Farm()
+  farm.deliver("monday")
+  farm.is_office_on = false
+  farm.send("a")
+  farm.send("b")
+  farm.save_if_asked()
+  farm.restart_sender()
+  farm.wait(10m)
+  expect farm.run() fails RadioDead { unconfirmed: [1, 2] }
+  expect farm.sender_clock() == 12m
+  farm.wait(1h)
+  farm
+}
+
+test "a dead radio is reported on time after a restart, and the link carries on after that" {
+  var farm = cut_off()
+  farm.restart_office()
+  farm.resume()
+  farm.run()
+  expect farm.office == ["monday", "a", "b"] and farm.sender.confirmed() == 3
+}
+
+test "a restarted office refuses a sender that has no record" {
+  var farm = cut_off()
+  farm.restart_office()
+  farm.sender = Sender(usual, farm.new_start())
+  farm.maps.clear()
+  expect farm.deliver("a") fails RadioDead { unconfirmed: [0] }
+  expect farm.office == ["monday"] and farm.unsaved.is_empty()
+}
+
+test "a restarted sender refuses an office that has no record, even if nothing was confirmed" {
+  var farm = Farm()
+  farm.send("monday")
+  while farm.unsaved.is_empty() { farm.step() }
+  farm.save_if_asked()
+
+  farm.restart_sender()
+  farm.receiver = Receiver(usual, farm.new_start())
+  if each(true, false) { farm.hear_all_newest_first() }
+  expect farm.run() fails RadioDead { unconfirmed: [0] }
+  expect farm.office == ["monday"] and farm.unsaved.is_empty()
 }
