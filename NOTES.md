@@ -45,6 +45,9 @@ None.
   end of what the office has joined. Pieces that it only held early are sent again.
 - The link also refuses if the office has just part of a map that the sender didn't queue. A refusal
   isn't remembered: the sender tries each answer against what it has queued by then.
+- A sender whose record is from before the start that the office knows learns that from the office's
+  answer, asks for a save, and says hello again. An office whose record is from before the start that
+  the sender knows is refused until the sender restarts.
 - The counts and the measured timeout aren't in a record, and begin anew with each start.
 - After a whole timeout of silence the sender sends a new piece if it can, and waits a whole timeout
   again. Otherwise it resends one frame, not the window, and doubles the timeout, which stays that

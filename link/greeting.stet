@@ -29,9 +29,8 @@ pub fn Start.replaces(self, other: Start) -> Bool {
   @origin == other.origin and @generation > other.generation
 }
 
-// Whether an end that goes from one partner to another stays with the same origin, and doesn't go
-// back.
-pub fn keeps_partner(before: Start?, after: Start?) -> Bool {
+// Whether `after` is the same start as `before` or replaces it. Anything may follow none.
+pub fn is_same_or_later(before: Start?, after: Start?) -> Bool {
   before is not some(earlier)
     or (after is some(start) and (start == earlier or start.replaces(earlier)))
 }

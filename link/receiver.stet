@@ -3,7 +3,7 @@
 must only panic explicitly
 
 import ./frame { Frame, LinkKey, Starts }
-import ./greeting { Hello, Start, Welcome, hello_in, keeps_partner }
+import ./greeting { Hello, Start, Welcome, hello_in, is_same_or_later }
 import ./inbox { Inbox }
 import ./numbering { Index, count_one, distance, is_piece_clear, later, number_of }
 import ./progress { Fingerprint, Progress, followed_by }
@@ -56,7 +56,7 @@ pub type Receiver {
   claim if @is_ack_due { @partner is not none }
   claim if @is_welcome_due { @is_ack_due }
   claim every method except [next_frame] {
-    @settings == old @settings and @start == old @start and keeps_partner(old @partner, @partner)
+    @settings == old @settings and @start == old @start and is_same_or_later(old @partner, @partner)
   }
 
 // Starts without a record, as a stranger to any sender that has met an office.
@@ -158,13 +158,14 @@ pub fn Receiver.receive(edit self, bytes: [u8]) -> List<List<u8>> {
     return []
   }
 
-  if hello_in(heard) is some(hello) {
+  if hello_in(heard) is some(hello) and @takes(hello) {
     @greet(hello.sender)
     return []
   }
 
-  // The sender is still talking to an earlier start, and has to hear of this one.
-  if heard.starts.receiver != @start.number {
+  // The sender is behind the times. It's talking to an earlier start of the office, or it may have
+  // been started from a record that's older than its partner's. A welcome tells it so.
+  if heard.kind is :hello | :hello_again or heard.starts.receiver != @start.number {
     count_one(edit @counts.rejected)
     @owe_welcome()
     return []
@@ -189,8 +190,12 @@ pub fn Receiver.receive(edit self, bytes: [u8]) -> List<List<u8>> {
 
 // Whether it works with the start that this hello is from, or is free to.
 internal fn Receiver.takes(self, hello: Hello) -> Bool {
-  (hello.office_origin is none or hello.office_origin == @start.origin)
-    and keeps_partner(@partner, hello.sender)
+  not @is_stranger(hello) and is_same_or_later(@partner, hello.sender)
+}
+
+internal fn Receiver.is_stranger(self, hello: Hello) -> Bool {
+  (hello.office_origin is some(origin) and origin != @start.origin)
+    or (@partner is some(partner) and partner.origin != hello.sender.origin)
 }
 
 fn Receiver.greet(edit self, sender: Start) {
@@ -221,7 +226,7 @@ fn Receiver.read_frame(self, bytes: [u8]) -> Frame? {
 
   heard = try frame.decode(bytes, @key)
   is_for_it = match heard.kind {
-    :hello | :hello_again => hello_in(heard) is some(hello) and @takes(hello)
+    :hello | :hello_again => hello_in(heard) is some(hello) and not @is_stranger(hello)
     :piece | :last_piece => @partner?.number == heard.starts.sender
       and (@start.number == heard.starts.receiver or not @start.is_first())
       and heard.number < @settings.number_count

@@ -4,7 +4,7 @@ must only panic explicitly
 
 import ./flight { Flight, Transmission }
 import ./frame { Frame, LinkKey, Starts }
-import ./greeting { Hello, Start, Welcome, keeps_partner, welcome_in }
+import ./greeting { Hello, Start, Welcome, is_same_or_later, welcome_in }
 import ./numbering { Index, ReuseGate, count_one, distance, is_ack_clear, later, number_of }
 import ./outbox { MessageId, Outbox }
 import ./record { BadRecord, SenderRecord, start_after }
@@ -107,13 +107,16 @@ pub type Sender {
   claim @gate.max_delay == @settings.max_delay
   claim @timer.max_timeout == @timer.timing.max_timeout_for(@settings.max_delay)
   claim every method except [next_frame] {
-    @settings == old @settings and @timer.timing == old @timer.timing and @start == old @start
+    @settings == old @settings
+      and @timer.timing == old @timer.timing
+      and @start.number == old @start.number
+      and is_same_or_later(old @start, @start)
   }
 
   // It only changes partners for a later start of the same office.
   claim if @partner is some(partner) { @office_origin == partner.origin }
   claim every method except [next_frame] {
-    keeps_partner(old @partner, @partner)
+    is_same_or_later(old @partner, @partner)
       and (old @office_origin is none or @office_origin == old @office_origin)
   }
 
@@ -443,7 +446,9 @@ pub fn Sender.receive(edit self, bytes: [u8], now: Duration) {
   claim @now == now
   claim @outbox.added == old @outbox.added and @outbox.stream == old @outbox.stream
   claim if welcome is none {
-    @flight.sent() == (old @flight).sent() and @gate.protects_all_of(old @gate, now)
+    @start == old @start
+      and @flight.sent() == (old @flight).sent()
+      and @gate.protects_all_of(old @gate, now)
   }
 
   // If an acknowledgment's number is clear, and it isn't out of date, the window moves up to it and
@@ -531,6 +536,8 @@ fn Sender.receive_other(edit self, bytes: [u8]) {
       @carry_on(welcome)
       return
     }
+
+    if @is_outranked(welcome) { @catch_up(welcome.sender) }
   }
 
   count_one(edit @counts.rejected)
@@ -545,6 +552,24 @@ internal fn Sender.takes(self, welcome: Welcome) -> Bool {
     and @outbox.agrees_with(welcome.progress)
 }
 
+// Whether the office works with another start of this sender, which this one can't replace. That
+// takes a start from a record that wasn't the latest.
+internal fn Sender.is_outranked(self, welcome: Welcome) -> Bool {
+  @partner is none
+    and welcome.sender.origin == @start.origin
+    and welcome.sender.number != @start.number
+    and not @start.replaces(welcome.sender)
+}
+
+// Makes its next hello one that the office will take. Without this, a backup that was tried and
+// refused would shut out the true record too.
+fn Sender.catch_up(edit self, other: Start) {
+  proved require @partner is none and other.generation >= @start.generation
+
+  @start.generation = other.generation.checked_add(1) else return
+  @must_save = true
+}
+
 // Goes on from what a new start of the office has, whatever the earlier ones acknowledged.
 fn Sender.carry_on(edit self, welcome: Welcome) {
   proved require @takes(welcome)
@@ -557,7 +582,7 @@ fn Sender.carry_on(edit self, welcome: Welcome) {
 }
 
 fn Sender.meet(edit self, office: Start) {
-  proved require keeps_partner(@partner, office)
+  proved require is_same_or_later(@partner, office)
   proved require @office_origin is none or @office_origin == office.origin
 
   // A later start has to know this office from a stranger, which would return its messages again.

@@ -178,6 +178,42 @@ test "a sender whose backup gives an id to another map is refused, however often
   }
 }
 
+test "a sender's true record still works after its backup was refused" {
+  var farm = Farm()
+  farm.deliver("monday")
+  kept = farm.sender.record()
+  farm.deliver("tuesday")
+
+  newest = replace(edit farm.sender_record, kept)
+  for _ in 0..each(1, 3) {
+    farm.restart_sender()
+    expect farm.deliver("wednesday") fails RadioDead { .. }
+  }
+
+  farm.sender_record = newest
+  farm.maps = ["monday", "tuesday"]
+  farm.restart_sender()
+  farm.deliver("wednesday")
+  expect farm.office == ["monday", "tuesday", "wednesday"] and farm.sender.confirmed() == 3
+}
+
+test "a sender's backup carries on once it has queued again just what the office has" {
+  var farm = Farm()
+  kept = farm.sender.record()
+  for map in ["monday", "tuesday"] {
+    farm.deliver(map)
+    farm.restart_sender()
+  }
+
+  farm.sender_record = kept
+  farm.restart_sender()
+  expect farm.deliver("monday") fails RadioDead { unconfirmed: [0] }
+  farm.send("tuesday")
+  farm.resume()
+  farm.deliver("wednesday")
+  expect farm.pieces == ["monday", "tuesday", "wednesday"] and farm.office == farm.pieces
+}
+
 test "a sender's backup doesn't finish another map that the office has begun" {
   var farm = Farm(Settings { ..usual, payload_size: 2, window: 4 })
   kept = farm.sender.record()
