@@ -349,3 +349,55 @@ test "running up to a time includes what arrives just then" {
   link.run_until(60ms, _ => { arrived += 1 })
   expect arrived == 1
 }
+
+test "an end that's off hears nothing, and its old frames still arrive" {
+  clear = Faults { latency: 20ms }
+  var link = Simulation(field, clear, clear, 1), arrived = List<List<u8>>()
+  maps = link.send_maps([1, 2])
+
+  // The pieces are in the air from 40ms to 60ms.
+  link.run_until(50ms, map => arrived.push(map))
+  link.switch_off_sender()
+  link.run(map => arrived.push(map))
+  expect arrived == maps and link.now == 80ms and link.sender.confirmed() == 0
+
+  link.switch_off_receiver()
+  expect link.switch_on_sender(_ => []) fails :wrong_messages
+  link.switch_on_sender(id => maps[id])
+  expect link.run(map => arrived.push(map)) fails RadioDead { unconfirmed: [0, 1] }
+  expect link.now == 80ms + 2m
+
+  link.switch_on_receiver()
+  link.sender.resume(link.now)
+  link.run(map => arrived.push(map))
+  expect arrived == maps and link.sender.confirmed() == 2 and link.sender.counts.pieces == 0
+}
+
+data Switch { is_sender: Bool, after_ms: u8 }
+
+test "maps cross a poor radio once and in order, however the ends are switched off and on" (
+  window: SmallWindow,
+  spare: SpareNumbers,
+  switches: List<Switch>,
+  seed: Int,
+) {
+  settings = Settings { ..field, window, payload_size: 2, number_count: 2 * window + spare }
+  radio = Faults { ..poor, duplication: 0.5, straggling: 0.2, straggler_delay: 970ms }
+  var link = Simulation(settings, radio, radio, seed), arrived = List<List<u8>>()
+  maps = link.send_maps([0, 1, 2, 3, 15, 4, 30, 0, 7])
+  for switch in switches {
+    link.run_until(link.now + switch.after_ms * 3ms, map => arrived.push(map))
+    expect link.sender.confirmed() <= arrived.size
+    match (switch.is_sender, link.is_sender_on, link.is_receiver_on) {
+      (true, true, _) => link.switch_off_sender()
+      (true, false, _) => link.switch_on_sender(id => maps[id])
+      (false, _, true) => link.switch_off_receiver()
+      (false, _, false) => link.switch_on_receiver()
+    }
+  }
+
+  if not link.is_sender_on { link.switch_on_sender(id => maps[id]) }
+  if not link.is_receiver_on { link.switch_on_receiver() }
+  link.run(map => arrived.push(map))
+  expect arrived == maps and link.sender.confirmed() == maps.size
+}

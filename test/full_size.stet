@@ -39,9 +39,40 @@ fn carry(name: Str, settings: Settings, map_count: Size, map_size: Size) {
   if needless * 100 > pieces { fail Wrong { reason: "over 1% were resent for nothing" } }
 }
 
+// Switches the ends off by turns, each time that about a tenth of the pieces have been sent.
+fn carry_with_restarts(name: Str, map_count: Size, map_size: Size) {
+  var link = Simulation(usual, poor, poor, seed: 1)
+  var rng = random.new(1), arrived = List<List<u8>>()
+  maps = List.filled_by(map_count, _ => rng.bytes(map_size))
+  for map in maps { link.sender.send(map) }
+
+  start = Clock.monotonic()
+  tenth = map_count * map_size.ceil_div(usual.payload_size) / 10
+  for turn in 1..10 {
+    while link.uplink.counts.transmitted < turn * tenth {
+      link.run_until(link.now + 100ms, map => arrived.push(map))
+    }
+
+    if turn % 2 == 0 {
+      link.switch_off_sender()
+      link.switch_on_sender(id => maps[id])
+    } else {
+      link.switch_off_receiver()
+      link.switch_on_receiver()
+    }
+  }
+
+  link.run(map => arrived.push(map))
+  Console.print("{name}, with 9 restarts: {Clock.monotonic() - start}")
+  if arrived != maps { fail Wrong { reason: "the maps differ" } }
+  if link.sender.confirmed() != map_count { fail Wrong { reason: "a map isn't confirmed" } }
+}
+
 fn main() {
   carry("80 maps of 1 MB", usual, 80, 1_000_000)
   carry("one map of 80 MB", usual, 1, 80_000_000)
   carry("200,000 maps of 100 bytes", usual, 200_000, 100)
   carry("the largest window", Settings { ..usual, window: 32_768, payload_size: 4096 }, 70_000, 500)
+  carry_with_restarts("one map of 80 MB", 1, 80_000_000)
+  carry_with_restarts("200,000 maps of 100 bytes", 200_000, 100)
 }
