@@ -35,6 +35,10 @@ pub fn is_same_or_later(before: Start?, after: Start?) -> Bool {
     or (after is some(start) and (start == earlier or start.replaces(earlier)))
 }
 
+pub fn are_both_first(sender: Start?, office: Start) -> Bool {
+  sender is some(start) and start.is_first() and office.is_first()
+}
+
 pub data Hello { sender: Start, office_origin: StartNumber? }
 pub data Welcome { sender: Start, office: Start, progress: Progress }
 
@@ -65,6 +69,9 @@ pub fn Hello.write(self, key: LinkKey, edit out: List<u8>) {
 }
 
 pub fn hello_in(heard: Frame) -> Hello? {
+  claim never panics
+  claim if result is not none { heard.kind is :hello | :hello_again }
+
   if heard.kind is :hello {
     return Hello { sender: Start.first(heard.starts.sender), office_origin: none }
   }
@@ -92,6 +99,9 @@ pub fn Welcome.write(self, key: LinkKey, edit out: List<u8>) {
 }
 
 pub fn welcome_in(heard: Frame) -> Welcome? {
+  claim never panics
+  claim if result is not none { heard.kind is :welcome }
+
   if heard.kind is not :welcome or heard.body.size != welcome_size { return none }
   Welcome {
     sender: start_at(heard.body, 0, heard.starts.sender),

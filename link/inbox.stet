@@ -93,8 +93,7 @@ pub fn Inbox.accept(edit self, place: Size, bytes: [u8], is_last: Bool) -> List<
 
 // Drops the pieces that came early.
 pub fn Inbox.forget_held(edit self) {
-  claim identical(self, Inbox { ..old self, held: @held })
-  claim every frame: Int { @has(frame) == (frame < @needed) }
+  claim @window() == (old self).window() and @is_joined_part_of(old self)
 
   @held.slide(@held.capacity())
 }
@@ -131,4 +130,11 @@ pub spec fn Inbox.follows(self, stream: Stream) -> Bool {
         is_piece_at(stream, @needed + place, piece.bytes, piece.is_last)
       }
     }
+}
+
+// Whether it has what another inbox has joined, and holds nothing early.
+pub spec fn Inbox.is_joined_part_of(self, other: Inbox) -> Bool {
+  @needed == other.needed
+    and @partial == other.partial
+    and every place: Int { not @held.has(place) }
 }

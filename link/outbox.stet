@@ -95,6 +95,7 @@ pub fn Outbox.after(
   proved require confirmed <= frame_count
 
   spec stream = stand_in(confirmed, frame_count)
+  proof stand_in_comes_to(confirmed, frame_count, frame_count)
   Outbox {
     payload_size,
     confirmed,

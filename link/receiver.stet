@@ -3,7 +3,7 @@
 must only panic explicitly
 
 import ./frame { Frame, LinkKey, Starts }
-import ./greeting { Hello, Start, Welcome, hello_in, is_same_or_later }
+import ./greeting { Hello, Start, Welcome, are_both_first, hello_in, is_same_or_later }
 import ./inbox { Inbox }
 import ./numbering { Index, count_one, distance, is_piece_clear, later, number_of }
 import ./progress { Fingerprint, Progress, followed_by }
@@ -54,7 +54,8 @@ pub type Receiver {
 }
   claim @key == frame.link_key(@settings) and @inbox.window() == @settings.window
   claim if @is_ack_due { @partner is not none }
-  claim if @is_welcome_due { @is_ack_due }
+  claim if @is_welcome_due { @is_ack_due and not are_both_first(@partner, @start) }
+  claim @opening.needed <= @inbox.needed
   claim every method except [next_frame] {
     @settings == old @settings and @start == old @start and is_same_or_later(old @partner, @partner)
   }
@@ -143,15 +144,35 @@ pub fn Receiver.receive(edit self, bytes: [u8]) -> List<List<u8>> {
     result.is_empty() and identical(self, Receiver { ..old self, counts: @counts })
   }
 
-  // A hello that it takes gives it its partner, and is answered.
+  // A hello that it takes gives it its partner, and is answered. Nothing else changes its partner.
   claim if as_hello(bytes, @settings) is some(hello) and (old self).takes(hello) {
     @partner == hello.sender and @is_ack_due
+  } else {
+    @partner == old @partner
+  }
+
+  // A new partner is told to go on from the end of what has been joined.
+  claim if @partner == old @partner {
+    @opening == old @opening
+  } else {
+    @opening.needed == @inbox.needed
+      and @inbox.is_joined_part_of(old @inbox)
+      and @is_welcome_due != are_both_first(@partner, @start)
   }
 
   // It keeps nothing that's from another start of the sender, or for another start of its own.
   claim if not is_between(bytes, @settings, old @partner, @start) {
     result.is_empty() and (@partner != old @partner or identical(@inbox, old @inbox))
   }
+
+  // Nor does that bring an acknowledgment, where there has to be a welcome first.
+  claim if not is_between(bytes, @settings, old @partner, @start) and @owes_ack() {
+    are_both_first(@partner, @start) or (old self).owes_ack()
+  }
+
+  // It asks for a save when it meets a start or returns a message, and at no other time.
+  claim @must_save == (old @must_save or @partner != old @partner or not result.is_empty())
+  claim @returned == old @returned + result.size
 
   heard = @read_frame(bytes) else {
     count_one(edit @counts.rejected)
@@ -167,7 +188,7 @@ pub fn Receiver.receive(edit self, bytes: [u8]) -> List<List<u8>> {
   // been started from a record that's older than its partner's. A welcome tells it so.
   if heard.kind is :hello | :hello_again or heard.starts.receiver != @start.number {
     count_one(edit @counts.rejected)
-    @owe_welcome()
+    @owe_answer()
     return []
   }
 
@@ -199,6 +220,8 @@ internal fn Receiver.is_stranger(self, hello: Hello) -> Bool {
 }
 
 fn Receiver.greet(edit self, sender: Start) {
+  proved require is_same_or_later(@partner, sender)
+
   if @partner != sender {
     // The new start only checks what has been joined, so it's left to send the rest.
     @inbox.forget_held()
@@ -209,17 +232,19 @@ fn Receiver.greet(edit self, sender: Start) {
     @must_save = true
   }
 
-  if @start.is_first() and sender.is_first() { @is_ack_due = true } else { @owe_welcome() }
+  @owe_answer()
 }
 
-// Makes a welcome the next answer. An acknowledgment that's due comes first, since it shows that
-// the partner has had its welcome.
-fn Receiver.owe_welcome(edit self) {
+// Makes the answer to a hello due. An acknowledgment that's already due comes first, since it shows
+// that the partner has had its welcome.
+fn Receiver.owe_answer(edit self) {
   proved require @partner is not none
 
-  if not @is_ack_due { @is_welcome_due = true }
+  if not @is_ack_due { @is_welcome_due = not are_both_first(@partner, @start) }
   @is_ack_due = true
 }
+
+pub spec fn Receiver.owes_ack(self) -> Bool { @is_ack_due and not @is_welcome_due }
 
 fn Receiver.read_frame(self, bytes: [u8]) -> Frame? {
   from bytes
@@ -268,7 +293,7 @@ fn Receiver.write_welcome(edit self) {
 }
 
 fn Receiver.write_ack(edit self) {
-  proved require @is_ack_due and not @is_welcome_due
+  proved require @owes_ack()
   claim never panics
   claim terminates
   claim identical(@inbox, old @inbox) and not @is_ack_due

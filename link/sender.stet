@@ -475,7 +475,35 @@ pub fn Sender.receive(edit self, bytes: [u8], now: Duration) {
     identical(self, Sender { ..old self, now, counts: @counts })
   }
 
-  // The first acknowledgment that's meant for it gives it its partner, and nothing else does.
+  // A welcome that it takes gives it its partner, and it goes on from what that one has.
+  claim if welcome is some(heard) and (old self).takes(heard) {
+    @partner == heard.office
+      and @start == old @start
+      and @flight.oldest == heard.progress.needed
+      and @flight.size() == 0
+  }
+
+  // Any other is only counted, unless it shows that this start's record wasn't the latest.
+  claim if welcome is some(heard) and not (old self).takes(heard) {
+    identical(self, Sender {
+      ..old self,
+      now,
+      counts: @counts,
+      start: @start,
+      must_save: @must_save,
+    }) and (@start == old @start or (old self).is_outranked(heard))
+  }
+
+  // It asks for a save on first meeting its office or on catching up, and at no other time.
+  claim @must_save
+    == (old @must_save or @office_origin != old @office_origin or @start != old @start)
+
+  // The first acknowledgment that's meant for a new sender gives it its partner, and nothing else
+  // but a welcome does.
+  claim if welcome is none and @partner != old @partner {
+    (old self).is_new() and @partner is some(partner) and partner.is_first()
+  }
+
   claim every receiver: StartNumber {
     if (old self).is_new() and welcome is none {
       (@partner == Start.first(receiver))

@@ -17,7 +17,7 @@ import ./sender { RadioDead, Sender }
 import ./settings { Settings, StartNumber }
 import ./stream { Stream, finished, growing_changes_nothing, messages_only_follow }
 import ./timer { Timing }
-import ./wire { as_hello, is_ack, is_between, is_piece, names, names_only_before }
+import ./wire { as_hello, as_welcome, is_ack, is_between, is_piece, names, names_only_before }
 
 type Role = hello | piece | ack
 
@@ -92,6 +92,7 @@ pub type Link {
     sender = harvester.sender
     sender.settings == @settings
       and sender.start == Start.first(start)
+      and (sender.partner is not none or (sender.is_new() and sender.flight.sent() == 0))
       and sender.now <= @now
       and sender.outbox.added == harvester.sent
   }
@@ -102,7 +103,8 @@ pub type Link {
 
   claim every start, harvester in @harvesters {
     if harvester.sender.partner is some(partner) {
-      @offices.get(partner.number) is some(office)
+      partner.is_first()
+        and @offices.get(partner.number) is some(office)
         and office.receiver.partner == Start.first(start)
         and harvester.sender.flight.oldest <= office.receiver.inbox.needed
     }
@@ -110,7 +112,9 @@ pub type Link {
 
   claim every _, office in @offices {
     if office.receiver.partner is some(partner) {
-      @harvesters.get(partner.number) is some(harvester) and has_only_from(office, harvester.sender)
+      partner.is_first()
+        and @harvesters.get(partner.number) is some(harvester)
+        and has_only_from(office, harvester.sender)
     } else {
       office.receiver.inbox.follows(Stream {}) and office.delivered.is_empty()
     }
@@ -349,9 +353,13 @@ pub fn Link.sender_hears(edit self, start: StartNumber, at: Size) {
   spec before = sender
   sender.receive(@air[at].bytes, @now)
 
+  prove as_welcome(heard.bytes, @settings) is none
+
   // It either ignores the frame, or stops waiting for just some pieces that its partner has.
   prove if not is_for_it {
-    sender.partner == before.partner and identical(sender.flight, before.flight)
+    sender.partner == before.partner
+      and identical(sender.flight, before.flight)
+      and identical(sender.outbox, before.outbox)
   }
 
   proof if is_for_it {

@@ -59,7 +59,22 @@ proof fn stays_in_stream(stream: Stream, grown: Stream, message: Message, id: In
 spec fn stand_in(messages: Int, frames: Int) -> Stream {
   decreases max(frames, 0)
 
+  claim result.pieces.size == max(frames, 0)
+  claim every at, piece in result.pieces {
+    piece.bytes.is_empty() and piece.is_last == (at < messages)
+  }
+
   if frames <= 0 { return Stream {} }
   piece = Piece { bytes: [], is_last: frames <= messages }
   Stream { pieces: stand_in(messages, frames - 1).pieces + [piece] }
+}
+
+proof fn stand_in_comes_to(messages: Int, frames: Int, count: Int) {
+  require messages >= 0, 0 <= count <= frames
+  decreases count
+
+  claim finished(stand_in(messages, frames), count).size == min(messages, count)
+  claim unfinished(stand_in(messages, frames), count).size == 0
+
+  if count > 0 { stand_in_comes_to(messages, frames, count - 1) }
 }
