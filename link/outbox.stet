@@ -27,6 +27,13 @@ pub type Message {
 } where first_frame < end_frame
   claim (@end_frame - @first_frame - 1) * @payload_size <= @bytes.size
   claim @bytes.size <= (@end_frame - @first_frame) * @payload_size
+  claim @end_frame - @first_frame == piece_count(@bytes.size, @payload_size)
+
+spec fn piece_count(size: Size, payload_size: PayloadSize) -> Int {
+  opaque
+
+  max(size.ceil_div(payload_size), 1)
+}
 
 pub fn Message.has(self, frame: Int) -> Bool { @first_frame <= frame < @end_frame }
 
@@ -119,6 +126,7 @@ pub fn Outbox.add(edit self, take bytes: List<u8>) -> MessageId {
   claim @messages.size == old @messages.size + 1
     and @messages[@messages.size - 1].bytes == old bytes
   claim every at in 0..old @messages.size { identical(@messages[at], (old @messages)[at]) }
+  claim @start_of(old @messages.size) == old @frame_count and @payload_size == old @payload_size
   claim @added == old @added + [old bytes] and (old @stream).pieces.is_prefix_of(@stream.pieces)
 
   id = later(@confirmed, @messages.size)
@@ -152,6 +160,7 @@ pub fn Outbox.add(edit self, take bytes: List<u8>) -> MessageId {
 pub fn Outbox.message_with(self, frame: Index) -> read Message {
   proved require @start_of(0) <= frame < @frame_count
   claim result.has(frame) and result.payload_size == @payload_size
+  claim any at in 0..@messages.size { identical(result, @messages[at]) }
   claim is_piece_at(@stream, frame, result.piece(frame), result.is_last(frame))
 
   var low: Size = 0, high = @messages.size
@@ -190,6 +199,7 @@ pub fn Outbox.release(edit self, oldest: Index) {
   claim every at in 0..@confirmed - old @confirmed { (old @messages)[at].end_frame <= oldest }
   claim @messages.is_empty() or @messages[0].end_frame > oldest
   claim if (old self).start_of(0) <= oldest { @start_of(0) <= oldest }
+  claim @is_rest_of(old self)
 
   while @messages.first() is some(message) and message.end_frame <= oldest {
     decreases @messages.size

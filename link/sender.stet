@@ -11,7 +11,8 @@ import ./record { BadRecord, SenderRecord, start_after }
 import ./settings { Settings, StartNumber }
 import ./timer { Timer, Timing }
 import ./wire {
-  as_hello, as_welcome, is_ack, is_between, is_noise, is_piece, names, names_only_before,
+  as_hello, as_welcome, is_ack, is_between, is_from_sender, is_noise, is_piece, names,
+  names_only_before,
 }
 
 pub data SenderCounts {
@@ -155,6 +156,22 @@ pub fn Sender.restart(
 ) -> Sender fails BadRecord {
   require max(timing.first_timeout, timing.min_margin) <= timing.max_timeout_for(settings.max_delay)
   claim never panics except [later]
+  claim if succeeds {
+    SenderRecord.read(record, settings) returns saved
+      and result.settings == settings
+      and result.now == 0s
+      and result.must_save
+      and result.partner is none
+      and result.flight.size() == 0
+      and result.start.number == start
+      and result.start.replaces(saved.start)
+      and result.office_origin == saved.office_origin
+      and result.outbox.confirmed == saved.confirmed
+      and result.outbox.start_of(0) == saved.confirmed_frames
+      and result.flight.oldest == saved.confirmed_frames
+      and result.outbox.messages.size == old messages.size
+      and every at, message in old messages { result.outbox.messages[at].bytes == message }
+  }
 
   saved = SenderRecord.read(record, settings)
   first = saved.confirmed_frames
@@ -162,7 +179,13 @@ pub fn Sender.restart(
   if messages.size != saved.unconfirmed { fail :wrong_messages }
   var outbox =
     Outbox.after(settings.payload_size, saved.confirmed, first, saved.confirmed_fingerprint)
-  for message in take messages { _ = outbox.add(message) }
+  for count, message in take messages {
+    invariant outbox.messages.size == count and outbox.start_of(0) == first
+    invariant every at in 0..count { outbox.messages[at].bytes == (old messages)[at] }
+
+    _ = outbox.add(message)
+  }
+
   if outbox.fingerprint != saved.fingerprint { fail :wrong_messages }
 
   Sender {
@@ -181,6 +204,11 @@ pub fn Sender.restart(
 // those first.
 pub fn Sender.record(self) -> List<u8> {
   claim result.size <= 128
+  claim SenderRecord.read(result, @settings) returns saved
+    and saved.start == @start
+    and saved.office_origin == @office_origin
+    and saved.confirmed == @outbox.confirmed
+    and saved.confirmed_frames == @outbox.start_of(0)
 
   SenderRecord {
     start: @start,
@@ -443,7 +471,7 @@ pub fn Sender.receive(edit self, bytes: [u8], now: Duration) {
 
   spec welcome = as_welcome(bytes, old @settings)
 
-  claim @now == now
+  claim @now == now and @outbox.is_rest_of(old @outbox)
   claim @outbox.added == old @outbox.added and @outbox.stream == old @outbox.stream
   claim if welcome is none {
     @start == old @start
@@ -469,9 +497,8 @@ pub fn Sender.receive(edit self, bytes: [u8], now: Duration) {
     }
   }
 
-  // Noise and the echo of a piece are only counted.
-  claim if is_noise(bytes, @settings)
-      or any index: Index { is_piece(bytes, @settings, old @outbox.stream, index) } {
+  // Noise and the echo of a piece or a hello are only counted.
+  claim if is_noise(bytes, @settings) or is_from_sender(bytes, @settings) {
     identical(self, Sender { ..old self, now, counts: @counts })
   }
 

@@ -11,6 +11,11 @@ pub spec fn is_noise(bytes: [u8], settings: Settings) -> Bool {
   decode(bytes, link_key(settings)) is none
 }
 
+// Whether the bytes are a piece or a hello, which only a sender transmits.
+pub spec fn is_from_sender(bytes: [u8], settings: Settings) -> Bool {
+  decode(bytes, link_key(settings)) is some(heard) and heard.kind is not :ack | :welcome
+}
+
 // The hello that the bytes are, if they're one.
 pub spec fn as_hello(bytes: [u8], settings: Settings) -> Hello? {
   hello_in(try decode(bytes, link_key(settings)))

@@ -78,3 +78,49 @@ proof fn stand_in_comes_to(messages: Int, frames: Int, count: Int) {
 
   if count > 0 { stand_in_comes_to(messages, frames, count - 1) }
 }
+
+// Whether it has the last messages of another outbox, with the same ids and in the same frames.
+pub spec fn Outbox.is_rest_of(self, other: Outbox) -> Bool {
+  skipped = @confirmed - other.confirmed
+  skipped >= 0
+    and skipped + @messages.size == other.messages.size
+    and @payload_size == other.payload_size
+    and @frame_count == other.frame_count
+    and every at in 0..@messages.size { is_alike(@messages[at], other.messages[skipped + at]) }
+}
+
+spec fn is_alike(a: Message, b: Message) -> Bool {
+  a.bytes == b.bytes and a.first_frame == b.first_frame and a.end_frame == b.end_frame
+}
+
+// The same, of one that still has all its messages.
+pub spec fn Outbox.is_tail_of(self, all: Outbox) -> Bool { all.confirmed == 0 and @is_rest_of(all) }
+
+// Two outboxes that are given the same messages from the same frame on put them in the same frames.
+pub proof fn is_cut_alike(a: Outbox, b: Outbox, count: Size) {
+  require a.payload_size == b.payload_size, a.start_of(0) == b.start_of(0)
+  require count <= a.messages.size, a.messages.size == b.messages.size
+  require every at in 0..a.messages.size { a.messages[at].bytes == b.messages[at].bytes }
+  decreases count
+
+  claim a.start_of(count) == b.start_of(count)
+  claim every at in 0..count { is_alike(a.messages[at], b.messages[at]) }
+
+  if count > 0 { is_cut_alike(a, b, count - 1) }
+}
+
+// So the stand-in for a restarted outbox's confirmed messages is all that differs from the truth.
+pub proof fn has_piece_of_all(tail: Outbox, all: Outbox, frame: Index) {
+  require tail.is_tail_of(all), tail.start_of(0) <= frame < tail.frame_count
+
+  claim tail.stream.pieces[frame] == all.stream.pieces[frame]
+
+  message = tail.message_with(frame)
+  prove is_piece_at(all.stream, frame, message.piece(frame), message.is_last(frame))
+}
+
+pub proof fn confirms_from_all(tail: Outbox, all: Outbox) {
+  require tail.is_tail_of(all)
+
+  claim tail.confirmed == finished(all.stream, tail.start_of(0)).size
+}

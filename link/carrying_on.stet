@@ -1,0 +1,488 @@
+// One sender and its office, either of which may lose power at any time. It's here for the proof
+// that they keep their promise to each other all the same, and nothing imports it.
+//
+// As in whole.stet, it makes a caller's calls on real ends, in any order, and all that's asked of
+// it is in its methods' `require` lines. An end only transmits if it isn't asking for a save. It
+// restarts from the record that it last saved, and the radio keeps the frames of all its starts.
+
+import ./frame { decode, link_key }
+import ./greeting { Start, are_both_first }
+import ./numbering { Index, is_piece_clear }
+import ./outbox { MessageId, Outbox, confirms_from_all, has_piece_of_all, is_cut_alike }
+import ./receiver { Receiver }
+import ./record { BadRecord }
+import ./sender { RadioDead, Sender }
+import ./settings { Settings, StartNumber }
+import ./stream { Stream, finished, growing_changes_nothing, messages_only_follow }
+import ./timer { Timing }
+import ./wire {
+  as_hello, as_welcome, is_ack, is_between, is_from_sender, is_piece, names_only_before,
+}
+import ../proved { no_ack_is_mistaken }
+
+type Role = hello | welcome | piece | ack
+
+// A frame that an end transmitted. Its index is that of its piece, or of the one that it asks for.
+// A hello is for no start of the office in particular.
+data Broadcast {
+  bytes: List<u8>,
+  at: Duration,
+  role: Role,
+  sender: Start,
+  office: Start,
+  index: ProofOnly<Index>,
+}
+
+// The sender, and all the maps that it or its earlier starts have queued. They're in an outbox of
+// their own, which is never released, so that they come with their pieces.
+type Combine { sender: Sender, maps: Outbox, started_at: Duration = 0s }
+
+// Each start of the sender has its own clock.
+fn Combine.clock(self, now: Duration) -> Duration { now - @started_at }
+
+// The receiver, and all the maps that it or its earlier starts have returned.
+type Office { receiver: Receiver, maps: List<List<u8>> = [] }
+
+pub type Farm {
+  settings: Settings,
+  combine: Combine,
+  office: Office,
+
+  // Each end as it was when it last saved. All that a restart takes from it is its record and maps.
+  saved_combine: Combine,
+  saved_office: Office,
+
+  // Every start of each end, by its number.
+  sender_starts: Map<StartNumber, Start>,
+  office_starts: Map<StartNumber, Start>,
+  now: Duration = 0s,
+
+  // All that was ever transmitted.
+  air: List<Broadcast> = [],
+
+  // The furthest frame that any start of the office has asked for.
+  acknowledged: Index = 0,
+
+  // The first frame that the office's partner hasn't sent it.
+  front: Index = 0,
+}
+  // The office receives my maps whole, in order and once each.
+  claim @saved_office.maps.is_prefix_of(@office.maps)
+  claim @office.maps.is_prefix_of(@saved_combine.maps.added)
+  claim @saved_combine.maps.added.is_prefix_of(@combine.maps.added)
+
+  // No map is confirmed until the office has saved it.
+  claim @combine.sender.confirmed() <= @saved_office.maps.size
+
+  // The office's count goes on across restarts.
+  claim @office.receiver.returned == @office.maps.size
+
+  // The rest is why those stay true. First, what each end has, and has saved.
+  claim @now >= 0s
+  claim @is_sound(@combine) and @is_sound(@saved_combine)
+  claim @has_saved_pieces(@office) and @has_saved_pieces(@saved_office)
+  claim @saved_combine.maps.stream.pieces.is_prefix_of(@combine.maps.stream.pieces)
+  claim @combine.sender.must_save
+    or (@saved_combine.sender.start == @combine.sender.start
+      and @saved_combine.maps.stream == @combine.maps.stream)
+  claim @saved_office.receiver.inbox.needed <= @office.receiver.inbox.needed
+  claim @office.receiver.must_save
+    or (@saved_office.receiver.start == @office.receiver.start
+      and @saved_office.maps.size == @office.maps.size)
+  claim @acknowledged <= @saved_combine.maps.stream.pieces.size
+  claim finished(@saved_combine.maps.stream, @acknowledged).size <= @saved_office.maps.size
+
+  // A start that anyone has heard of is the running one, or of an earlier generation.
+  claim @sender_starts.get(@combine.sender.start.number) == @combine.sender.start
+  claim @office_starts.get(@office.receiver.start.number) == @office.receiver.start
+  claim is_at_or_before(@saved_combine.sender.start, @combine.sender.start)
+  claim is_at_or_before(@saved_office.receiver.start, @office.receiver.start)
+  claim if @combine.sender.partner is some(office) { @is_known_office(office) }
+  claim if @office.receiver.partner is some(sender) { @is_known_sender(sender) }
+  claim if @saved_office.receiver.partner is some(sender) { @is_known_sender(sender) }
+
+  // Where the running starts are, before and after they've met.
+  claim if @combine.sender.partner is none and @combine.sender.start.is_first() {
+    @combine.sender.flight.sent() == 0
+  }
+
+  claim if @office.receiver.partner is none and @office.receiver.start.is_first() {
+    @office.receiver.inbox.needed == 0
+  }
+
+  claim @office.receiver.inbox.needed <= @front
+  claim every index: Int {
+    if @office.receiver.inbox.has(index) { index < @front }
+  }
+
+  claim if @have_met() {
+    @office.receiver.partner == @combine.sender.start
+      and @combine.sender.flight.oldest <= @office.receiver.inbox.needed
+      and @combine.sender.flight.sent() == @front
+  }
+
+  claim if @office.receiver.partner == @combine.sender.start and not @have_met() {
+    @office.receiver.opening.needed == @front
+      and if are_both_first(@combine.sender.start, @office.receiver.start) {
+        @front == 0
+      } else {
+        not @office.receiver.owes_ack()
+      }
+  }
+
+  // What's in the air.
+  claim every frame in @air { frame.at <= @now and @is_known_sender(frame.sender) }
+  claim every frame in @air { frame.role is :hello or @is_known_office(frame.office) }
+  claim every frame in @air { @says_so(frame) }
+  claim every frame in @air {
+    if frame.role is :ack | :welcome { frame.index <= @acknowledged }
+  }
+
+  claim every frame in @air {
+    if frame.role is :piece | :ack and frame.sender == @combine.sender.start {
+      @suits_sender(frame)
+    }
+  }
+
+  claim every frame in @air {
+    if frame.role is :piece and frame.office == @office.receiver.start { @suits_office(frame) }
+  }
+
+  claim every frame in @air {
+    if frame.role is not :hello
+        and frame.sender == @combine.sender.start
+        and frame.office == @office.receiver.start {
+      @suits_both(frame)
+    }
+  }
+
+spec fn Farm.is_sound(self, combine: Combine) -> Bool {
+  combine.sender.settings == @settings
+    and 0s <= combine.started_at <= @now
+    and combine.sender.now <= combine.clock(@now)
+    and combine.sender.outbox.is_tail_of(combine.maps)
+    and combine.sender.flight.oldest <= @acknowledged
+}
+
+// Whether all that an office has is pieces of maps that the sender has saved.
+spec fn Farm.has_saved_pieces(self, office: Office) -> Bool {
+  stream = @saved_combine.maps.stream
+  office.receiver.settings == @settings
+    and office.receiver.inbox.follows(stream)
+    and office.maps == finished(stream, office.receiver.inbox.needed)
+    and office.receiver.returned == office.maps.size
+}
+
+spec fn is_at_or_before(start: Start, running: Start) -> Bool {
+  start == running or start.generation < running.generation
+}
+
+spec fn Farm.is_known_sender(self, start: Start) -> Bool {
+  @sender_starts.get(start.number) == start and is_at_or_before(start, @saved_combine.sender.start)
+}
+
+spec fn Farm.is_known_office(self, start: Start) -> Bool {
+  @office_starts.get(start.number) == start and is_at_or_before(start, @saved_office.receiver.start)
+}
+
+// Whether the running sender works with the running office.
+fn Farm.have_met(self) -> Bool { @combine.sender.partner == @office.receiver.start }
+
+// Whether a frame's bytes say what's noted of it.
+spec fn Farm.says_so(self, frame: Broadcast) -> Bool {
+  match frame.role {
+    :hello => as_hello(frame.bytes, @settings)?.sender == frame.sender
+    :welcome => as_welcome(frame.bytes, @settings) is some(welcome)
+      and welcome.sender == frame.sender
+      and welcome.office == frame.office
+      and welcome.progress.needed == frame.index
+      and not are_both_first(frame.sender, frame.office)
+    :piece => is_between(frame.bytes, @settings, frame.sender, frame.office)
+      and is_piece(frame.bytes, @settings, @saved_combine.maps.stream, frame.index)
+    :ack => is_between(frame.bytes, @settings, frame.sender, frame.office)
+      and is_ack(frame.bytes, @settings, frame.index)
+  }
+}
+
+// A piece or an acknowledgment of the running sender's is never of a start that's still to welcome
+// it. If it's of its partner, the gate is holding its number.
+spec fn Farm.suits_sender(self, frame: Broadcast) -> Bool {
+  sender = @combine.sender
+  is_met = sender.partner is some(partner) and frame.office.generation <= partner.generation
+  (is_met or (frame.role is :ack and are_both_first(frame.sender, frame.office)))
+    and if sender.partner is none or sender.partner == frame.office {
+      sender.gate.protects(frame.index, @combine.clock(frame.at), @combine.clock(@now))
+        and (frame.role is :piece
+          or names_only_before(frame.bytes, @settings, frame.index, sender.flight.sent()))
+    }
+}
+
+// A piece for the running office is never from a start that it's still to meet. If it's from its
+// partner, which may have lost power since, it's near enough to be read as it was meant.
+spec fn Farm.suits_office(self, frame: Broadcast) -> Bool {
+  @office.receiver.partner is some(partner)
+    and frame.sender.generation <= partner.generation
+    and if frame.sender == partner {
+      frame.index < min(@front, @office.receiver.inbox.needed + @settings.window)
+        and (@now - frame.at > @settings.max_delay
+          or @front - frame.index <= @settings.number_count - @settings.window)
+    }
+}
+
+spec fn Farm.suits_both(self, frame: Broadcast) -> Bool {
+  receiver = @office.receiver
+  receiver.partner == frame.sender and match frame.role {
+    :welcome => frame.index == receiver.opening.needed
+    :ack => frame.index <= receiver.inbox.needed
+    else => @have_met()
+  }
+}
+
+// Neither end transmits before its first save, so one that loses power before that just starts
+// anew.
+pub fn Farm.new(
+  settings: Settings,
+  sender: StartNumber,
+  office: StartNumber,
+  timing: Timing,
+) -> Farm {
+  combine = Combine {
+    sender: Sender(settings, sender, timing),
+    maps: Outbox(settings.payload_size),
+  }
+
+  Farm {
+    settings,
+    combine,
+    office: Office { receiver: Receiver(settings, office) },
+    saved_combine: combine,
+    saved_office: Office { receiver: Receiver(settings, office) },
+    sender_starts: Map.of_pairs([(sender, Start.first(sender))]),
+    office_starts: Map.of_pairs([(office, Start.first(office))]),
+  }
+}
+
+pub fn Farm.wait(edit self, time: Duration) {
+  require time >= 0s
+
+  @now += time
+}
+
+pub fn Farm.resume(edit self) { @combine.sender.resume(@combine.clock(@now)) }
+
+pub fn Farm.send(edit self, map: List<u8>) -> MessageId {
+  // Ids go on counting.
+  claim result == old @combine.maps.added.size
+  claim @combine.maps.added == old @combine.maps.added + [map]
+
+  _ = @combine.maps.add(map)
+  @combine.sender.send(map)
+}
+
+pub fn Farm.sender_saves(edit self) {
+  claim @saved_combine.maps.added == @combine.maps.added
+
+  spec before = @saved_combine.maps.stream
+  proof growing_changes_nothing(before, @combine.maps.stream, @acknowledged)
+  proof growing_changes_nothing(before, @combine.maps.stream, @office.receiver.inbox.needed)
+  proof growing_changes_nothing(before, @combine.maps.stream, @saved_office.receiver.inbox.needed)
+  proof messages_only_follow(
+    @combine.maps.stream, @office.receiver.inbox.needed, @combine.maps.frame_count,
+  )
+  @saved_combine = @combine
+  @combine.sender.mark_saved()
+}
+
+pub fn Farm.office_saves(edit self) {
+  claim @saved_office.maps == @office.maps
+
+  @saved_office = @office
+  @office.receiver.mark_saved()
+}
+
+// Maps that were queued since the last save are forgotten.
+pub fn Farm.sender_restarts(edit self, number: StartNumber, timing: Timing) fails BadRecord {
+  require not @sender_starts.has(number)
+  claim if succeeds { @combine.maps.added == @saved_combine.maps.added }
+
+  saved = @saved_combine
+  first = saved.sender.confirmed()
+  maps =
+    List.filled_by(saved.maps.messages.size - first, at => saved.maps.messages[first + at].bytes)
+  sender = Sender.restart(@settings, number, saved.sender.record(), maps, timing)
+  prove sender.confirmed() == first and sender.start.replaces(saved.sender.start)
+  proof is_cut_alike(sender.outbox, saved.sender.outbox, sender.outbox.messages.size)
+  proof confirms_at_most(saved, saved.maps.stream, @acknowledged)
+  prove sender.outbox.is_rest_of(saved.sender.outbox)
+  prove sender.outbox.is_tail_of(saved.maps)
+  @sender_starts[number] = sender.start
+  @combine = Combine { sender, maps: saved.maps, started_at: @now }
+}
+
+// Maps that were returned since the last save are forgotten.
+pub fn Farm.office_restarts(edit self, number: StartNumber) fails BadRecord {
+  require not @office_starts.has(number)
+  claim if succeeds { @office.maps == @saved_office.maps }
+
+  receiver = Receiver.restart(@settings, number, @saved_office.receiver.record())
+  @office_starts[number] = receiver.start
+  @front = receiver.inbox.needed
+  @office = Office { receiver, maps: @saved_office.maps }
+}
+
+pub fn Farm.sender_transmits(edit self) fails RadioDead {
+  require not @combine.sender.must_save
+  claim fails == (old @combine).sender.is_dead_at((old @combine).clock(@now))
+
+  // The report lists just the maps that aren't confirmed, whichever start queued them.
+  claim if fails RadioDead(dead) {
+    confirmed = @combine.sender.confirmed()
+    dead.unconfirmed.size == @combine.maps.added.size - confirmed
+      and every at, id in dead.unconfirmed { id == confirmed + at }
+  }
+
+  have_met = @have_met()
+  now = @combine.clock(@now)
+  edit sender = @combine.sender
+  bytes = copy (sender.next_frame(now) else return)
+  role: Role = if sender.is_calling { :hello } else { :piece }
+  proof if role is :piece {
+    has_piece_of_all(sender.outbox, @combine.maps, sender.written)
+  }
+
+  if have_met { @front = sender.flight.end() }
+  office = sender.partner else Start.first(0)
+  @air.push(Broadcast {
+    bytes,
+    at: @now,
+    role,
+    sender: sender.start,
+    office,
+    index: sender.written,
+  })
+}
+
+pub fn Farm.office_transmits(edit self) {
+  require not @office.receiver.must_save
+
+  edit receiver = @office.receiver
+  role: Role = if receiver.is_welcome_due { :welcome } else { :ack }
+  index = if receiver.is_welcome_due { receiver.opening.needed } else { receiver.inbox.needed }
+  bytes = copy (receiver.next_frame() else return)
+  @acknowledged = max(@acknowledged, receiver.inbox.needed)
+  sender = receiver.partner else never
+  @air.push(Broadcast {
+    bytes,
+    at: @now,
+    role,
+    sender,
+    office: receiver.start,
+    index: proof_only(index),
+  })
+}
+
+// Whether the radio could still deliver the frame at this position in `air`.
+pub fn Farm.is_on_air(self, at: Size) -> Bool {
+  at < @air.size and @now - @air[at].at <= @settings.max_delay
+}
+
+pub fn Farm.office_hears(edit self, at: Size) {
+  require @is_on_air(at)
+
+  frame = @air[at]
+  edit receiver = @office.receiver
+  partner = receiver.partner
+  proof if frame.role is :piece and frame.office == receiver.start and partner == frame.sender {
+    is_near_enough(@settings, @front, receiver.inbox.needed, frame.index)
+  }
+
+  @office.maps.append(receiver.receive(frame.bytes))
+  if receiver.partner != partner { @front = receiver.inbox.needed }
+  spec all = @saved_combine.maps
+  proof messages_only_follow(all.stream, receiver.inbox.needed, all.frame_count)
+}
+
+pub fn Farm.sender_hears(edit self, at: Size) {
+  require @is_on_air(at)
+
+  frame = @air[at]
+  now = @combine.clock(@now)
+  edit sender = @combine.sender
+  spec is_its_ack = frame.role is :ack
+    and frame.sender == sender.start
+    and (sender.partner is none or sender.partner == frame.office)
+
+  proof if is_its_ack {
+    no_ack_is_mistaken(
+      @settings,
+      sender.gate,
+      sender.flight.sent(),
+      sender.flight.oldest,
+      frame.index,
+    )
+  }
+
+  spec before = sender
+  spec welcome = as_welcome(frame.bytes, @settings)
+  prove (welcome is not none) == (frame.role is :welcome)
+  prove is_from_sender(frame.bytes, @settings) == (frame.role is :hello | :piece)
+  prove if frame.sender.number == sender.start.number { frame.sender == sender.start }
+  prove if frame.role is :ack and sender.partner?.number == frame.office.number {
+    sender.partner == frame.office
+  }
+
+  prove if welcome is some(heard) { not sender.is_outranked(heard) }
+  sender.receive(frame.bytes, now)
+
+  // It goes on from a welcome, or takes in an acknowledgment, or else ignores the frame.
+  spec is_welcomed = welcome is some(heard) and before.takes(heard)
+  prove sender.start == before.start and (sender.must_save or not before.must_save)
+  prove if not is_its_ack and not is_welcomed {
+    sender.partner == before.partner
+      and identical(sender.flight, before.flight)
+      and identical(sender.gate, before.gate)
+  }
+
+  prove if is_welcomed {
+    frame.sender == sender.start
+      and sender.partner == frame.office
+      and sender.flight.oldest == frame.index
+      and sender.flight.size() == 0
+  }
+
+  prove if is_its_ack { sender.partner == frame.office or sender.partner is none }
+  prove if is_its_ack and sender.partner is none { identical(sender.flight, before.flight) }
+  prove if is_its_ack {
+    sender.flight.oldest <= max(before.flight.oldest, frame.index)
+  }
+
+  prove sender.outbox.is_tail_of(@combine.maps)
+  proof confirms_at_most(@combine, @saved_combine.maps.stream, @acknowledged)
+}
+
+pub fn Farm.both_hear_noise(edit self, bytes: [u8]) {
+  require decode(bytes, link_key(@settings)) is none
+
+  @combine.sender.receive(bytes, @combine.clock(@now))
+  @office.maps.append(@office.receiver.receive(bytes))
+}
+
+proof fn is_near_enough(settings: Settings, front: Index, needed: Index, frame: Index) {
+  require needed <= front, front - frame <= settings.number_count - settings.window
+  require frame < needed + settings.window
+
+  claim is_piece_clear(settings, needed, frame)
+}
+
+// A sender has confirmed no more maps than end in the frames that were acknowledged.
+proof fn confirms_at_most(combine: Combine, saved: Stream, acknowledged: Index) {
+  require combine.sender.outbox.is_tail_of(combine.maps)
+  require saved.pieces.is_prefix_of(combine.maps.stream.pieces)
+  require combine.sender.flight.oldest <= acknowledged <= saved.pieces.size
+
+  claim combine.sender.confirmed() <= finished(saved, acknowledged).size
+
+  confirms_from_all(combine.sender.outbox, combine.maps)
+  messages_only_follow(combine.maps.stream, combine.sender.outbox.start_of(0), acknowledged)
+  growing_changes_nothing(saved, combine.maps.stream, acknowledged)
+}
