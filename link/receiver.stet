@@ -262,8 +262,9 @@ fn Receiver.read_frame(self, bytes: [u8]) -> Frame? {
   if is_for_it { heard } else { none }
 }
 
-// Returns an acknowledgment to transmit, if any frame has come since the last one. Call it whenever
-// the radio is free. Each says all that the earlier ones did, so one is enough for many pieces.
+// Returns an answer to transmit, if any frame has come since the last one. Call it whenever the
+// radio is free, once any save that it asks for is done. Each acknowledgment says all that the
+// earlier ones did, so one is enough for many pieces.
 pub fn Receiver.next_frame(edit self) -> edit [u8]? {
   if not @is_ack_due { return none }
   if @is_welcome_due { @write_welcome() } else { @write_ack() }
@@ -296,7 +297,7 @@ fn Receiver.write_ack(edit self) {
   proved require @owes_ack()
   claim never panics
   claim terminates
-  claim identical(@inbox, old @inbox) and not @is_ack_due
+  claim identical(@inbox, old @inbox) and not @is_ack_due and @must_save == old @must_save
   claim is_between(@ack_bytes, @settings, @partner, @start)
 
   // It names the frames that have arrived, and no others.

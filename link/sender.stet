@@ -264,7 +264,8 @@ pub fn Sender.frames_in_flight(self) -> Size { @flight.size() }
 pub fn Sender.timeout(self) -> Duration { @timer.timeout }
 
 // Returns the next frame to transmit, if one is due. Call it whenever the radio is free, until it
-// returns none, and transmit the frame at once, since its timer is running.
+// returns none, and transmit the frame at once, since its timer is running. If `must_save` is true,
+// save first.
 //
 // Once the radio is dead, this fails until `resume` is called or a late acknowledgment comes.
 pub fn Sender.next_frame(edit self, now: Duration) -> edit [u8]? fails RadioDead {
@@ -322,6 +323,7 @@ fn Sender.choose_frame(edit self, now: Duration) -> Outgoing? fails RadioDead {
   claim if succeeds and (old self).may_send_new() { result is some(:piece(_)) }
   claim if (old self).has_to_call() { succeeds and result is some(:hello) }
   claim identical(@outbox, old @outbox) and @now == now and @partner == old @partner
+  claim @must_save == old @must_save
   claim @gate.protects_all_of(old @gate, now)
 
   // Silence alone never holds up a new piece, or doubles the timeout when there's one to send.

@@ -14,7 +14,8 @@ pub type StartNumber = u32
 // Ends that differ in link_id, window, payload_size or number_count don't hear each other.
 pub data Settings {
   // Tells this link's frames from those of its neighbors, and of links that came before it. If
-  // either end restarts, the link goes dead until both start again with a new id.
+  // either end starts again without its record, the link goes dead until both start again with a
+  // new id.
   link_id: u32,
 
   // The longest that a frame can take from one end's next_frame to the other's receive, including

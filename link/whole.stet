@@ -5,7 +5,8 @@
 // that's asked of the radio is in the `require` of the methods in which an end hears something.
 //
 // It keeps every start of each end, and any of them can hear any frame. So a restart is just a new
-// start, after which the old one happens never to be called again.
+// start, after which the old one happens never to be called again. These starts have no records,
+// and carrying_on.stet covers those that do.
 
 import ../proved { no_ack_is_mistaken, no_piece_is_mistaken }
 import ./frame { Starts, decode, link_key }

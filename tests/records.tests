@@ -286,6 +286,19 @@ test "a restarted office refuses a sender that has no record" {
   expect farm.office == ["monday"] and farm.unsaved.is_empty()
 }
 
+test "an office that has no record is left free by a sender that has met another" {
+  var farm = cut_off()
+  farm.receiver = Receiver(usual, farm.new_start())
+  farm.is_office_on = true
+  farm.resume()
+  expect farm.run() fails RadioDead { unconfirmed: [1, 2] }
+
+  farm.sender = Sender(usual, farm.new_start())
+  farm.maps.clear()
+  farm.deliver("a")
+  expect farm.receiver.returned == 1
+}
+
 test "a restarted sender refuses an office that has no record, even if nothing was confirmed" {
   var farm = Farm()
   farm.send("monday")
