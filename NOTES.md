@@ -1,7 +1,10 @@
 # Notes
 
 ## Open questions
-None.
+- May the sender also ask for a save when a map is confirmed? It may only ask once for each map, and
+  that has to be before the map is sent. So after a restart, a map that was confirmed since the last
+  save is needed back, and counts as unconfirmed until the office answers, even in a dead-radio
+  report. A caller can avoid that by saving unasked.
 
 ## Rules that must always hold
 1. The office gets my maps intact and in the order that I sent them, and never gets one twice.
@@ -46,8 +49,8 @@ None.
 - The link also refuses if the office has just part of a map that the sender didn't queue. A refusal
   isn't remembered: the sender tries each answer against what it has queued by then.
 - A sender whose record is from before the start that the office knows learns that from the office's
-  answer, asks for a save, and says hello again. An office whose record is from before the start that
-  the sender knows is refused until the sender restarts.
+  answer, asks for a save, and says hello again. An office whose record is from before either end's
+  latest start may be refused until the sender restarts.
 - The counts and the measured timeout aren't in a record, and begin anew with each start.
 - After a whole timeout of silence the sender sends a new piece if it can, and waits a whole timeout
   again. Otherwise it resends one frame, not the window, and doubles the timeout, which stays that

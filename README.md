@@ -1,7 +1,8 @@
 # radiolink
 Delivers messages, such as a combine harvester's yield maps, once and in order over a radio that
-drops, duplicates, reorders and damages frames. It has both ends of a selective-repeat link, and a
-simulated radio to try them on. It does no input or output: you pass in frames and the time.
+drops, duplicates, reorders and damages frames, and carries on when either end is switched off. It has
+both ends of a selective-repeat link, and a simulated radio to try them on. It does no input or
+output: you pass in frames and the time, and save the records that it gives you.
 
 To see a harvester send 32 MB, and lose its radio behind a hill:
 
@@ -9,40 +10,75 @@ To see a harvester send 32 MB, and lose its radio behind a hill:
 
 ## Using it
 Add it with `stet add DIR farm/radiolink`. Here each end's frames are handed straight to the other,
-where a real program would transmit them.
+where a real program would transmit them. Each run carries on from the last, wherever that stopped.
 
 ```stet
+import io
 import tasks
 import farm/radiolink { Receiver, Sender, Settings }
+
+// Give each new link a new id. max_delay is the longest that your radio can hold a frame.
+const settings = Settings { link_id: 1, max_delay: 2s }
 
 // Each end needs a number that's new each time it starts, so don't use a constant.
 fn new_start_number() -> u32 { u32(Random.below(1 << 32)) }
 
+fn start_harvester() -> Sender {
+  io.make_folders("harvester")
+  if not io.exists("harvester/record") { return Sender(settings, new_start_number()) }
+  record = io.read("harvester/record")
+  maps = Sender.messages_needed(settings, record).map(id => io.read("harvester/{id}.map"))
+  Sender.restart(settings, new_start_number(), record, maps)
+}
+
+fn start_office() -> Receiver {
+  io.make_folders("office")
+  if not io.exists("office/record") { return Receiver(settings, new_start_number()) }
+  Receiver.restart(settings, new_start_number(), io.read("office/record"))
+}
+
+fn office_hears(frame: [u8], edit office: Receiver) {
+  // A map only counts as received once the record is saved too. If the power fails in between,
+  // it's returned again with the same id, and replaces its own file.
+  first_id = office.returned
+  for count, map in office.receive(frame) { io.save("office/{first_id + count}.map", map) }
+  if office.must_save {
+    io.save("office/record", office.record())
+    office.mark_saved()
+  }
+}
+
 fn main() {
-  // Give each new link a new id. max_delay is the longest that your radio can hold a frame.
-  settings = Settings { link_id: 1, max_delay: 2s }
-  var harvester = Sender(settings, new_start_number())
-  var office = Receiver(settings, new_start_number())
-  harvester.send(copy "north field: 8.4 t/ha".bytes)
+  var harvester = start_harvester(), office = start_office()
+  map = copy "north field: 8.4 t/ha".bytes
+  id = harvester.send(map)
+  io.save("harvester/{id}.map", map)
 
   start = Clock.monotonic()
   while harvester.wake_at() is some(due) {
     // A real sender waits until `due`, or until its radio hears something.
     :woke = tasks.sleep(due - (Clock.monotonic() - start)) else return
 
+    if harvester.must_save {
+      io.save("harvester/record", harvester.record())
+      harvester.mark_saved()
+    }
+
     // This fails with RadioDead if nothing is acknowledged for two minutes.
     while harvester.next_frame(Clock.monotonic() - start) is some(frame) {
-      for map in office.receive(frame) { Console.print(map.utf8_lossy()) }
+      office_hears(frame, edit office)
     }
 
     if office.next_frame() is some(ack) { harvester.receive(ack, Clock.monotonic() - start) }
   }
+
+  Console.print("The office has {office.returned} maps, and {harvester.confirmed()} are confirmed.")
 }
 ```
 
 | Call | What it does |
 |-|-|
-| `Sender(settings, start)`, `Receiver(settings, start)` | Start an end. The other end's caller needn't know its start number. |
+| `Sender(settings, start)`, `Receiver(settings, start)` | Start an end that has no record. The other end's caller needn't know its start number. |
 | `sender.send(message)` | Queues a message of any size, and returns its id. Ids count from 0. |
 | `sender.next_frame(now)` | Returns a frame to transmit, if one is due. Call it whenever the radio is free. |
 | `sender.receive(bytes, now)` | Takes in what the radio heard. |
@@ -50,7 +86,11 @@ fn main() {
 | `sender.confirmed()`, `unconfirmed()`, `message(id)` | Say what the office is known to have, and give back the rest. |
 | `sender.resume(now)` | Carries on after `RadioDead`. |
 | `receiver.receive(bytes)` | Takes in what the radio heard, and returns the messages that it completes. |
-| `receiver.next_frame()` | Returns an acknowledgment to transmit, if one is due. |
+| `receiver.next_frame()` | Returns an answer to transmit, if one is due. |
+| `receiver.returned` | Says how many messages it has returned, across restarts. |
+| `must_save`, `record()`, `mark_saved()` | On either end, say that a record has to be saved before it next transmits, give one at any time, and note that it's saved. |
+| `Sender.messages_needed(settings, record)` | Lists the ids of the messages that a restart needs. |
+| `Sender.restart(settings, start, record, messages)`, `Receiver.restart(settings, start, record)` | Start an end from its record, or fail with `BadRecord`. `max_delay`, the `Timing` and the clock may be new. |
 
 - **`max_delay` has to be true,** including time in queues. The sender never gets so far ahead that
   a frame of that age could be mistaken for a new one. That limits it to between one half and one
@@ -59,9 +99,9 @@ fn main() {
   so a `now` that's stale shortens that wait.
 - **An unconfirmed map may have arrived,** if only its acknowledgments were lost. After `RadioDead`,
   call `resume` and don't send it again.
-- **If an end restarts, both need a new `link_id`.** A link begins with a hello and its answer, which
-  takes one round trip, and from then on each end ignores any other start of the other end. So with
-  the old id, the sender reports `RadioDead`. Nothing needs saving, but a new link can't tell whether
+- **If an end starts again without its record, both need a new `link_id`.** A link begins with a hello
+  and its answer, which takes one round trip, and from then on each end ignores a stranger. So with
+  the old id, the sender reports `RadioDead`. You needn't ever save, but a new link can't tell whether
   a map that was unconfirmed on the old one had arrived.
 - **A start number has to be new.** An end that uses one again passes for its earlier self, and then
   maps can be lost, cut short or repeated.
@@ -75,8 +115,40 @@ fn main() {
   sender's frames are slices of the messages that you've queued.
 - **The checksum stops noise,** but not someone who forges frames.
 
+- **No frame is longer than `payload_size` plus `frame_overhead`,** which is 54. A piece only adds 15
+  bytes, but the answer after a restart has 55 in all, which matters if `payload_size` is under 40.
+
 link/settings.stet has the window and frame size, link/timer.stet the `Timing` that `Sender` also
-takes, and link/frame.stet the layout on the air.
+takes, link/frame.stet and link/greeting.stet the layout on the air, and link/record.stet the records'.
+
+## Saving and restarting
+- **Check `must_save` before each `next_frame`.** Nothing stops an end from transmitting unsaved. An
+  end asks when it starts, once for each map that's queued or returned, and when it meets the other:
+  the office at each new start of the sender, and the sender the first time.
+- **Call `mark_saved()` before anything else on that end,** since it covers all that has happened.
+  Replace the old record in one step, as `io.save` does.
+- **Keep a map until a saved record no longer needs it,** and not just until it's confirmed. The sender
+  doesn't ask for a save then, so after a restart it needs that map back, and lists it as unconfirmed
+  until the office answers. It isn't sent again. Save unasked to be done with it sooner.
+- **The office doesn't ask partway through a map.** If it loses power, the map goes on from its last
+  record, so on a slow radio, save unasked every so often.
+- **A sender's record has 86 bytes,** and the office's has 90 plus what it has joined of an unfinished map.
+
+### Starting from a backup
+A record that's older than the last one asked for is your mistake. At each meeting, the sender
+compares a 64-bit fingerprint of all that the office has joined with what it queued. If the office
+lacks a confirmed map, or has a map or part of one that the sender didn't queue under that id, nothing
+is sent and the sender reports `RadioDead`. Go back to the true record, or give both ends a new
+`link_id`. If the ends agree the link goes on, though an office's backup may have to wait for the
+sender's next restart. These can't be caught:
+- **The office's backup lacks a map that the sender's record doesn't have as confirmed,** because the
+  sender hadn't heard, hadn't saved since, or is a backup too. That map is returned a second time.
+- **The sender's backup lacks a map that the office has none of.** It's never sent, and its id is used again.
+- **Both ends go back to records that agree.** They forget what came after, and use those ids again.
+- **The office's maps don't match its record.** The link only knows what the record says.
+- **Two different histories have the same fingerprint,** which is about one in 2^64 unless it's contrived.
+
+Nor is anything caught until the sender has a map to send, since it's silent until then.
 
 ## Simulating
 The same faults and seed always give the same run. radio.stet lists the faults.
@@ -95,14 +167,18 @@ fn main() {
 }
 ```
 
-With a tenth of all frames lost each way, 80 MB takes about 0.1 s to simulate, and there's about one
+Its ends save whenever they're asked. Between runs, `switch_off_sender()` and `switch_off_receiver()`
+cut the power, and leave what's in the air. `switch_on_sender(id => maps[id])` and
+`switch_on_receiver()` start an end from its record.
+
+With a tenth of all frames lost each way, 80 MB takes about 0.2 s to simulate, and there's about one
 needless resend for every 500 frames (test/full_size.stet). A small window has more of them, since
 a lost acknowledgment is less often followed by another.
 
 ## What's proved
 link/whole.stet joins real `Sender`s and `Receiver`s by the calls that you make, and these hold for
-all settings, all messages, any order of calls and any number of restarts. Its radio may drop,
-repeat, reorder or echo any frame, give it to any start of either end, and add noise.
+all settings, all messages, any order of calls and any number of starts without a record. Its radio
+may drop, repeat, reorder or echo any frame, give it to any start of either end, and add noise.
 - **Once, whole and in order.** What a start of the receiver has returned is always the first so many
   messages of one start of the sender, however often the numbers wrap. No other start returns any of
   that sender's messages.
@@ -119,7 +195,22 @@ repeat, reorder or echo any frame, give it to any start of either end, and add n
   acknowledged, or you called `resume`. It lists just the unconfirmed messages, and `wake_at` is no
   later than that time.
 
-That proof stops at these assumptions:
+link/carrying_on.stet does the same for one sender and its office that restart from their records.
+Either may lose power at any time and any number of times, over the same radio, and each start of the
+sender has a new clock. If neither transmits while it's asking for a save, and each restarts from the
+last record that it saved:
+- **Once, whole and in order.** The maps that the office has saved, followed by those that it has
+  returned since, are always the first so many that the sender has saved. `returned` counts them, and
+  ids go on counting.
+- **Confirmed means saved.** A map is only confirmed once the office has saved it.
+- **A dead radio** is reported by the rule above, and lists just the maps that the running start doesn't
+  have as confirmed, whichever start queued them. Meeting a new start of the office ends the wait, and
+  the next piece begins another.
+
+It keeps `max_delay` the same throughout. It doesn't show that a restart succeeds, or that the ends
+take each other back, which are only tested.
+
+Both proofs stop at these assumptions:
 - No frame arrives more than `max_delay` after its `next_frame`, and each `now` is the true time.
 - Whatever an end hears is either a frame of this link, unchanged, or fails the checksum. So it
   doesn't cover a forgery, or the one in about 2^32 random frames that passes by chance.
@@ -129,6 +220,11 @@ That proof stops at these assumptions:
 These are proved whatever the radio does, even if it forges frames:
 - **No crash.** Neither end's `receive` or `next_frame` panics or hangs, short of running out of
   memory or a counter passing 2^56.
+- **Records.** A sender's takes at most 128 bytes, and the office's 128 plus what it has joined. Each
+  reads back as it was written. No bytes make a restart panic, short of those same two limits.
+- **Asking for saves.** Hearing a frame only makes the office ask if it meets a new start or returns a
+  map. It only makes the sender ask if it first meets its office, or learns that its record wasn't the
+  latest. Transmitting makes neither ask.
 - **The window.** No more than a window of frames is in flight, or held early by the receiver. The
   message that it's joining has no limit.
 - **The value of `timeout()`** stays above zero and within `max_timeout`. The first is
@@ -140,13 +236,17 @@ These are proved whatever the radio does, even if it forges frames:
   a frame is resent is only tested.
 
 A `next_frame` lends its buffer, and Stet allows no claims on such a function. So its claims are on
-the methods that it calls, and on its callers in link/whole.stet.
+the methods that it calls, and on its callers in those two files.
 
 ## What's only tested
 - That everything gets through in the end while the radio works. That takes a hello that's
   answered, resends at the right times, and numbers coming free again when `wake_at` says. It's tested
   over the simulated radio, and against a hostile one that replays frames at the last moment, with as
   few as two sequence numbers and a `max_delay` from 1 ms to an hour.
+- That it does so once the restarts stop, however many old frames come again, and that what the office
+  has joined isn't sent again.
+- That a damaged record, other settings and the wrong maps are refused, that a stranger is refused by
+  an end that has restarted, and all that's said of backups.
 - That timeouts follow round trips, ignore resent frames and back off in silence, and that few
   resends are needless. A steady radio that loses nothing costs one for each time that the timeout
   has to double. One that suddenly gets slower costs up to about a window of them, and one that gets
