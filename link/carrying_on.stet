@@ -204,8 +204,8 @@ spec fn Farm.says_so(self, frame: Broadcast) -> Bool {
   }
 }
 
-// A piece or an acknowledgment of the running sender's is never of a start that's still to welcome
-// it. If it's of its partner, the gate is holding its number.
+// The running sender has exchanged no piece or acknowledgment with a start whose welcome it has yet
+// to take. For those that it has exchanged with its partner, the gate is holding the number.
 spec fn Farm.suits_sender(self, frame: Broadcast) -> Bool {
   sender = @combine.sender
   is_met = sender.partner is some(partner) and frame.office.generation <= partner.generation
@@ -217,7 +217,7 @@ spec fn Farm.suits_sender(self, frame: Broadcast) -> Bool {
     }
 }
 
-// A piece for the running office is never from a start that it's still to meet. If it's from its
+// No piece for the running office is from a start that it has yet to meet. If it's from its
 // partner, which may have lost power since, it's near enough to be read as it was meant.
 spec fn Farm.suits_office(self, frame: Broadcast) -> Bool {
   @office.receiver.partner is some(partner)
