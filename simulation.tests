@@ -373,7 +373,8 @@ test "an end that's off hears nothing, and its old frames still arrive" {
   expect arrived == maps and link.sender.confirmed() == 2 and link.sender.counts.pieces == 0
 }
 
-data Switch { is_sender: Bool, after_ms: u8 }
+// Switches an end off or on, after a pause of so many times 3ms.
+data Switch { is_sender: Bool, pause: u8 }
 
 test "maps cross a poor radio once and in order, however the ends are switched off and on" (
   window: SmallWindow,
@@ -381,12 +382,44 @@ test "maps cross a poor radio once and in order, however the ends are switched o
   switches: List<Switch>,
   seed: Int,
 ) {
+  _ = carry_through(switches, window, spare, seed)
+}
+
+test "an office that's off for each of the sender's probes is reported, and loses nothing by it" {
+  pauses: List<u8> = concat([
+    [206],
+    List.filled(9, u8(208)),
+    [204],
+    List.filled(12, u8(208)),
+    [190],
+    List.filled(142, u8(208)),
+    [184],
+    List.filled(56, u8(208)),
+  ])
+
+  switches = pauses.map(pause => Switch { is_sender: false, pause })
+  expect carry_through(switches, window: 3, spare: 0, seed: 0) == 1
+}
+
+// Returns how often the radio was reported dead while the ends were being switched.
+fn carry_through(switches: [Switch], window: SmallWindow, spare: SpareNumbers, seed: Int) -> Int {
   settings = Settings { ..field, window, payload_size: 2, number_count: 2 * window + spare }
   radio = Faults { ..poor, duplication: 0.5, straggling: 0.2, straggler_delay: 970ms }
   var link = Simulation(settings, radio, radio, seed), arrived = List<List<u8>>()
   maps = link.send_maps([0, 1, 2, 3, 15, 4, 30, 0, 7])
+  var reports = 0, had_news_after = 0s
   for switch in switches {
-    link.run_until(link.now + switch.after_ms * 3ms, map => arrived.push(map))
+    began = link.now
+    confirmed = link.sender.confirmed()
+    link.run_until(began + switch.pause * 3ms, map => arrived.push(map)) catch dead {
+      expect link.now >= had_news_after + 2m
+      expect dead.unconfirmed == List.filled_by(maps.size - confirmed, at => Size(confirmed + at))
+      reports += 1
+      had_news_after = link.now
+      link.sender.resume(link.now)
+    }
+
+    if link.sender.confirmed() > confirmed or not link.is_sender_on { had_news_after = began }
     expect link.sender.confirmed() <= arrived.size
     match (switch.is_sender, link.is_sender_on, link.is_receiver_on) {
       (true, true, _) => link.switch_off_sender()
@@ -398,6 +431,8 @@ test "maps cross a poor radio once and in order, however the ends are switched o
 
   if not link.is_sender_on { link.switch_on_sender(id => maps[id]) }
   if not link.is_receiver_on { link.switch_on_receiver() }
+  link.sender.resume(link.now)
   link.run(map => arrived.push(map))
   expect arrived == maps and link.sender.confirmed() == maps.size
+  reports
 }
