@@ -1,10 +1,10 @@
 # Notes
 
 ## Open questions
-- May the sender also ask for a save when a map is confirmed? It may only ask once for each map, and
-  that has to be before the map is sent. So after a restart, a map that was confirmed since the last
-  save is needed back, and counts as unconfirmed until the office answers, even in a dead-radio
-  report. A caller can avoid that by saving unasked.
+- Is it all right that a restarted sender can't take back the maps in its record until the office has
+  answered? A record doesn't say which pieces went after it was saved, so the office may have any of
+  them, and the attempt fails as too late. On a dead radio that lasts as long as the radio is dead,
+  but rule 11 comes first. Being sure sooner would take more saves, or a new layout of the record.
 
 ## Rules that must always hold
 1. The office gets my maps intact and in the order that I sent them, and never gets one twice.
@@ -14,7 +14,8 @@
    office has it.
 4. If the radio stays dead, even from the very start, I'm told on time exactly which maps are
    unconfirmed, before or after a restart. Once it works and the restarts stop, every map that I
-   queued and saved gets through, if both callers save when asked. Old frames can't keep it stuck.
+   queued and saved, and didn't take back, gets through, if both callers save when asked. Old frames
+   can't keep it stuck.
 5. Neither end holds more than a window of frames.
 6. The radio isn't filled with needless resends: timeouts follow measured round trips, ignore
    resent frames, and back off during silence. On a steady radio whose round trip is under
@@ -29,6 +30,9 @@
 10. A record that's older than the last one asked for never gets a map confirmed that the office
     never got, or joins parts of two maps. If the office lacks a confirmed map, or has one that isn't
     what the sender queued under that id, the link refuses as it does a stranger.
+11. The office never gets a map that I took back, unless I queue it again. Like queuing, taking back
+    counts once the save that it asks for is done.
+12. An attempt to take maps back that fails changes nothing.
 
 ## Other rules
 - The "seconds" in which tens of megabytes cross are the computer's, and not simulated time.
@@ -38,8 +42,17 @@
 - A receiver keeps to the first sender whose hello it hears, even if that's an old hello from a start
   that has ended. A sender keeps to the first receiver that answers. Each takes back a later start of
   its partner that was made from a record. Other starts' frames count as rejected.
-- An end may ask for a save only when it starts, when it meets a new start of the other end, and once
-  for each map. The sender's one for a map comes when it's queued, and not when it's confirmed.
+- An end may ask for a save only when it starts, when it meets a new start of the other end, and when
+  a map is queued, taken back, returned or confirmed. Once the sender has saved after a map is
+  confirmed or taken back, no restart needs that map or lists it as unconfirmed.
+- Taking back drops a map and every later one, and the next map that's queued gets its id. It fails
+  if no unconfirmed map has the id, or if it's too late, and says which.
+- It's too late for a map once this start has transmitted a piece of it, even if that was lost or the
+  office has since restarted without it. A hello isn't a piece, and a dead radio is no reason to fail.
+- After a restart it's also too late for the maps in the record, unless no start had met an office.
+  Once the office answers, that only holds for those that it has some of.
+- With every map taken back, nothing is due and no dead radio is reported. The wait for one starts
+  afresh with the next frame, but a timeout that has backed off stays as it is.
 - A sender's record takes at most 128 bytes, plus 16 for each unconfirmed map. The office's takes at
   most 128, plus what it has joined of an unfinished map.
 - Starting fails with an error if the record is damaged, is the other end's or has another `link_id`,
