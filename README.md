@@ -37,6 +37,17 @@ fn start_office() -> Receiver {
   Receiver.restart(settings, new_start_number(), io.read("office/record"))
 }
 
+fn queue(map: [u8], edit harvester: Sender) {
+  id = harvester.send(map)
+  io.save("harvester/{id}.map", map)
+}
+
+fn save_if_asked(edit harvester: Sender) {
+  if not harvester.must_save { return }
+  io.save("harvester/record", harvester.record())
+  harvester.mark_saved()
+}
+
 fn office_hears(frame: [u8], edit office: Receiver) {
   // A map only counts as received once the record is saved too. If the power fails in between,
   // it's returned again with the same id, and replaces its own file.
@@ -50,26 +61,23 @@ fn office_hears(frame: [u8], edit office: Receiver) {
 
 fn main() {
   var harvester = start_harvester(), office = start_office()
-  map = copy "north field: 8.4 t/ha".bytes
-  id = harvester.send(map)
-  io.save("harvester/{id}.map", map)
+  queue("north field: 8.4 t/ha", edit harvester)
+  save_if_asked(edit harvester)
 
   start = Clock.monotonic()
   while harvester.wake_at() is some(due) {
     // A real sender waits until `due`, or until its radio hears something.
     :woke = tasks.sleep(due - (Clock.monotonic() - start)) else return
 
-    if harvester.must_save {
-      io.save("harvester/record", harvester.record())
-      harvester.mark_saved()
-    }
-
     // This fails with RadioDead if nothing is acknowledged for two minutes.
     while harvester.next_frame(Clock.monotonic() - start) is some(frame) {
       office_hears(frame, edit office)
     }
 
+    first_unconfirmed = harvester.confirmed()
     if office.next_frame() is some(ack) { harvester.receive(ack, Clock.monotonic() - start) }
+    save_if_asked(edit harvester)
+    for id in first_unconfirmed..harvester.confirmed() { io.remove("harvester/{id}.map") }
   }
 
   Console.print("The office has {office.returned} maps, and {harvester.confirmed()} are confirmed.")
@@ -123,13 +131,12 @@ takes, link/frame.stet and link/greeting.stet the layout on the air, and link/re
 
 ## Saving and restarting
 - **Check `must_save` before each `next_frame`.** Nothing stops an end from transmitting unsaved. An
-  end asks when it starts, once for each map that's queued or returned, and when it meets the other:
+  end asks when it starts, when a map is queued, returned or confirmed, and when it meets the other:
   the office at each new start of the sender, and the sender the first time.
 - **Call `mark_saved()` before anything else on that end,** since it covers all that has happened.
   Replace the old record in one step, as `io.save` does.
-- **Keep a map until a saved record no longer needs it,** and not just until it's confirmed. The sender
-  doesn't ask for a save then, so after a restart it needs that map back, and lists it as unconfirmed
-  until the office answers. It isn't sent again. Save unasked to be done with it sooner.
+- **Delete a confirmed map only after the save that it brings.** Until then a restart needs it back.
+  Check `must_save` after the sender's `receive` too, since no frame is due after the last map.
 - **The office doesn't ask partway through a map.** If it loses power, the map goes on from its last
   record, so on a slow radio, save unasked every so often.
 - **A sender's record has 86 bytes,** and the office's has 90 plus what it has joined of an unfinished map.
@@ -223,8 +230,8 @@ These are proved whatever the radio does, even if it forges frames:
 - **Records.** A sender's takes at most 128 bytes, and the office's 128 plus what it has joined. Each
   reads back as it was written. No bytes make a restart panic, short of those same two limits.
 - **Asking for saves.** Hearing a frame only makes the office ask if it meets a new start or returns a
-  map. It only makes the sender ask if it first meets its office, or learns that its record wasn't the
-  latest. Transmitting makes neither ask.
+  map. It makes the sender ask just when it first meets its office, confirms a map, or learns that its
+  record wasn't the latest. Transmitting makes neither ask.
 - **The window.** No more than a window of frames is in flight, or held early by the receiver. The
   message that it's joining has no limit.
 - **The value of `timeout()`** stays above zero and within `max_timeout`. The first is

@@ -523,9 +523,13 @@ pub fn Sender.receive(edit self, bytes: [u8], now: Duration) {
     }) and (@start == old @start or (old self).is_outranked(heard))
   }
 
-  // It asks for a save on first meeting its office or on catching up, and at no other time.
+  // It asks for a save on first meeting its office, on catching up or on confirming a message, and
+  // at no other time.
   claim @must_save
-    == (old @must_save or @office_origin != old @office_origin or @start != old @start)
+    == (old @must_save
+      or @office_origin != old @office_origin
+      or @start != old @start
+      or @confirmed() > (old self).confirmed())
 
   // The first acknowledgment that's meant for a new sender gives it its partner, and nothing else
   // but a welcome does.
@@ -581,8 +585,16 @@ pub fn Sender.receive(edit self, bytes: [u8], now: Duration) {
     measure(@news, latest, silent_until, now, in_flight, edit @timer)
   }
 
-  @outbox.release(@flight.oldest)
+  confirm_before(@flight.oldest, edit @outbox, edit @must_save)
   @gate.update(@flight.oldest, now)
+}
+
+// Confirms the messages that end before a frame. The caller can't delete them while the saved
+// record needs them, so that takes a new one.
+fn confirm_before(frame: Index, edit outbox: Outbox, edit must_save: Bool) {
+  before = outbox.confirmed
+  outbox.release(frame)
+  if outbox.confirmed > before { must_save = true }
 }
 
 // Takes in what isn't an acknowledgment from its partner.
@@ -635,7 +647,7 @@ fn Sender.carry_on(edit self, welcome: Welcome) {
   @meet(welcome.office)
   @flight = Flight(@settings.window, needed)
   @gate = ReuseGate(@settings, needed)
-  @outbox.release(needed)
+  confirm_before(needed, edit @outbox, edit @must_save)
 }
 
 fn Sender.meet(edit self, office: Start) {

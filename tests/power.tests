@@ -1,6 +1,6 @@
 // Cuts the power to either end at drawn moments, over a radio that does whatever the steps say.
 
-import ../radiolink { Settings }
+import ../radiolink { Sender, Settings }
 import ./farm { Farm, usual }
 
 type Few = Int where 0 <= it <= 3
@@ -73,6 +73,9 @@ test "whichever end loses power, and whenever, the office receives each saved ma
     expect farm.receiver.returned <= farm.maps.size
     expect farm.office + farm.unsaved == farm.maps[..farm.receiver.returned]
     expect farm.sender.confirmed() <= farm.office.size
+    if not farm.sender.must_save {
+      expect Sender.messages_needed(farm.settings, farm.sender_record) == farm.sender.unconfirmed()
+    }
   }
 
   season.farm.resume()

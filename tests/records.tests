@@ -68,15 +68,33 @@ test "a restarted sender sends just the rest of a map" {
   expect farm.office == [large_map()] and farm.sender.confirmed() == 1
 }
 
-test "each end asks for a save when it starts, when it meets the other, and once for each map" {
+test "each end asks for a save when it starts, when it meets the other, and for each map" {
   var farm = Farm()
   farm.deliver(large_map())
   farm.save_if_asked()
-  expect farm.sender_saves == 3 and farm.office_saves == 3
+  expect farm.sender_saves == 4 and farm.office_saves == 3
 
+  // The sender asks when the map is queued, and again when it's confirmed.
   farm.deliver("tuesday")
   farm.save_if_asked()
-  expect farm.sender_saves == 4 and farm.office_saves == 4
+  expect farm.sender_saves == 6 and farm.office_saves == 4
+}
+
+test "the sender asks for a save when a map is confirmed, and no restart needs it after that" {
+  var farm = Farm()
+  farm.send("monday")
+  while farm.unsaved.is_empty() { farm.step() }
+
+  // A restarted sender is told by the answer to its hello, and not by an acknowledgment.
+  if each(false, true) { farm.restart_sender() }
+  farm.run()
+  expect farm.sender.confirmed() == 1 and farm.sender.must_save
+
+  farm.save_sender()
+  expect Sender.messages_needed(usual, farm.sender_record).is_empty()
+  farm.restart_sender()
+  expect farm.sender.confirmed() == 1 and farm.sender.unconfirmed().is_empty()
+  expect farm.sender.wake_at() is none and not farm.sender_transmits()
 }
 
 test "a map goes on from what the office saved, though it had acknowledged more" {
