@@ -21,6 +21,7 @@ pub type Timing = timer.Timing
 pub type Sender = sender.Sender
 pub type SenderCounts = sender.SenderCounts
 pub type RadioDead = sender.RadioDead
+pub type CannotTakeBack = sender.CannotTakeBack
 pub type MessageId = outbox.MessageId
 
 pub type Receiver = receiver.Receiver

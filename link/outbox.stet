@@ -59,7 +59,7 @@ pub type Outbox {
   pub readonly frame_count: Index = 0,
   pub readonly fingerprint: Fingerprint = 0,
 
-  // Every message that was ever added, and the pieces that they were cut into.
+  // Every message that was added and not taken back, and the pieces that they were cut into.
   pub readonly added: ProofOnly<List<List<u8>>> = proof_only([]),
   pub readonly stream: ProofOnly<Stream> = proof_only(Stream {}),
 }
@@ -154,6 +154,27 @@ pub fn Outbox.add(edit self, take bytes: List<u8>) -> MessageId {
   @messages.push_back(message)
   @frame_count = end_frame
   id
+}
+
+// Removes all but the first so many messages, as if they had never been added, and returns them.
+pub fn Outbox.take_back(edit self, kept: Size) -> List<List<u8>> {
+  proved require kept <= @messages.size
+
+  var taken = List<List<u8>>()
+  while @messages.size > kept { taken.push(@remove_last()) }
+  taken.reverse()
+  taken
+}
+
+fn Outbox.remove_last(edit self) -> List<u8> {
+  proved require not @messages.is_empty()
+
+  message = @messages.pop_back() else never
+  @added = proof_only(@added[..@added.size - 1])
+  @stream = proof_only(Stream { pieces: @stream.pieces[..message.first_frame] })
+  @fingerprint = message.earlier
+  @frame_count = message.first_frame
+  take message.bytes
 }
 
 // Finds the message that a frame belongs to.

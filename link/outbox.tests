@@ -24,3 +24,17 @@ test "a message is kept until its last frame is confirmed" {
 
   expect outbox.add(copy "oat".bytes) == 4 and outbox.piece_text(6) == "oat."
 }
+
+test "taking messages back leaves no trace of them" (messages: List<List<u8>>, pick: u8) {
+  var outbox = harvest(), plain = harvest()
+  kept = Int(pick) % (messages.size + 1)
+  for message in messages { _ = outbox.add(message) }
+  for message in messages[..kept] { _ = plain.add(message) }
+  oldest = each(0, 3, 6)
+  outbox.release(oldest)
+  plain.release(oldest)
+
+  expect outbox.take_back(plain.messages.size) == messages[kept..]
+  expect outbox.messages == plain.messages and outbox.confirmed == plain.confirmed
+  expect outbox.frame_count == plain.frame_count and outbox.fingerprint == plain.fingerprint
+}

@@ -36,6 +36,18 @@ RadioDead is Shown {
   }
 }
 
+// Why messages can't be taken back.
+pub type CannotTakeBack = no_such_message | too_late
+
+CannotTakeBack is Shown {
+  fn text(self) -> Text {
+    match self {
+      :no_such_message => "no unconfirmed message has that id"
+      :too_late => "it's too late to be sure of stopping that message"
+    }
+  }
+}
+
 type Outgoing = hello | piece(Index)
 
 // Each `now` is the time since any fixed start, on a clock that never goes back or jumps ahead.
@@ -62,6 +74,10 @@ pub type Sender {
   internal readonly flight: Flight,
   internal readonly gate: ReuseGate,
   timer: Timer,
+
+  // The frames before this one may have been sent before `flight` began, by an earlier start of the
+  // sender or to an earlier start of the office.
+  internal readonly sent_earlier: Index = 0,
   pub readonly counts: SenderCounts = SenderCounts {},
 
   // The time of the latest call.
@@ -193,6 +209,9 @@ pub fn Sender.restart(
     key: frame.link_key(settings),
     start: start_after(saved.start, start),
     office_origin: saved.office_origin,
+
+    // A record doesn't say which pieces went after it was saved.
+    sent_earlier: outbox.frame_count,
     outbox,
     flight: Flight(settings.window, first),
     gate: ReuseGate(settings, first),
@@ -224,7 +243,7 @@ pub fn Sender.record(self) -> List<u8> {
 // Says that `record()`, as it is now, has been saved.
 pub fn Sender.mark_saved(edit self) { @must_save = false }
 
-// Queues a message of any size. It's kept until it's confirmed.
+// Queues a message of any size. It's kept until it's confirmed or taken back.
 pub fn Sender.send(edit self, take message: List<u8>) -> ignorable MessageId {
   claim result == old @outbox.added.size and @outbox.added == old @outbox.added + [old message]
   claim (old @outbox.stream).pieces.is_prefix_of(@outbox.stream.pieces)
@@ -234,6 +253,23 @@ pub fn Sender.send(edit self, take message: List<u8>) -> ignorable MessageId {
   @must_save = true
   @outbox.add(message)
 }
+
+// Drops a message that's still waiting and every later one, and returns them in order. The next
+// message that's queued gets this id. Like queuing, it counts once the save that it asks for is
+// done.
+pub fn Sender.take_back(edit self, id: MessageId) -> List<List<u8>> fails CannotTakeBack {
+  at = id - @outbox.confirmed
+  message = @outbox.messages.get(at) else fail :no_such_message
+  if message.first_frame < @first_stoppable() { fail :too_late }
+
+  // A restart from the saved record would still send them.
+  @must_save = true
+  if at == 0 { @is_calling = false }
+  @outbox.take_back(at)
+}
+
+// The first frame from which it can be sure that the office gets none, unless it's yet to be sent.
+internal fn Sender.first_stoppable(self) -> Index { max(@sent_earlier, @flight.end()) }
 
 // How many messages the receiver is known to have delivered. They're those with the lowest ids.
 pub fn Sender.confirmed(self) -> Size { @outbox.confirmed }
@@ -394,7 +430,7 @@ pub fn Sender.resume(edit self, now: Duration) {
 }
 
 // When to call next_frame again if nothing is received or sent first. That may be in the past.
-// It's none once every message is confirmed.
+// It's none once every message is confirmed or taken back.
 pub fn Sender.wake_at(self) -> Duration? {
   claim (result is none) == @outbox.messages.is_empty()
 
@@ -644,6 +680,7 @@ fn Sender.carry_on(edit self, welcome: Welcome) {
   proved require @takes(welcome)
 
   needed = welcome.progress.needed
+  @sent_earlier = @first_stoppable()
   @meet(welcome.office)
   @flight = Flight(@settings.window, needed)
   @gate = ReuseGate(@settings, needed)

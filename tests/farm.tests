@@ -5,6 +5,9 @@ import ../radiolink { RadioDead, Receiver, Sender, Settings, StartNumber, frame_
 
 pub const usual = Settings { link_id: 1, max_delay: 2s }
 
+// 2,000 pieces, each of which is its own number.
+pub fn large_map() -> Text { List.filled_by(2000, piece => piece.zero_pad(512)).join("") }
+
 pub data InAir { bytes: List<u8>, sent_at: Duration }
 
 pub data Farm {
@@ -87,6 +90,12 @@ pub fn Farm.resume(edit self) { @sender.resume(@sender_clock()) }
 pub fn Farm.send(edit self, map: Str) {
   expect @sender.send(copy map.bytes) == @maps.size
   @maps.push(map)
+}
+
+pub fn Farm.take_back(edit self, id: Size) -> List<Text> {
+  taken = @sender.take_back(id).map(map => map.utf8_lossy())
+  expect taken == @maps.split_off(id)
+  taken
 }
 
 // Each of these two returns whether the end had a frame to transmit.

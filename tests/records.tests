@@ -1,10 +1,7 @@
 // Switches the ends of a link off, and starts them from their records.
 
 import ../radiolink { RadioDead, Receiver, Sender, Settings }
-import ./farm { Farm, usual }
-
-// 2,000 pieces, each of which is its own number.
-fn large_map() -> Text { List.filled_by(2000, piece => piece.zero_pad(512)).join("") }
+import ./farm { Farm, large_map, usual }
 
 fn Farm.pieces_from(self, first: Size) -> List<Int> {
   @pieces[first..].map(piece => piece.to_int() else panic("it's from the large map"))
