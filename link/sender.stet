@@ -75,8 +75,8 @@ pub type Sender {
   internal readonly gate: ReuseGate,
   timer: Timer,
 
-  // The frames before this one may have been sent before `flight` began, by an earlier start of the
-  // sender or to an earlier start of the office.
+  // It's too late to stop the frames before this one, whatever `flight` says. They were sent to an
+  // earlier start of the office, or an earlier start of the sender may have got them through.
   internal readonly sent_earlier: Index = 0,
   pub readonly counts: SenderCounts = SenderCounts {},
 
@@ -210,8 +210,9 @@ pub fn Sender.restart(
     start: start_after(saved.start, start),
     office_origin: saved.office_origin,
 
-    // A record doesn't say which pieces went after it was saved.
-    sent_earlier: outbox.frame_count,
+    // A record doesn't say which pieces went after it was saved. But none goes until one that names
+    // the office has been.
+    sent_earlier: if saved.office_origin is none { first } else { outbox.frame_count },
     outbox,
     flight: Flight(settings.window, first),
     gate: ReuseGate(settings, first),
@@ -268,7 +269,7 @@ pub fn Sender.take_back(edit self, id: MessageId) -> List<List<u8>> fails Cannot
   @outbox.take_back(at)
 }
 
-// The first frame from which it can be sure that the office gets none, unless it's yet to be sent.
+// The office can't get this frame or any later one, unless this start goes on to transmit it.
 internal fn Sender.first_stoppable(self) -> Index { max(@sent_earlier, @flight.end()) }
 
 // How many messages the receiver is known to have delivered. They're those with the lowest ids.
@@ -680,7 +681,10 @@ fn Sender.carry_on(edit self, welcome: Welcome) {
   proved require @takes(welcome)
 
   needed = welcome.progress.needed
-  @sent_earlier = @first_stoppable()
+
+  // The first welcome ends any doubt about earlier starts of the sender. The office has dropped
+  // what it held early of theirs, and takes no more.
+  @sent_earlier = if @partner is none { needed } else { @first_stoppable() }
   @meet(welcome.office)
   @flight = Flight(@settings.window, needed)
   @gate = ReuseGate(@settings, needed)

@@ -132,5 +132,39 @@ test "a restarted sender can't stop what an earlier start may have sent, but can
   expect farm.office == ["monday", "a"] and farm.sender.confirmed() == 2
 }
 
+test "once the office answers a restarted sender, it's only too late for what it has some of" {
+  var farm = Farm(Settings { ..usual, payload_size: 2, window: 4 })
+  farm.queue(["aabb", "cc", "dd"])
+  farm.run_to_piece(1)
+
+  // The office holds "cc", since "bb" is slow.
+  while farm.sender_transmits() {}
+  farm.hear(farm.air.size - 2)
+  farm.restart_sender()
+  while farm.sender.counts.pieces == 0 {
+    farm.expect_refusal(0, :too_late)
+    farm.step()
+  }
+
+  expect farm.take_back(1) == ["cc", "dd"]
+  farm.queue(["ee"])
+  farm.hear_all_newest_first()
+  farm.run()
+  expect farm.office == ["aabb", "ee"] and farm.sender.confirmed() == 2
+}
+
+test "a sender that has never met its office can take everything back after a restart" {
+  var farm = Farm()
+  farm.is_office_on = false
+  farm.queue(["a", "b"])
+  expect farm.run() fails RadioDead { unconfirmed: [0, 1] }
+  farm.restart_sender()
+  expect farm.take_back(0) == ["a", "b"]
+
+  farm.restart_office()
+  farm.deliver("c")
+  expect farm.office == ["c"]
+}
+
 expect "{CannotTakeBack.no_such_message}" == "no unconfirmed message has that id"
 expect "{CannotTakeBack.too_late}" == "it's too late to be sure of stopping that message"
