@@ -68,6 +68,32 @@ fn carry_with_restarts(name: Str, map_count: Size, map_size: Size) {
   if link.sender.confirmed() != map_count { fail Wrong { reason: "a map isn't confirmed" } }
 }
 
+// Puts an urgent map ahead of all that are waiting, once some are on their way.
+fn carry_with_urgent_map(name: Str, map_count: Size, map_size: Size) {
+  var link = Simulation(usual, poor, poor, seed: 1)
+  var rng = random.new(1), arrived = List<List<u8>>(), waiting = List<List<u8>>()
+  var maps = List.filled_by(map_count, _ => rng.bytes(map_size))
+  for map in maps { link.sender.send(map) }
+  link.run_until(2s, map => arrived.push(map))
+
+  start = Clock.monotonic()
+  for id in link.sender.unconfirmed() {
+    waiting = link.sender.take_back(id) catch :too_late { continue }
+    break
+  }
+
+  Console.print("{name}, taking back {waiting.size}: {Clock.monotonic() - start}")
+  if waiting.size * 100 < map_count * 95 { fail Wrong { reason: "too few were taken back" } }
+  urgent = copy "urgent".bytes
+  maps.insert(map_count - waiting.size, urgent)
+  link.sender.send(urgent)
+  for map in take waiting { link.sender.send(map) }
+
+  link.run(map => arrived.push(map))
+  if arrived != maps { fail Wrong { reason: "the maps differ" } }
+  if link.sender.confirmed() != maps.size { fail Wrong { reason: "a map isn't confirmed" } }
+}
+
 fn main() {
   carry("80 maps of 1 MB", usual, 80, 1_000_000)
   carry("one map of 80 MB", usual, 1, 80_000_000)
@@ -75,4 +101,6 @@ fn main() {
   carry("the largest window", Settings { ..usual, window: 32_768, payload_size: 4096 }, 70_000, 500)
   carry_with_restarts("one map of 80 MB", 1, 80_000_000)
   carry_with_restarts("200,000 maps of 100 bytes", 200_000, 100)
+  carry_with_urgent_map("80 maps of 1 MB", 80, 1_000_000)
+  carry_with_urgent_map("200,000 maps of 100 bytes", 200_000, 100)
 }

@@ -27,6 +27,9 @@ pub data Farm {
   sender_record: List<u8> = [],
   sender_saves: Size = 0,
 
+  // The maps as they were, if some have been taken back since the record was saved.
+  maps_before_taking_back: List<Text>? = none,
+
   // What's on the office's disk, and the maps that it has yet to save.
   office_record: List<u8> = [],
   office: List<Text> = [],
@@ -57,6 +60,7 @@ pub fn Farm.save_office(edit self) {
 
 pub fn Farm.save_sender(edit self) {
   @sender_record = @sender.record()
+  @maps_before_taking_back = none
   @sender.mark_saved()
   @sender_saves += 1
 }
@@ -73,8 +77,9 @@ pub fn Farm.restart_office(edit self) {
   @is_office_on = true
 }
 
-// Maps that were queued since the record was saved are forgotten.
+// What was queued or taken back since the record was saved is forgotten.
 pub fn Farm.restart_sender(edit self) {
+  if @maps_before_taking_back.take() is some(maps) { @maps = maps }
   start = @new_start()
   ids = Sender.messages_needed(@settings, @sender_record) catch e { panic("{e}") }
   maps = ids.map(id => copy @maps[id].bytes)
@@ -94,6 +99,7 @@ pub fn Farm.send(edit self, map: Str) {
 
 pub fn Farm.take_back(edit self, id: Size) -> List<Text> {
   taken = @sender.take_back(id).map(map => map.utf8_lossy())
+  if @maps_before_taking_back is none { @maps_before_taking_back = @maps }
   expect taken == @maps.split_off(id)
   taken
 }

@@ -1,4 +1,5 @@
-// Cuts the power to either end at drawn moments, over a radio that does whatever the steps say.
+// Cuts the power to either end and takes maps back at drawn moments, over a radio that does
+// whatever the steps say.
 
 import ../radiolink { Sender, Settings }
 import ./farm { Farm, usual }
@@ -9,6 +10,7 @@ type Pause = short | delay_limit | long
 
 type Step =
   | send(Few)
+  | take_back(Few)
   | restart(End)
   | save_unasked(End)
   | transmit(End)
@@ -36,10 +38,21 @@ fn Season.send(edit self, length: Few) {
   @harvested.push(map)
 }
 
+// Tries to take back so many of the last maps. Each that's unconfirmed is given back or is too
+// late.
+fn Season.take_back(edit self, count: Size) {
+  id = max(@farm.maps.size - count, 0)
+  is_unconfirmed = @farm.sender.unconfirmed().has(id)
+  _ = @farm.take_back(id) catch reason {
+    expect reason == if is_unconfirmed { :too_late } else { :no_such_message }
+  }
+}
+
 fn Season.take_step(edit self, step: Step) {
   edit farm = @farm
   match step {
     :send(length) => @send(length)
+    :take_back(more) => @take_back(more + 1)
     :restart(:sender) => farm.restart_sender()
     :restart(:office) => farm.restart_office()
     :save_unasked(:sender) => farm.save_sender()
@@ -70,6 +83,8 @@ test "whichever end loses power, and whenever, the office receives each saved ma
     }
 
     farm = season.farm
+
+    // No two maps are alike, so this also says that the office has none that was taken back.
     expect farm.receiver.returned <= farm.maps.size
     expect farm.office + farm.unsaved == farm.maps[..farm.receiver.returned]
     expect farm.sender.confirmed() <= farm.office.size
@@ -110,6 +125,7 @@ test "whichever backups are restored, no map is spoiled or wrongly confirmed" (
         (record, maps) = sender_backups[max(sender_backups.size - 1 - age, 0)]
         farm.sender_record = record
         farm.maps = maps
+        farm.maps_before_taking_back = none
         farm.restart_sender()
       }
       :restore(:office, age) => {

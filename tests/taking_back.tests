@@ -99,6 +99,16 @@ test "the new record doesn't need what was taken back" {
   expect farm.office == ["monday", "b", "d"] and farm.sender.confirmed() == 3
 }
 
+test "taking back doesn't count until it's saved" {
+  var farm = Farm()
+  farm.queue(["a", "b"])
+  expect farm.take_back(1) == ["b"]
+  farm.send("urgent")
+  farm.restart_sender()
+  farm.run()
+  expect farm.office == ["a", "b"]
+}
+
 test "it stays too late for a map that was begun, though the office restarts without it" {
   var farm = Farm(Settings { ..usual, payload_size: 2, window: 4 })
   farm.queue(["aabb", "cc", "dd"])
