@@ -11,9 +11,12 @@ import ./numbering { Index, is_piece_clear }
 import ./outbox { MessageId, Outbox, confirms_from_all, has_piece_of_all, is_cut_alike }
 import ./receiver { Receiver }
 import ./record { BadRecord }
-import ./sender { RadioDead, Sender }
+import ./sender { CannotTakeBack, RadioDead, Sender }
 import ./settings { Settings, StartNumber }
-import ./stream { Stream, finished, growing_changes_nothing, messages_only_follow }
+import ./stream {
+  alike_pieces_join_alike, are_alike_before, finished, growing_changes_nothing,
+  messages_only_follow, unfinished,
+}
 import ./timer { Timing }
 import ./wire {
   as_hello, as_welcome, is_ack, is_between, is_from_sender, is_piece, names_only_before,
@@ -33,8 +36,8 @@ data Broadcast {
   index: ProofOnly<Index>,
 }
 
-// The sender, and all the maps that it or its earlier starts have queued. They're in an outbox of
-// their own, which is never released, so that they come with their pieces.
+// The sender, and all the maps that it or its earlier starts have queued and not taken back.
+// They're in an outbox of their own, which is never released, so that they come with their pieces.
 type Combine { sender: Sender, maps: Outbox, started_at: Duration = 0s }
 
 // Each start of the sender has its own clock.
@@ -60,7 +63,7 @@ pub type Farm {
   // All that was ever transmitted.
   air: List<Broadcast> = [],
 
-  // The furthest frame that any start of the office has asked for.
+  // The furthest frame that the running sender's partner has asked it for.
   acknowledged: Index = 0,
 
   // The first frame that the office's partner hasn't sent it.
@@ -69,10 +72,13 @@ pub type Farm {
   // The office receives my maps whole, in order and once each.
   claim @saved_office.maps.is_prefix_of(@office.maps)
   claim @office.maps.is_prefix_of(@saved_combine.maps.added)
-  claim @saved_combine.maps.added.is_prefix_of(@combine.maps.added)
+
+  // It never gets a map that I took back, unless the sender loses power before it saves that.
+  claim @office.maps.is_prefix_of(@combine.maps.added)
 
   // No map is confirmed until the office has saved it.
   claim @combine.sender.confirmed() <= @saved_office.maps.size
+  claim @saved_combine.sender.confirmed() <= @saved_office.maps.size
 
   // The office's count goes on across restarts.
   claim @office.receiver.returned == @office.maps.size
@@ -80,17 +86,25 @@ pub type Farm {
   // The rest is why those stay true. First, what each end has, and has saved.
   claim @now >= 0s
   claim @is_sound(@combine) and @is_sound(@saved_combine)
-  claim @has_saved_pieces(@office) and @has_saved_pieces(@saved_office)
-  claim @saved_combine.maps.stream.pieces.is_prefix_of(@combine.maps.stream.pieces)
+  claim @has_joined_saved_pieces(@office) and @has_joined_saved_pieces(@saved_office)
+  claim @office.receiver.inbox.follows(@saved_combine.maps.stream)
+  claim are_alike_before(@saved_combine.maps.stream, @combine.maps.stream, @front)
   claim @combine.sender.must_save
     or (@saved_combine.sender.start == @combine.sender.start
+      and @saved_combine.sender.office_origin == @combine.sender.office_origin
       and @saved_combine.maps.stream == @combine.maps.stream)
   claim @saved_office.receiver.inbox.needed <= @office.receiver.inbox.needed
   claim @office.receiver.must_save
     or (@saved_office.receiver.start == @office.receiver.start
-      and @saved_office.maps.size == @office.maps.size)
-  claim @acknowledged <= @saved_combine.maps.stream.pieces.size
-  claim finished(@saved_combine.maps.stream, @acknowledged).size <= @saved_office.maps.size
+      and @saved_office.maps.size == @office.maps.size
+      and @office.receiver.opening.needed <= @saved_office.receiver.inbox.needed)
+  claim @combine.sender.flight.oldest <= @acknowledged <= @combine.sender.flight.sent()
+  claim finished(@combine.maps.stream, @acknowledged).size <= @saved_office.maps.size
+
+  // The office can get no frame that the sender, or its next start, is sure of stopping.
+  claim @front <= max(@combine.sender.sent_earlier, @combine.sender.flight.sent())
+  claim if @saved_combine.sender.office_origin is none { @front == 0 }
+  claim if @combine.sender.office_origin is none { @front == 0 }
 
   // A start that anyone has heard of is the running one, or of an earlier generation.
   claim @sender_starts.get(@combine.sender.start.number) == @combine.sender.start
@@ -135,7 +149,13 @@ pub type Farm {
   claim every frame in @air { frame.role is :hello or @is_known_office(frame.office) }
   claim every frame in @air { @says_so(frame) }
   claim every frame in @air {
-    if frame.role is :ack | :welcome { frame.index <= @acknowledged }
+    if frame.role is :welcome { frame.index <= @saved_office.receiver.inbox.needed }
+  }
+
+  claim every frame in @air {
+    if frame.role is :welcome and frame.sender == @combine.sender.start {
+      @combine.sender.partner is not none or @front <= frame.index
+    }
   }
 
   claim every frame in @air {
@@ -161,14 +181,15 @@ spec fn Farm.is_sound(self, combine: Combine) -> Bool {
     and 0s <= combine.started_at <= @now
     and combine.sender.now <= combine.clock(@now)
     and combine.sender.outbox.is_tail_of(combine.maps)
-    and combine.sender.flight.oldest <= @acknowledged
 }
 
-// Whether all that an office has is pieces of maps that the sender has saved.
-spec fn Farm.has_saved_pieces(self, office: Office) -> Bool {
+// Whether all that an office has joined is pieces of maps that the sender has saved. What it held
+// early when it saved isn't in its record, and may have been taken back since.
+spec fn Farm.has_joined_saved_pieces(self, office: Office) -> Bool {
   stream = @saved_combine.maps.stream
   office.receiver.settings == @settings
-    and office.receiver.inbox.follows(stream)
+    and office.receiver.inbox.needed <= stream.pieces.size
+    and office.receiver.inbox.partial == unfinished(stream, office.receiver.inbox.needed)
     and office.maps == finished(stream, office.receiver.inbox.needed)
     and office.receiver.returned == office.maps.size
 }
@@ -198,7 +219,7 @@ spec fn Farm.says_so(self, frame: Broadcast) -> Bool {
       and welcome.progress.needed == frame.index
       and not are_both_first(frame.sender, frame.office)
     :piece => is_between(frame.bytes, @settings, frame.sender, frame.office)
-      and is_piece(frame.bytes, @settings, @saved_combine.maps.stream, frame.index)
+      and is_from_sender(frame.bytes, @settings)
     :ack => is_between(frame.bytes, @settings, frame.sender, frame.office)
       and is_ack(frame.bytes, @settings, frame.index)
   }
@@ -213,17 +234,20 @@ spec fn Farm.suits_sender(self, frame: Broadcast) -> Bool {
     and if sender.partner is none or sender.partner == frame.office {
       sender.gate.protects(frame.index, @combine.clock(frame.at), @combine.clock(@now))
         and (frame.role is :piece
-          or names_only_before(frame.bytes, @settings, frame.index, sender.flight.sent()))
+          or (frame.index <= @acknowledged
+            and names_only_before(frame.bytes, @settings, frame.index, sender.flight.sent())))
     }
 }
 
 // No piece for the running office is from a start that it has yet to meet. If it's from its
-// partner, which may have lost power since, it's near enough to be read as it was meant.
+// partner, which may have lost power since, it's of a saved map, and is near enough to be read as
+// it was meant. Any other may be of a map that was taken back.
 spec fn Farm.suits_office(self, frame: Broadcast) -> Bool {
   @office.receiver.partner is some(partner)
     and frame.sender.generation <= partner.generation
     and if frame.sender == partner {
-      frame.index < min(@front, @office.receiver.inbox.needed + @settings.window)
+      is_piece(frame.bytes, @settings, @saved_combine.maps.stream, frame.index)
+        and frame.index < min(@front, @office.receiver.inbox.needed + @settings.window)
         and (@now - frame.at > @settings.max_delay
           or @front - frame.index <= @settings.number_count - @settings.window)
     }
@@ -275,20 +299,34 @@ pub fn Farm.send(edit self, map: List<u8>) -> MessageId {
   claim result == old @combine.maps.added.size
   claim @combine.maps.added == old @combine.maps.added + [map]
 
+  spec before = @combine.maps.stream
   _ = @combine.maps.add(map)
+  proof growing_changes_nothing(before, @combine.maps.stream, @acknowledged)
   @combine.sender.send(map)
+}
+
+pub fn Farm.take_back(edit self, id: MessageId) -> List<List<u8>> fails CannotTakeBack {
+  claim if succeeds {
+    @combine.maps.added.size == id and old @combine.maps.added == @combine.maps.added + result
+  }
+
+  spec before = @combine.maps.stream
+  taken = @combine.sender.take_back(id)
+  _ = @combine.maps.take_back(id)
+  spec left = @combine.maps.stream
+  prove @combine.sender.outbox.is_tail_of(@combine.maps)
+  proof growing_changes_nothing(left, before, @acknowledged)
+  proof alike_pieces_join_alike(@saved_combine.maps.stream, left, @office.receiver.inbox.needed)
+  proof messages_only_follow(left, @office.receiver.inbox.needed, @combine.maps.frame_count)
+  taken
 }
 
 pub fn Farm.sender_saves(edit self) {
   claim @saved_combine.maps.added == @combine.maps.added
 
   spec before = @saved_combine.maps.stream
-  proof growing_changes_nothing(before, @combine.maps.stream, @acknowledged)
-  proof growing_changes_nothing(before, @combine.maps.stream, @office.receiver.inbox.needed)
-  proof growing_changes_nothing(before, @combine.maps.stream, @saved_office.receiver.inbox.needed)
-  proof messages_only_follow(
-    @combine.maps.stream, @office.receiver.inbox.needed, @combine.maps.frame_count,
-  )
+  proof alike_pieces_join_alike(before, @combine.maps.stream, @office.receiver.inbox.needed)
+  proof alike_pieces_join_alike(before, @combine.maps.stream, @saved_office.receiver.inbox.needed)
   @saved_combine = @combine
   @combine.sender.mark_saved()
 }
@@ -300,7 +338,7 @@ pub fn Farm.office_saves(edit self) {
   @office.receiver.mark_saved()
 }
 
-// Maps that were queued since the last save are forgotten.
+// What was queued or taken back since the last save is forgotten.
 pub fn Farm.sender_restarts(edit self, number: StartNumber, timing: Timing) fails BadRecord {
   require not @sender_starts.has(number)
   claim if succeeds { @combine.maps.added == @saved_combine.maps.added }
@@ -312,10 +350,11 @@ pub fn Farm.sender_restarts(edit self, number: StartNumber, timing: Timing) fail
   sender = Sender.restart(@settings, number, saved.sender.record(), maps, timing)
   prove sender.confirmed() == first and sender.start.replaces(saved.sender.start)
   proof is_cut_alike(sender.outbox, saved.sender.outbox, sender.outbox.messages.size)
-  proof confirms_at_most(saved, saved.maps.stream, @acknowledged)
   prove sender.outbox.is_rest_of(saved.sender.outbox)
   prove sender.outbox.is_tail_of(saved.maps)
+  proof confirms_from_all(sender.outbox, saved.maps)
   @sender_starts[number] = sender.start
+  @acknowledged = sender.flight.oldest
   @combine = Combine { sender, maps: saved.maps, started_at: @now }
 }
 
@@ -365,11 +404,15 @@ pub fn Farm.sender_transmits(edit self) fails RadioDead {
 pub fn Farm.office_transmits(edit self) {
   require not @office.receiver.must_save
 
+  have_met = @have_met()
   edit receiver = @office.receiver
   role: Role = if receiver.is_welcome_due { :welcome } else { :ack }
   index = if receiver.is_welcome_due { receiver.opening.needed } else { receiver.inbox.needed }
   bytes = copy (receiver.next_frame() else return)
-  @acknowledged = max(@acknowledged, receiver.inbox.needed)
+  if have_met { @acknowledged = max(@acknowledged, receiver.inbox.needed) }
+  proof alike_pieces_join_alike(
+    @saved_combine.maps.stream, @combine.maps.stream, receiver.inbox.needed,
+  )
   sender = receiver.partner else never
   @air.push(Broadcast {
     bytes,
@@ -400,6 +443,8 @@ pub fn Farm.office_hears(edit self, at: Size) {
   if receiver.partner != partner { @front = receiver.inbox.needed }
   spec all = @saved_combine.maps
   proof messages_only_follow(all.stream, receiver.inbox.needed, all.frame_count)
+  proof alike_pieces_join_alike(all.stream, @combine.maps.stream, receiver.inbox.needed)
+  proof messages_only_follow(@combine.maps.stream, receiver.inbox.needed, @combine.maps.frame_count)
 }
 
 pub fn Farm.sender_hears(edit self, at: Size) {
@@ -432,7 +477,9 @@ pub fn Farm.sender_hears(edit self, at: Size) {
   }
 
   prove if welcome is some(heard) { not sender.is_outranked(heard) }
+  partner = sender.partner
   sender.receive(frame.bytes, now)
+  if frame.role is :welcome and sender.partner != partner { @acknowledged = sender.flight.oldest }
 
   // It goes on from a welcome, or takes in an acknowledgment, or else ignores the frame.
   spec is_welcomed = welcome is some(heard) and before.takes(heard)
@@ -457,7 +504,13 @@ pub fn Farm.sender_hears(edit self, at: Size) {
   }
 
   prove sender.outbox.is_tail_of(@combine.maps)
-  proof confirms_at_most(@combine, @saved_combine.maps.stream, @acknowledged)
+  proof if is_welcomed {
+    spec saved_needed = @saved_office.receiver.inbox.needed
+    alike_pieces_join_alike(@saved_combine.maps.stream, @combine.maps.stream, saved_needed)
+    messages_only_follow(@combine.maps.stream, @acknowledged, saved_needed)
+  }
+
+  proof confirms_at_most(@combine, @acknowledged)
 }
 
 pub fn Farm.both_hear_noise(edit self, bytes: [u8]) {
@@ -475,14 +528,12 @@ proof fn is_near_enough(settings: Settings, front: Index, needed: Index, frame: 
 }
 
 // A sender has confirmed no more maps than end in the frames that were acknowledged.
-proof fn confirms_at_most(combine: Combine, saved: Stream, acknowledged: Index) {
+proof fn confirms_at_most(combine: Combine, acknowledged: Index) {
   require combine.sender.outbox.is_tail_of(combine.maps)
-  require saved.pieces.is_prefix_of(combine.maps.stream.pieces)
-  require combine.sender.flight.oldest <= acknowledged <= saved.pieces.size
+  require combine.sender.flight.oldest <= acknowledged <= combine.maps.frame_count
 
-  claim combine.sender.confirmed() <= finished(saved, acknowledged).size
+  claim combine.sender.confirmed() <= finished(combine.maps.stream, acknowledged).size
 
   confirms_from_all(combine.sender.outbox, combine.maps)
   messages_only_follow(combine.maps.stream, combine.sender.outbox.start_of(0), acknowledged)
-  growing_changes_nothing(saved, combine.maps.stream, acknowledged)
 }

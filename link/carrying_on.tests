@@ -48,3 +48,25 @@ test "the farm that's proved carries its maps through restarts, among old frames
   farm.exchange()
   expect farm.combine.sender.confirmed() == 3
 }
+
+test "the farm that's proved takes maps back, before and after a restart" {
+  var farm = Farm(small, 10, 20, Timing {})
+  for map in ["oats", "ry", "wheat"] { _ = farm.send(copy map.bytes) }
+  expect farm.take_back(2) == [copy "wheat".bytes]
+  for _ in 0..3 { farm.exchange() }
+
+  // The piece of "ry" is slow, and only comes once the office has met the next start.
+  farm.wait(2s)
+  farm.sender_saves()
+  farm.sender_transmits()
+  slow = farm.air.size - 1
+  farm.sender_restarts(11, Timing {})
+  expect farm.take_back(1) fails :too_late
+  farm.exchange()
+  expect farm.take_back(1) == [copy "ry".bytes]
+
+  expect farm.send(copy "pe".bytes) == 1
+  farm.both_hear(slow)
+  for _ in 0..2 { farm.exchange() }
+  expect farm.saved_office.maps == [copy "oats".bytes, copy "pe".bytes]
+}

@@ -8,7 +8,9 @@ must only panic explicitly
 import ./numbering { Index, later }
 import ./progress { Fingerprint, Progress, followed_by }
 import ./settings { PayloadSize }
-import ./stream { Piece, Stream, finished, growing_changes_nothing, is_piece_at, unfinished }
+import ./stream {
+  Piece, Stream, finished, growing_changes_nothing, is_piece_at, messages_only_follow, unfinished,
+}
 
 part proofs/outbox
 
@@ -85,6 +87,7 @@ spec fn is_in_stream(stream: Stream, message: Message, id: Int) -> Bool {
 
   message.end_frame <= stream.pieces.size
     and carries(stream, message)
+    and unfinished(stream, message.first_frame).size == 0
     and finished(stream, message.first_frame).size == id
     and finished(stream, message.end_frame).size == id + 1
 }
@@ -159,19 +162,43 @@ pub fn Outbox.add(edit self, take bytes: List<u8>) -> MessageId {
 // Removes all but the first so many messages, as if they had never been added, and returns them.
 pub fn Outbox.take_back(edit self, kept: Size) -> List<List<u8>> {
   proved require kept <= @messages.size
+  claim never panics
+  claim @messages.size == kept and @is_front_of(old self)
+  claim old @added == @added + result
 
   var taken = List<List<u8>>()
-  while @messages.size > kept { taken.push(@remove_last()) }
+  while @messages.size > kept {
+    invariant @messages.size >= kept and @is_front_of(old self)
+    invariant @added.size + taken.size == old @added.size
+    invariant every at, bytes in taken { bytes == (old @added)[old @added.size - 1 - at] }
+    decreases @messages.size
+
+    taken.push(@remove_last())
+  }
+
   taken.reverse()
   taken
 }
 
 fn Outbox.remove_last(edit self) -> List<u8> {
   proved require not @messages.is_empty()
+  claim never panics
+  claim @messages.size == old @messages.size - 1 and @is_front_of(old self)
+  claim result == (old @added)[@added.size]
+
+  spec last = @messages.size - 1
+  spec end = @start_of(last)
+  spec cut = Stream { pieces: @stream.pieces[..end] }
+  proof are_in_order(self, last)
+  proof growing_changes_nothing(cut, @stream, end)
+  proof messages_only_follow(@stream, end, @frame_count)
+  prove every at in 0..last { is_in_stream(cut, @messages[at], @confirmed + at) } by {
+    stays_in_cut_stream(@stream, cut, @messages[at], @confirmed + at)
+  }
 
   message = @messages.pop_back() else never
   @added = proof_only(@added[..@added.size - 1])
-  @stream = proof_only(Stream { pieces: @stream.pieces[..message.first_frame] })
+  @stream = proof_only(cut)
   @fingerprint = message.earlier
   @frame_count = message.first_frame
   take message.bytes

@@ -108,6 +108,7 @@ pub type Sender {
   claim @outbox.start_of(0) <= @flight.oldest
   claim @outbox.messages.is_empty() or @outbox.messages[0].end_frame > @flight.oldest
   claim @flight.oldest + @flight.size() <= @outbox.frame_count
+  claim @sent_earlier <= @outbox.frame_count
 
   // No frame has been sent that the gate didn't allow.
   claim @gate.batch_end <= @flight.oldest
@@ -157,6 +158,12 @@ pub fn Sender.new(settings: Settings, start: StartNumber, timing: Timing = Timin
 
 // The ids of the messages that `restart` has to be given with this record.
 pub fn Sender.messages_needed(settings: Settings, record: [u8]) -> List<MessageId> fails BadRecord {
+  claim if succeeds {
+    SenderRecord.read(record, settings) returns saved
+      and result.size == saved.unconfirmed
+      and every at, id in result { id == saved.confirmed + at }
+  }
+
   saved = SenderRecord.read(record, settings)
   List.filled_by(saved.unconfirmed, at => later(saved.confirmed, at))
 }
@@ -185,6 +192,12 @@ pub fn Sender.restart(
       and result.outbox.confirmed == saved.confirmed
       and result.outbox.start_of(0) == saved.confirmed_frames
       and result.flight.oldest == saved.confirmed_frames
+      and result.sent_earlier
+        == (if saved.office_origin is none {
+          saved.confirmed_frames
+        } else {
+          result.outbox.frame_count
+        })
       and result.outbox.messages.size == old messages.size
       and every at, message in old messages { result.outbox.messages[at].bytes == message }
   }
@@ -229,6 +242,7 @@ pub fn Sender.record(self) -> List<u8> {
     and saved.office_origin == @office_origin
     and saved.confirmed == @outbox.confirmed
     and saved.confirmed_frames == @outbox.start_of(0)
+    and saved.unconfirmed == @outbox.messages.size
 
   SenderRecord {
     start: @start,
@@ -259,6 +273,31 @@ pub fn Sender.send(edit self, take message: List<u8>) -> ignorable MessageId {
 // message that's queued gets this id. Like queuing, it counts once the save that it asks for is
 // done.
 pub fn Sender.take_back(edit self, id: MessageId) -> List<List<u8>> fails CannotTakeBack {
+  claim never panics
+  claim if (old self).message(id) is none {
+    fails :no_such_message
+  } else if (old @outbox).start_of(id - @confirmed()) < (old self).first_stoppable() {
+    fails :too_late
+  } else {
+    succeeds
+  }
+
+  claim if fails { identical(self, old self) }
+  claim if succeeds {
+    @outbox.added.size == id
+      and old @outbox.added == @outbox.added + result
+      and @outbox.is_front_of(old @outbox)
+      and identical(self, Sender {
+        ..old self,
+        outbox: @outbox,
+        must_save: true,
+        is_calling: @is_calling,
+      })
+  }
+
+  // The wait for an answer goes on if any message is left, and otherwise it ends.
+  claim @awaits_answer() == ((old self).awaits_answer() and not @outbox.messages.is_empty())
+
   at = id - @outbox.confirmed
   message = @outbox.messages.get(at) else fail :no_such_message
   if message.first_frame < @first_stoppable() { fail :too_late }
@@ -270,7 +309,11 @@ pub fn Sender.take_back(edit self, id: MessageId) -> List<List<u8>> fails Cannot
 }
 
 // The office can't get this frame or any later one, unless this start goes on to transmit it.
-internal fn Sender.first_stoppable(self) -> Index { max(@sent_earlier, @flight.end()) }
+internal fn Sender.first_stoppable(self) -> Index {
+  claim never panics
+
+  max(@sent_earlier, @flight.end())
+}
 
 // How many messages the receiver is known to have delivered. They're those with the lowest ids.
 pub fn Sender.confirmed(self) -> Size { @outbox.confirmed }
@@ -549,7 +592,15 @@ pub fn Sender.receive(edit self, bytes: [u8], now: Duration) {
       and @flight.size() == 0
   }
 
-  // Any other is only counted, unless it shows that this start's record wasn't the latest.
+  // Only the first that it takes can make a frame stoppable again.
+  claim @sent_earlier
+    == if welcome is some(heard) and (old self).takes(heard) {
+      if old @partner is none { heard.progress.needed } else { (old self).first_stoppable() }
+    } else {
+      old @sent_earlier
+    }
+
+  // Any other welcome is only counted, unless it shows that this start's record wasn't the latest.
   claim if welcome is some(heard) and not (old self).takes(heard) {
     identical(self, Sender {
       ..old self,

@@ -38,6 +38,22 @@ pub proof fn growing_changes_nothing(stream: Stream, grown: Stream, count: Int) 
   if count > 0 { growing_changes_nothing(stream, grown, count - 1) }
 }
 
+// Whether two streams have the same first `count` pieces.
+pub spec fn are_alike_before(a: Stream, b: Stream, count: Int) -> Bool {
+  count <= a.pieces.size
+    and count <= b.pieces.size
+    and every at in 0..count { a.pieces[at] == b.pieces[at] }
+}
+
+pub proof fn alike_pieces_join_alike(a: Stream, b: Stream, count: Int) {
+  require are_alike_before(a, b, count)
+  decreases max(count, 0)
+
+  claim finished(a, count) == finished(b, count) and unfinished(a, count) == unfinished(b, count)
+
+  if count > 0 { alike_pieces_join_alike(a, b, count - 1) }
+}
+
 // More pieces only add messages at the end.
 pub proof fn messages_only_follow(stream: Stream, fewer: Int, more: Int) {
   require 0 <= fewer <= more <= stream.pieces.size

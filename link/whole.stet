@@ -14,7 +14,7 @@ import ./greeting { Hello, Start }
 import ./numbering { Index, count_one, later }
 import ./outbox { MessageId }
 import ./receiver { Receiver }
-import ./sender { RadioDead, Sender }
+import ./sender { CannotTakeBack, RadioDead, Sender }
 import ./settings { Settings, StartNumber }
 import ./stream { Stream, finished, growing_changes_nothing, messages_only_follow }
 import ./timer { Timing }
@@ -31,7 +31,7 @@ data Broadcast {
   index: ProofOnly<Index>,
 }
 
-// One start of the sender, and the messages that it was given.
+// One start of the sender, and the messages that it was given and hasn't given back.
 type Harvester { sender: Sender, sent: List<List<u8>> = [] }
 
 // One start of the receiver, and the messages that it returned.
@@ -94,6 +94,7 @@ pub type Link {
     sender.settings == @settings
       and sender.start == Start.first(start)
       and (sender.partner is not none or (sender.is_new() and sender.flight.sent() == 0))
+      and sender.sent_earlier == 0
       and sender.now <= @now
       and sender.outbox.added == harvester.sent
   }
@@ -226,6 +227,44 @@ pub fn Link.send(edit self, start: StartNumber, message: List<u8>) -> MessageId 
 
   harvester.sent.push(message)
   id
+}
+
+pub fn Link.take_back(edit self, start: StartNumber, id: MessageId) -> List<List<u8>>
+    fails CannotTakeBack {
+  require @harvesters.has(start)
+  spec before = (old @harvesters)[start]
+
+  // It works for just the unconfirmed maps that have had no piece transmitted.
+  claim succeeds
+    == (before.sender.confirmed() <= id < before.sent.size
+      and before.sender.outbox.start_of(id - before.sender.confirmed())
+        >= before.sender.flight.sent())
+
+  // Those maps are no longer among the ones that an office can get.
+  claim if succeeds {
+    @harvesters[start].sent == before.sent[..id] and result == before.sent[id..]
+  }
+
+  edit harvester = @harvesters[start]
+  taken = harvester.sender.take_back(id)
+  spec stream = before.sender.outbox.stream
+  prove every _, office in @offices {
+    if has_only_from(office, before.sender) { has_only_from(office, harvester.sender) }
+  } by {
+    growing_changes_nothing(harvester.sender.outbox.stream, stream, office.receiver.inbox.needed)
+  }
+
+  prove every _, office in @offices {
+    if has_only_from(office, harvester.sender) {
+      office.delivered.is_prefix_of(harvester.sender.outbox.added)
+    }
+  } by {
+    spec outbox = harvester.sender.outbox
+    messages_only_follow(outbox.stream, office.receiver.inbox.needed, outbox.frame_count)
+  }
+
+  harvester.sent.truncate(id)
+  taken
 }
 
 pub fn Link.sender_transmits(edit self, start: StartNumber) fails RadioDead {

@@ -65,3 +65,15 @@ test "when two starts of the office answer one hello, the one that's heard first
   for office in link.offices.keys() { link.receiver_hears(office, 3) }
   expect link.offices.map((_, office) => office.delivered.size) == [0, 1]
 }
+
+test "the link that's proved takes back a map until a piece of it is transmitted" {
+  var link = started()
+  for letter in "ab".bytes { _ = link.send(combine, [letter]) }
+  link.sender_transmits(combine)
+  link.receiver_hears(barn, 0)
+  link.receiver_transmits(barn)
+  link.sender_hears(combine, 1)
+  link.sender_transmits(combine)
+  expect link.take_back(combine, 0) fails :too_late
+  expect link.take_back(combine, 1) == [copy "b".bytes]
+}

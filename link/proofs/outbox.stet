@@ -55,6 +55,37 @@ proof fn stays_in_stream(stream: Stream, grown: Stream, message: Message, id: In
   growing_changes_nothing(stream, grown, message.end_frame)
 }
 
+proof fn stays_in_cut_stream(stream: Stream, cut: Stream, message: Message, id: Int) {
+  require cut.pieces.is_prefix_of(stream.pieces), message.end_frame <= cut.pieces.size
+  require is_in_stream(stream, message, id)
+
+  claim is_in_stream(cut, message, id)
+
+  growing_changes_nothing(cut, stream, message.first_frame)
+  growing_changes_nothing(cut, stream, message.end_frame)
+}
+
+// The first so many messages end before the next begins.
+proof fn are_in_order(outbox: Outbox, count: Size) {
+  require count <= outbox.messages.size
+  decreases count
+
+  claim every at in 0..count { outbox.messages[at].end_frame <= outbox.start_of(count) }
+
+  if count > 0 { are_in_order(outbox, count - 1) }
+}
+
+// Whether it's another outbox without some of that one's last messages.
+pub spec fn Outbox.is_front_of(self, other: Outbox) -> Bool {
+  @confirmed == other.confirmed
+    and @payload_size == other.payload_size
+    and @messages.size <= other.messages.size
+    and @frame_count == other.start_of(@messages.size)
+    and @added.is_prefix_of(other.added)
+    and @stream.pieces.is_prefix_of(other.stream.pieces)
+    and every at in 0..@messages.size { identical(@messages[at], other.messages[at]) }
+}
+
 // A stream of so many empty pieces, which come to so many messages.
 spec fn stand_in(messages: Int, frames: Int) -> Stream {
   decreases max(frames, 0)
