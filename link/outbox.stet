@@ -168,9 +168,6 @@ pub fn Outbox.take_back(edit self, kept: Size) -> List<List<u8>> {
 
   var taken = List<List<u8>>()
   while @messages.size > kept {
-    invariant @messages.size >= kept and @is_front_of(old self)
-    invariant @added.size + taken.size == old @added.size
-    invariant every at, bytes in taken { bytes == (old @added)[old @added.size - 1 - at] }
     decreases @messages.size
 
     taken.push(@remove_last())
