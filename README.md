@@ -88,9 +88,10 @@ fn main() {
 |-|-|
 | `Sender(settings, start)`, `Receiver(settings, start)` | Start an end that has no record. The other end's caller needn't know its start number. |
 | `sender.send(message)` | Queues a message of any size, and returns its id. Ids count from 0. |
+| `sender.take_back(id)` | Drops that message and every later one, and returns them in order, or fails with `CannotTakeBack`. The next that's queued gets that id. |
 | `sender.next_frame(now)` | Returns a frame to transmit, if one is due. Call it whenever the radio is free. |
 | `sender.receive(bytes, now)` | Takes in what the radio heard. |
-| `sender.wake_at()` | Says when the next frame is due. It's none once all is confirmed. |
+| `sender.wake_at()` | Says when the next frame is due. It's none once all is confirmed or taken back. |
 | `sender.confirmed()`, `unconfirmed()`, `message(id)` | Say what the office is known to have, and give back the rest. |
 | `sender.resume(now)` | Carries on after `RadioDead`. |
 | `receiver.receive(bytes)` | Takes in what the radio heard, and returns the messages that it completes. |
@@ -129,17 +130,50 @@ fn main() {
 link/settings.stet has the window and frame size, link/timer.stet the `Timing` that `Sender` also
 takes, link/frame.stet and link/greeting.stet the layout on the air, and link/record.stet the records'.
 
+## Putting an urgent map first
+Take back the maps that are still waiting, and queue them again behind it. This uses `queue` and
+`save_if_asked` from above.
+
+```stet
+fn queue_urgent(urgent: [u8], edit harvester: Sender) {
+  var waiting = List<List<u8>>()
+  for id in harvester.unconfirmed() {
+    waiting = harvester.take_back(id) catch :too_late { continue }
+    break
+  }
+
+  // If the power fails between the two saves, these maps aren't queued, so keep copies until then.
+  for at, map in waiting { io.save("harvester/taken_back_{at}.map", map) }
+
+  // The old record needs their files as they are, so save before their ids are used again.
+  save_if_asked(edit harvester)
+  queue(urgent, edit harvester)
+  for map in waiting { queue(map, edit harvester) }
+  save_if_asked(edit harvester)
+  for at in 0..waiting.size { io.remove("harvester/taken_back_{at}.map") }
+}
+```
+
+Taking back counts once it's saved, and a restart before that still sends those maps. It works on a
+dead radio too. An attempt that fails changes nothing, and says why:
+- **`:no_such_message`.** No unconfirmed map has that id.
+- **`:too_late`.** The sender can't be sure of stopping that map, as when it has transmitted one of its
+  pieces. A hello isn't a piece. After a restart it can't tell what its earlier starts sent, so if any
+  of them met the office, it's too late for every map in the record until the office answers. From then
+  on you can take back those that the office has none of, and that this start hasn't begun.
+
 ## Saving and restarting
 - **Check `must_save` before each `next_frame`.** Nothing stops an end from transmitting unsaved. An
-  end asks when it starts, when a map is queued, returned or confirmed, and when it meets the other:
-  the office at each new start of the sender, and the sender the first time.
+  end asks when it starts, when a map is queued, taken back, returned or confirmed, and when it meets
+  the other: the office at each new start of the sender, and the sender the first time.
 - **Call `mark_saved()` before anything else on that end,** since it covers all that has happened.
   Replace the old record in one step, as `io.save` does.
 - **Delete a confirmed map only after the save that it brings.** Until then a restart needs it back.
   Check `must_save` after the sender's `receive` too, since no frame is due after the last map.
 - **The office doesn't ask partway through a map.** If it loses power, the map goes on from its last
   record, so on a slow radio, save unasked every so often.
-- **A sender's record has 86 bytes,** and the office's has 90 plus what it has joined of an unfinished map.
+- **A sender's record has 86 bytes,** and the office's has 90 plus what it has joined of an
+  unfinished map.
 
 ### Starting from a backup
 A record that's older than the last one asked for is your mistake. At each meeting, the sender
@@ -150,10 +184,16 @@ is sent and the sender reports `RadioDead`. Go back to the true record, or give 
 sender's next restart. These can't be caught:
 - **The office's backup lacks a map that the sender's record doesn't have as confirmed,** because the
   sender hadn't heard, hadn't saved since, or is a backup too. That map is returned a second time.
-- **The sender's backup lacks a map that the office has none of.** It's never sent, and its id is used again.
+- **The sender's backup lacks a map that the office has none of.** It's never sent, and its id is
+  used again.
+- **The sender's backup is from before it met the office.** Until the office answers, it lets you take
+  back maps that the office may have. The link then refuses, unless you queue just those again.
+- **The sender's backup has a map that you took back later.** It's sent, unless the office has some of
+  another under that id.
 - **Both ends go back to records that agree.** They forget what came after, and use those ids again.
 - **The office's maps don't match its record.** The link only knows what the record says.
-- **Two different histories have the same fingerprint,** which is about one in 2^64 unless it's contrived.
+- **Two different histories have the same fingerprint,** which is about one in 2^64 unless it's
+  contrived.
 
 Nor is anything caught until the sender has a map to send, since it's silent until then.
 
@@ -187,11 +227,12 @@ link/whole.stet joins real `Sender`s and `Receiver`s by the calls that you make,
 all settings, all messages, any order of calls and any number of starts without a record. Its radio
 may drop, repeat, reorder or echo any frame, give it to any start of either end, and add noise.
 - **Once, whole and in order.** What a start of the receiver has returned is always the first so many
-  messages of one start of the sender, however often the numbers wrap. No other start returns any of
-  that sender's messages.
+  messages that one start of the sender has queued and not taken back, however often the numbers wrap.
+  No other start returns any of that sender's messages.
+- **Taking back** works for just the unconfirmed messages that have had no piece transmitted.
 - **Confirmed means delivered.** A message is only confirmed once a receiver has returned it.
 - **Nothing is forgotten.** A frame stays in line to be resent until the receiver has it, and
-  `message(id)` gives back each message that the receiver hasn't returned.
+  `message(id)` gives back each message that the receiver hasn't returned, unless you took it back.
 - **No frame is refused** between a sender and the receiver whose answer it heard first. The receiver
   keeps each piece that it hears, and its next answer names all that it has. Once it has every piece,
   it has returned every message, and hearing that answer confirms them all. Unless the link is dead,
@@ -209,6 +250,8 @@ last record that it saved:
 - **Once, whole and in order.** The maps that the office has saved, followed by those that it has
   returned since, are always the first so many that the sender has saved. `returned` counts them, and
   ids go on counting.
+- **What's taken back never arrives.** The office's maps are also the first so many that the running
+  sender has queued and not taken back. Only a restart before the next save undoes taking back.
 - **Confirmed means saved.** A map is only confirmed once the office has saved it.
 - **A dead radio** is reported by the rule above, and lists just the maps that the running start doesn't
   have as confirmed, whichever start queued them. Meeting a new start of the office ends the wait, and
@@ -228,10 +271,14 @@ These are proved whatever the radio does, even if it forges frames:
 - **No crash.** Neither end's `receive` or `next_frame` panics or hangs, short of running out of
   memory or a counter passing 2^56.
 - **Records.** A sender's takes at most 128 bytes, and the office's 128 plus what it has joined. Each
-  reads back as it was written. No bytes make a restart panic, short of those same two limits.
+  reads back as it was written, and a sender's needs just the maps that were unconfirmed then. No
+  bytes make a restart panic, short of those same two limits.
 - **Asking for saves.** Hearing a frame only makes the office ask if it meets a new start or returns a
   map. It makes the sender ask just when it first meets its office, confirms a map, or learns that its
   record wasn't the latest. Transmitting makes neither ask.
+- **Taking back** never panics, and changes nothing if it fails. Otherwise it returns that map and the
+  later ones in order, frees their ids and asks for a save. If no map is left, nothing is due and the
+  wait for a dead radio ends.
 - **The window.** No more than a window of frames is in flight, or held early by the receiver. The
   message that it's joining has no limit.
 - **The value of `timeout()`** stays above zero and within `max_timeout`. The first is
@@ -252,6 +299,8 @@ the methods that it calls, and on its callers in those two files.
   few as two sequence numbers and a `max_delay` from 1 ms to an hour.
 - That it does so once the restarts stop, however many old frames come again, and that what the office
   has joined isn't sent again.
+- That the ends still agree at their next meeting after maps were taken back, and that it stays too late
+  for a map that was begun when the office restarts without it.
 - That a damaged record, other settings and the wrong maps are refused, that a stranger is refused by
   an end that has restarted, and all that's said of backups.
 - That timeouts follow round trips, ignore resent frames and back off in silence, and that few
