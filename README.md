@@ -229,7 +229,8 @@ may drop, repeat, reorder or echo any frame, give it to any start of either end,
 - **Once, whole and in order.** What a start of the receiver has returned is always the first so many
   messages that one start of the sender has queued and not taken back, however often the numbers wrap.
   No other start returns any of that sender's messages.
-- **Taking back** works for just the unconfirmed messages that have had no piece transmitted.
+- **Taking back** works for just the unconfirmed messages that have had no piece transmitted. A
+  sender that starts from a record refuses more: see `:too_late` above.
 - **Confirmed means delivered.** A message is only confirmed once a receiver has returned it.
 - **Nothing is forgotten.** A frame stays in line to be resent until the receiver has it, and
   `message(id)` gives back each message that the receiver hasn't returned, unless you took it back.
@@ -247,18 +248,19 @@ link/carrying_on.stet does the same for one sender and its office that restart f
 Either may lose power at any time and any number of times, over the same radio, and each start of the
 sender has a new clock. If neither transmits while it's asking for a save, and each restarts from the
 last record that it saved:
-- **Once, whole and in order.** The maps that the office has saved, followed by those that it has
-  returned since, are always the first so many that the sender has saved. `returned` counts them, and
-  ids go on counting.
-- **What's taken back never arrives.** The office's maps are also the first so many that the running
-  sender has queued and not taken back. Only a restart before the next save undoes taking back.
-- **Confirmed means saved.** A map is only confirmed once the office has saved it.
+- **Once, whole and in order.** The office's maps are always the first so many that the sender has
+  queued and saved. `returned` counts them, and ids go on counting. A map that was returned after the
+  office last saved its record stops counting if the power fails, so `receive` can return it again.
+- **What's taken back never arrives,** unless you queue it again, or the sender restarts before its
+  next save.
+- **Confirmed means saved.** A map is only confirmed once the office has saved it with its record.
 - **A dead radio** is reported by the rule above, and lists just the maps that the running start doesn't
   have as confirmed, whichever start queued them. Meeting a new start of the office ends the wait, and
   the next piece begins another.
 
-It keeps `max_delay` the same throughout. It doesn't show that a restart succeeds, or that the ends
-take each other back, which are only tested.
+That proof keeps `max_delay` the same at every start. It's only tested that a restart succeeds, and
+that the other end then accepts it. A restarted sender goes by the `Timing` that you give it, such as
+`give_up_after` and `max_timeout`, but that's neither proved nor tested.
 
 Both proofs stop at these assumptions:
 - No frame arrives more than `max_delay` after its `next_frame`, and each `now` is the true time.
