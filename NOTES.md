@@ -1,10 +1,7 @@
 # Notes
 
 ## Open questions
-- Is it all right that a restarted sender can't take back the maps in its record until the office has
-  answered? A record doesn't say which pieces went after it was saved, so the office may have any of
-  them, and the attempt fails as too late. On a dead radio that lasts as long as the radio is dead,
-  but rule 11 comes first. Being sure sooner would take more saves, or a new layout of the record.
+None.
 
 ## Rules that must always hold
 1. The office gets my maps intact and in the order that I sent them, and never gets one twice.
@@ -50,7 +47,8 @@
 - It's too late for a map once this start has transmitted a piece of it, even if that was lost or the
   office has since restarted without it. A hello isn't a piece, and a dead radio is no reason to fail.
 - After a restart it's also too late for the maps in the record, unless no start had met an office.
-  Once the office answers, that only holds for those that it has some of.
+  That lasts until the office answers, however long the radio is dead, and then only holds for those
+  that it has some of.
 - With every map taken back, nothing is due and no dead radio is reported. The wait for one starts
   afresh with the next frame, but a timeout that has backed off stays as it is.
 - A sender's record takes at most 128 bytes, plus 16 for each unconfirmed map. The office's takes at
