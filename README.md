@@ -105,7 +105,7 @@ fn main() {
   a frame of that age could be mistaken for a new one. That limits it to between one half and one
   whole of `number_count - window` frames in each `max_delay`.
 - **Read the clock for each call.** The sender waits out `max_delay` from the `now` that it's given,
-  so a `now` that's stale shortens that wait.
+  so a `now` that's stale shortens that wait. The time can't be below zero or go backward.
 - **An unconfirmed map may have arrived,** if only its acknowledgments were lost. After `RadioDead`,
   call `resume` and don't send it again.
 - **If an end starts again without its record, both need a new `link_id`.** A link begins with a hello
@@ -314,5 +314,5 @@ the methods that it calls, and on its callers in those two files.
   under twice the window.
 - The counts, and the simulated radio itself.
 
-Invalid settings, or a `now` that goes backward, are the caller's mistake. They're checked at run
-time, and panic.
+Invalid settings, or a `now` that's below zero or goes backward, are the caller's mistake. They're
+checked at run time, and panic.

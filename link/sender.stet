@@ -50,8 +50,9 @@ CannotTakeBack is Shown {
 
 type Outgoing = hello | piece(Index)
 
-// Each `now` is the time since any fixed start, on a clock that never goes back or jumps ahead.
-// Read it anew for each call, since a stale one shortens the wait for old frames to die out.
+// Each `now` is the time since a fixed start, on a clock that never goes back or jumps ahead. It
+// can't be below zero, and one that is panics. Read it anew for each call, since a stale one
+// shortens the wait for old frames to die out.
 pub type Sender {
   internal readonly settings: Settings,
   key: LinkKey,
