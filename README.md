@@ -59,11 +59,7 @@ fn office_hears(frame: [u8], edit office: Receiver) {
   }
 }
 
-fn main() {
-  var harvester = start_harvester(), office = start_office()
-  queue("north field: 8.4 t/ha", edit harvester)
-  save_if_asked(edit harvester)
-
+fn deliver(edit harvester: Sender, edit office: Receiver) {
   start = Clock.monotonic()
   while harvester.wake_at() is some(due) {
     // A real sender waits until `due`, or until its radio hears something.
@@ -79,7 +75,13 @@ fn main() {
     save_if_asked(edit harvester)
     for id in first_unconfirmed..harvester.confirmed() { io.remove("harvester/{id}.map") }
   }
+}
 
+fn main() {
+  var harvester = start_harvester(), office = start_office()
+  queue("north field: 8.4 t/ha", edit harvester)
+  save_if_asked(edit harvester)
+  deliver(edit harvester, edit office)
   Console.print("The office has {office.returned} maps, and {harvester.confirmed()} are confirmed.")
 }
 ```

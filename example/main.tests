@@ -1,0 +1,46 @@
+import system { FakeDisk }
+
+with Fs, Disk, FileInfo, FileControl = FakeDisk.new()
+
+const readme: Str = embed "../README.md"
+const program: Str = embed "main.stet"
+
+test "README.md prints this program" {
+  blocks = readme.split_text("```stet\n").map(rest => rest.cut_text("```").0)
+  printed = "{blocks[1]}\n{blocks[2]}".replace("farm/radiolink", "../radiolink")
+  expect program.cut_text("\n\n").1 == printed
+}
+
+// Runs as main does, with these maps.
+fn run(maps: [Str]) {
+  var harvester = queue_and_save(maps), office = start_office()
+  deliver(edit harvester, edit office)
+}
+
+fn queue_and_save(maps: [Str]) -> Sender {
+  var harvester = start_harvester()
+  for map in maps { queue(map, edit harvester) }
+  save_if_asked(edit harvester)
+  harvester
+}
+
+// The maps that the office has received on this link, in order.
+fn received() -> List<Text> {
+  List.filled_by(start_office().returned, id => io.read_text("office/{id}.map"))
+}
+
+test "each run carries on from the last, and deletes what's confirmed" {
+  run(["monday"])
+  _ = queue_and_save(["tuesday"])
+  expect main() == 0
+  expect received() == ["monday", "tuesday", "north field: 8.4 t/ha"]
+  expect io.list_names("harvester") == ["record"]
+}
+
+test "an urgent map goes ahead of those that are waiting" {
+  var harvester = queue_and_save(["a", "b"]), office = start_office()
+  queue_urgent("urgent", edit harvester)
+  deliver(edit harvester, edit office)
+  expect received() == ["urgent", "a", "b"]
+  expect io.list_names("harvester") == ["record"]
+}
