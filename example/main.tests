@@ -44,3 +44,24 @@ test "an urgent map goes ahead of those that are waiting" {
   expect received() == ["urgent", "a", "b"]
   expect io.list_names("harvester") == ["record"]
 }
+
+// What the files in a folder hold, at any depth.
+fn on_disk(folder: Path) -> List<Text> {
+  files = io.walk(folder, _ => true).filter(entry => entry.name.ends_with(".map"))
+  files.map(file => io.read_text(file.path))
+}
+
+// No frame outlasts a run here, so the link_id can stay.
+fn begin_new_link() {
+  io.remove("harvester/record")
+  io.remove("office/record")
+}
+
+test "a new link keeps the maps that the old one had received or had waiting" {
+  run(["monday", "tuesday"])
+  _ = queue_and_save(["waiting"])
+  begin_new_link()
+  run(["wednesday", "thursday", "friday"])
+  expect on_disk("office").sorted() == ["friday", "monday", "thursday", "tuesday", "wednesday"]
+  expect on_disk("harvester") == ["waiting"]
+}
