@@ -1,4 +1,5 @@
 import system { FakeDisk }
+import ../radiolink { BadRecord, CannotTakeBack, RadioDead }
 
 with Fs, Disk, FileInfo, FileControl = FakeDisk.new()
 
@@ -64,4 +65,60 @@ test "a new link keeps the maps that the old one had received or had waiting" {
   run(["wednesday", "thursday", "friday"])
   expect on_disk("office").sorted() == ["friday", "monday", "thursday", "tuesday", "wednesday"]
   expect on_disk("harvester") == ["waiting"]
+}
+
+// A kill leaves what wasn't synced for a later power cut to lose. A cut's seed says what's lost.
+type Cause = kill | power_cut(u8)
+
+// A run ends after so many changes to the disk, if it makes that many.
+data Stop { after: u8, cause: Cause }
+
+// Returns whether `work` got to its end.
+fn until(stop: Stop, work: fn() fails io.Error | BadRecord | RadioDead | CannotTakeBack) -> Bool {
+  Disk.power_loss_after = stop.after
+  var has_finished = true
+  work() catch io.Error(_) {
+    expect Disk.power_loss_after == 0
+    has_finished = false
+  }
+
+  Disk.power_loss_after = -1
+  match stop.cause {
+    :kill => Disk.kill_process()
+    :power_cut(seed) => Disk.restart(seed)
+  }
+
+  has_finished
+}
+
+type Few = Int where 0 <= it <= 3
+data Run { is_new_link: Bool, map_count: Few, stop: Stop }
+type Runs = List<Run> where it.size <= 8
+
+test "wherever runs stop, and on new links too, no map that was saved or received is lost" (
+  runs: Runs,
+) {
+  var saved = List<Text>(), at_office = List<Text>(), first_of_link = 0
+  for day, plan in runs {
+    if plan.is_new_link {
+      begin_new_link()
+      first_of_link = saved.size
+    }
+
+    maps = List.filled_by(plan.map_count, field => "day {day}, field {field}")
+    _ = until(plan.stop, () => {
+      var harvester = queue_and_save(maps.map(map => map[..]))
+      saved.extend(maps)
+      var office = start_office()
+      deliver(edit harvester, edit office)
+    })
+
+    if io.exists("office/record") { at_office.append(received()) }
+    expect at_office.all(map => on_disk("office").has(map))
+    expect saved.all(map => at_office.has(map) or on_disk("harvester").has(map))
+  }
+
+  // The last link delivers its own maps, once each and in order.
+  run([])
+  expect received().filter(map => saved.has(map)) == saved[first_of_link..]
 }
