@@ -30,6 +30,8 @@ None.
 11. The office never gets a map that I took back, unless I queue it again. Like queuing, taking back
     counts once the save that it asks for is done.
 12. An attempt to take maps back that fails changes nothing.
+13. Wherever README.md's examples are stopped, and on a new link too, they lose no map that was queued
+    and saved, and none that the office received.
 
 ## Other rules
 - The "seconds" in which tens of megabytes cross are the computer's, and not simulated time.

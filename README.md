@@ -23,9 +23,27 @@ const settings = Settings { link_id: 1, max_delay: 2s }
 // Each end needs a number that's new each time it starts, so don't use a constant.
 fn new_start_number() -> u32 { u32(Random.below(1 << 32)) }
 
+// A new link's ids begin at 0 again, so the last link's maps are moved out of their way.
+fn set_aside_maps(folder: Path) {
+  names = io.list_names(folder)
+  var batch = 1
+  while names.any(name => name.starts_with("old_{batch}_")) { batch += 1 }
+  for name in names {
+    if name.ends_with(".map") and not name.starts_with("old_") {
+      io.rename("{folder}/{name}", "{folder}/old_{batch}_{name}")
+    }
+  }
+
+  io.sync(folder)  // The last run may have been killed before a rename was on the disk.
+}
+
 fn start_harvester() -> Sender {
   io.make_folders("harvester")
-  if not io.exists("harvester/record") { return Sender(settings, new_start_number()) }
+  if not io.exists("harvester/record") {
+    set_aside_maps("harvester")
+    return Sender(settings, new_start_number())
+  }
+
   record = io.read("harvester/record")
   maps = Sender.messages_needed(settings, record).map(id => io.read("harvester/{id}.map"))
   Sender.restart(settings, new_start_number(), record, maps)
@@ -33,7 +51,11 @@ fn start_harvester() -> Sender {
 
 fn start_office() -> Receiver {
   io.make_folders("office")
-  if not io.exists("office/record") { return Receiver(settings, new_start_number()) }
+  if not io.exists("office/record") {
+    set_aside_maps("office")
+    return Receiver(settings, new_start_number())
+  }
+
   Receiver.restart(settings, new_start_number(), io.read("office/record"))
 }
 
@@ -89,7 +111,7 @@ fn main() {
 | Call | What it does |
 |-|-|
 | `Sender(settings, start)`, `Receiver(settings, start)` | Start an end that has no record. The other end's caller needn't know its start number. |
-| `sender.send(message)` | Queues a message of any size, and returns its id. Ids count from 0. |
+| `sender.send(message)` | Queues a message of any size, and returns its id. Ids count from 0 on each link. |
 | `sender.take_back(id)` | Drops that message and every later one, and returns them in order, or fails with `CannotTakeBack`. The next that's queued gets that id. |
 | `sender.next_frame(now)` | Returns a frame to transmit, if one is due. Call it whenever the radio is free. |
 | `sender.receive(bytes, now)` | Takes in what the radio heard. |
@@ -114,6 +136,9 @@ fn main() {
   and its answer, which takes one round trip, and from then on each end ignores a stranger. So with
   the old id, the sender reports `RadioDead`. You needn't ever save, but a new link can't tell whether
   a map that was unconfirmed on the old one had arrived.
+- **A new link's ids begin at 0 again,** so don't let its maps replace the old link's. To begin one with
+  the example, change `link_id`, and remove harvester/record and office/record. Each end then renames its
+  maps, as from 0.map to old_1_0.map. Those that were waiting aren't sent.
 - **A start number has to be new.** An end that uses one again passes for its earlier self, and then
   maps can be lost, cut short or repeated.
 - **Save the maps that `receive` returns before the receiver's next `next_frame`,** which confirms them.

@@ -10,9 +10,27 @@ const settings = Settings { link_id: 1, max_delay: 2s }
 // Each end needs a number that's new each time it starts, so don't use a constant.
 fn new_start_number() -> u32 { u32(Random.below(1 << 32)) }
 
+// A new link's ids begin at 0 again, so the last link's maps are moved out of their way.
+fn set_aside_maps(folder: Path) {
+  names = io.list_names(folder)
+  var batch = 1
+  while names.any(name => name.starts_with("old_{batch}_")) { batch += 1 }
+  for name in names {
+    if name.ends_with(".map") and not name.starts_with("old_") {
+      io.rename("{folder}/{name}", "{folder}/old_{batch}_{name}")
+    }
+  }
+
+  io.sync(folder)  // The last run may have been killed before a rename was on the disk.
+}
+
 fn start_harvester() -> Sender {
   io.make_folders("harvester")
-  if not io.exists("harvester/record") { return Sender(settings, new_start_number()) }
+  if not io.exists("harvester/record") {
+    set_aside_maps("harvester")
+    return Sender(settings, new_start_number())
+  }
+
   record = io.read("harvester/record")
   maps = Sender.messages_needed(settings, record).map(id => io.read("harvester/{id}.map"))
   Sender.restart(settings, new_start_number(), record, maps)
@@ -20,7 +38,11 @@ fn start_harvester() -> Sender {
 
 fn start_office() -> Receiver {
   io.make_folders("office")
-  if not io.exists("office/record") { return Receiver(settings, new_start_number()) }
+  if not io.exists("office/record") {
+    set_aside_maps("office")
+    return Receiver(settings, new_start_number())
+  }
+
   Receiver.restart(settings, new_start_number(), io.read("office/record"))
 }
 

@@ -98,6 +98,23 @@ type Runs = List<Run> where it.size <= 8
 test "wherever runs stop, and on new links too, no map that was saved or received is lost" (
   runs: Runs,
 ) {
+  expect_no_loss(runs)
+}
+
+test "a map that a killed run was setting aside outlasts a later power cut" {
+  expect_no_loss([
+    Run { is_new_link: false, map_count: 1, stop: Stop { after: 14, cause: :kill } },
+    Run { is_new_link: true, map_count: 0, stop: Stop { after: u8(each(0..8)), cause: :kill } },
+    Run {
+      is_new_link: false,
+      map_count: each(0, 1),
+      stop: Stop { after: u8(each(0..12)), cause: :power_cut(u8(each(0..4))) },
+    },
+    Run { is_new_link: false, map_count: 1, stop: Stop { after: 255, cause: :kill } },
+  ])
+}
+
+fn expect_no_loss(runs: [Run]) {
   var saved = List<Text>(), at_office = List<Text>(), first_of_link = 0
   for day, plan in runs {
     if plan.is_new_link {
