@@ -39,9 +39,7 @@ test "each run carries on from the last, and deletes what's confirmed" {
 }
 
 test "an urgent map goes ahead of those that are waiting" {
-  var harvester = queue_and_save(["a", "b"]), office = start_office()
-  queue_urgent("urgent", edit harvester)
-  deliver(edit harvester, edit office)
+  run_with_urgent(["a", "b"], "urgent")
   expect received() == ["urgent", "a", "b"]
   expect io.list_names("harvester") == ["record"]
 }
@@ -138,4 +136,31 @@ fn expect_no_loss(runs: [Run]) {
   // The last link delivers its own maps, once each and in order.
   run([])
   expect received().filter(map => saved.has(map)) == saved[first_of_link..]
+}
+
+fn run_with_urgent(maps: [Str], urgent: Str) {
+  var harvester = queue_and_save(maps), office = start_office()
+  queue_urgent(urgent, edit harvester)
+  deliver(edit harvester, edit office)
+}
+
+const causes: List<Cause> = [:kill, :power_cut(0), :power_cut(1)]
+
+// Puts "urgent" ahead of three maps, and is stopped after each change that this makes.
+fn stop_while_putting_first(cause: Cause) {
+  var harvester = queue_and_save(["a", "b", "c"])
+  after = u8(each(0..=70))
+  has_finished = until(Stop { after, cause }, () => queue_urgent("urgent", edit harvester))
+  if after == 70 { expect has_finished }
+}
+
+test "the waiting maps are delivered, wherever putting one first is stopped" {
+  stop_while_putting_first(each(causes))
+  run([])
+  first = received()
+  expect first == ["urgent", "a", "b", "c"] or first == ["a", "b", "c"]
+
+  run_with_urgent(["d", "e", "f"], "now")
+  expect received() == first + ["now", "d", "e", "f"]
+  expect io.list_names("harvester").filter(name => not name.starts_with(".")) == ["record"]
 }
