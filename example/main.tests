@@ -90,7 +90,7 @@ fn until(stop: Stop, work: fn() fails io.Error | BadRecord | RadioDead | CannotT
 }
 
 type Few = Int where 0 <= it <= 3
-data Run { is_new_link: Bool, map_count: Few, stop: Stop }
+data Run { is_new_link: Bool, map_count: Few, has_urgent: Bool = false, stop: Stop }
 type Runs = List<Run> where it.size <= 8
 
 test "wherever runs stop, and on new links too, no map that was saved or received is lost" (
@@ -113,7 +113,7 @@ test "a map that a killed run was setting aside outlasts a later power cut" {
 }
 
 fn expect_no_loss(runs: [Run]) {
-  var saved = List<Text>(), at_office = List<Text>(), first_of_link = 0
+  var saved = List<Text>(), urgent = List<Text>(), at_office = List<Text>(), first_of_link = 0
   for day, plan in runs {
     if plan.is_new_link {
       begin_new_link()
@@ -124,18 +124,24 @@ fn expect_no_loss(runs: [Run]) {
     _ = until(plan.stop, () => {
       var harvester = queue_and_save(maps.map(map => map[..]))
       saved.extend(maps)
+      if plan.has_urgent {
+        queue_urgent("day {day}, urgent", edit harvester)
+        urgent.push("day {day}, urgent")
+      }
+
       var office = start_office()
       deliver(edit harvester, edit office)
     })
 
     if io.exists("office/record") { at_office.append(received()) }
     expect at_office.all(map => on_disk("office").has(map))
-    expect saved.all(map => at_office.has(map) or on_disk("harvester").has(map))
+    expect (saved + urgent).all(map => at_office.has(map) or on_disk("harvester").has(map))
   }
 
   // The last link delivers its own maps, once each and in order.
   run([])
   expect received().filter(map => saved.has(map)) == saved[first_of_link..]
+  expect Set.of(received()).size == received().size
 }
 
 fn run_with_urgent(maps: [Str], urgent: Str) {
@@ -163,4 +169,22 @@ test "the waiting maps are delivered, wherever putting one first is stopped" {
   run_with_urgent(["d", "e", "f"], "now")
   expect received() == first + ["now", "d", "e", "f"]
   expect io.list_names("harvester").filter(name => not name.starts_with(".")) == ["record"]
+}
+
+test "the waiting maps are delivered, wherever the next run is stopped too" {
+  stop_while_putting_first(:kill)
+  after = u8(each(0..=130))
+  has_finished = until(Stop { after, cause: each(:kill, :power_cut(0)) }, () => run([]))
+  if after == 130 { expect has_finished }
+
+  run([])
+  expect received() == ["urgent", "a", "b", "c"] or received() == ["a", "b", "c"]
+}
+
+test "a new link keeps the waiting maps, wherever putting one first was stopped" {
+  stop_while_putting_first(each(causes))
+  begin_new_link()
+  run_with_urgent(["d", "e", "f"], "now")
+  expect received() == ["now", "d", "e", "f"]
+  for map in ["a", "b", "c"] { expect on_disk("harvester").has(map) }
 }
