@@ -16,12 +16,26 @@ fn set_aside_maps(folder: Path) {
   var batch = 1
   while names.any(name => name.starts_with("old_{batch}_")) { batch += 1 }
   for name in names {
-    if name.ends_with(".map") and not name.starts_with("old_") {
+    if name == "staged" or (name.ends_with(".map") and not name.starts_with("old_")) {
       io.rename("{folder}/{name}", "{folder}/old_{batch}_{name}")
     }
   }
 
   io.sync(folder)  // The last run may have been killed before a rename was on the disk.
+}
+
+// Finishes the change that queue_urgent staged, or drops it if its record was never saved.
+fn apply_staged() {
+  io.sync("harvester/staged")
+  if io.exists("harvester/staged/record") {
+    for name in io.list_names("harvester/staged") {
+      io.copy_file("harvester/staged/{name}", "harvester/{name}")
+    }
+
+    io.remove("harvester/staged/record")
+  }
+
+  io.remove_tree("harvester/staged")
 }
 
 fn start_harvester() -> Sender {
@@ -31,6 +45,7 @@ fn start_harvester() -> Sender {
     return Sender(settings, new_start_number())
   }
 
+  apply_staged()
   record = io.read("harvester/record")
   maps = Sender.messages_needed(settings, record).map(id => io.read("harvester/{id}.map"))
   Sender.restart(settings, new_start_number(), record, maps)
@@ -101,13 +116,16 @@ fn queue_urgent(urgent: [u8], edit harvester: Sender) {
     break
   }
 
-  // If the power fails between the two saves, these maps aren't queued, so keep copies until then.
-  for at, map in waiting { io.save("harvester/taken_back_{at}.map", map) }
+  // The saved record needs the maps' files as they are, so the new order goes in another folder.
+  // It counts once its own record is there, and the next run finishes it if this one stops.
+  io.make_folders("harvester/staged")
+  waiting.insert(0, urgent)
+  for map in waiting {
+    id = harvester.send(map)
+    io.save("harvester/staged/{id}.map", map)
+  }
 
-  // The old record needs their files as they are, so save before their ids are used again.
-  save_if_asked(edit harvester)
-  queue(urgent, edit harvester)
-  for map in waiting { queue(map, edit harvester) }
-  save_if_asked(edit harvester)
-  for at in 0..waiting.size { io.remove("harvester/taken_back_{at}.map") }
+  io.save("harvester/staged/record", harvester.record())
+  apply_staged()
+  harvester.mark_saved()
 }

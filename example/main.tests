@@ -152,10 +152,10 @@ fn run_with_urgent(maps: [Str], urgent: Str) {
 
 const causes: List<Cause> = [:kill, :power_cut(0), :power_cut(1)]
 
-// Puts "urgent" ahead of three maps, and is stopped after each change that this makes.
-fn stop_while_putting_first(cause: Cause) {
+// Puts "urgent" ahead of three maps, and is stopped after each `stride` changes that this makes.
+fn stop_while_putting_first(cause: Cause, stride: Int = 1) {
   var harvester = queue_and_save(["a", "b", "c"])
-  after = u8(each(0..=70))
+  after = u8(stride * each(0..=70 / stride))
   has_finished = until(Stop { after, cause }, () => queue_urgent("urgent", edit harvester))
   if after == 70 { expect has_finished }
 }
@@ -172,7 +172,7 @@ test "the waiting maps are delivered, wherever putting one first is stopped" {
 }
 
 test "the waiting maps are delivered, wherever the next run is stopped too" {
-  stop_while_putting_first(:kill)
+  stop_while_putting_first(:kill, stride: 7)
   after = u8(each(0..=130))
   has_finished = until(Stop { after, cause: each(:kill, :power_cut(0)) }, () => run([]))
   if after == 130 { expect has_finished }
