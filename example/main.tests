@@ -188,3 +188,10 @@ test "a new link keeps the waiting maps, wherever putting one first was stopped"
   expect received() == ["now", "d", "e", "f"]
   for map in ["a", "b", "c"] { expect on_disk("harvester").has(map) }
 }
+
+test "copies that run together in one folder each deliver their map, in whatever order they go" {
+  earlier = each(0, 1)
+  for _ in 0..earlier { run(["monday"]) }
+  exit_codes = simulate(only: [], () => tasks.map_index(3, _ => main()))
+  expect exit_codes == [0, 0, 0] and received().size == earlier + 3
+}
