@@ -35,6 +35,7 @@ None.
 
 ## Other rules
 - The "seconds" in which tens of megabytes cross are the computer's, and not simulated time.
+- A second copy of README.md's example in the same folder waits until the first has ended.
 - An empty message is delivered like any other.
 - The sender says hello once it has a message, and sends no piece until that's answered. A hello is
   resent, counted as a resend and given up on as a piece is, but its round trip isn't measured.

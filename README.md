@@ -115,6 +115,10 @@ fn deliver(edit harvester: Sender, edit office: Receiver) {
 }
 
 fn main() {
+  // A second copy would give other maps the same ids, so it waits here for its turn.
+  _harvester_lock = io.Folder.open_or_create("harvester").lock()
+  _office_lock = io.Folder.open_or_create("office").lock()
+
   var harvester = start_harvester(), office = start_office()
   queue("north field: 8.4 t/ha", edit harvester)
   save_if_asked(edit harvester)
