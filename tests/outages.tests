@@ -1,0 +1,40 @@
+// Radios that are out for a moment, at regular times.
+
+import ../radio { Faults, Outage }
+import ../radiolink { Settings }
+import ../simulation { Simulation }
+
+const usual = Settings { link_id: 1, max_delay: 2s }
+
+// A radio that's out for the first tenth of every period, up to a time.
+fn blinking(period: Duration, end: Duration) -> Faults {
+  outages = List.filled_by(end / period + 1, count => {
+    Outage { start: period * count, end: period * count + period / 10 }
+  })
+
+  Faults { latency: 20ms, outages }
+}
+
+// A report of a dead radio fails `run_until`, and so the test.
+test "a map gets past a regular outage, whenever it's queued" {
+  period = each(100ms, 1s, 5s)
+  radio = blinking(period, 3m)
+  var link = Simulation(usual, radio, radio, 1), arrived = List<Text>()
+  link.run_until(period * each(0..=100) / 100, _ => {})
+  link.sender.send(copy "monday".bytes)
+  link.run_until(3m, map => arrived.push(map.utf8_lossy()))
+  expect arrived == ["monday"] and link.sender.confirmed() == 1
+}
+
+test "a piece gets past a regular outage after a long one" {
+  var radio = blinking(1s, 3m)
+  radio.outages.push(Outage { start: 10s, end: 40s })
+  var link = Simulation(usual, radio, radio, 1), arrived = List<Text>()
+  for (time, day) in [(0.5s, "monday"), (10.45s, "tuesday")] {
+    link.run_until(time, map => arrived.push(map.utf8_lossy()))
+    link.sender.send(copy day.bytes)
+  }
+
+  link.run_until(3m, map => arrived.push(map.utf8_lossy()))
+  expect arrived == ["monday", "tuesday"] and link.sender.confirmed() == 2
+}
