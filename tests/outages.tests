@@ -1,7 +1,7 @@
 // Radios that are out for a moment, at regular times.
 
 import ../radio { Faults, Outage }
-import ../radiolink { Settings }
+import ../radiolink { Settings, Timing }
 import ../simulation { Simulation }
 
 const usual = Settings { link_id: 1, max_delay: 2s }
@@ -37,4 +37,32 @@ test "a piece gets past a regular outage after a long one" {
 
   link.run_until(3m, map => arrived.push(map.utf8_lossy()))
   expect arrived == ["monday", "tuesday"] and link.sender.confirmed() == 2
+}
+
+type Eighths = Int where 1 <= it <= 24
+type Seconds = Int where 1 <= it <= 6
+type Percent = Int where 0 <= it < 100
+type Cut = uplink | downlink | both
+
+// The periods are simple fractions and multiples of max_timeout, since resends could keep in step
+// with those.
+test "no brief, regular outage holds up the link, whatever its period, direction and phase" (
+  eighths: Eighths,
+  max_seconds: Seconds,
+  cut: Cut,
+  maps: List<(Percent, u16)>,
+) {
+  timing = Timing { max_timeout: max_seconds * 1s }
+  period = max_seconds * 1s * eighths / 8
+  turn = 3m.round_up(period)
+  out = blinking(period, turn * maps.size)
+  clear = Faults { ..out, outages: [] }
+  uplink = if cut is :downlink { clear } else { out }
+  var link = Simulation(usual, uplink, if cut is :uplink { clear } else { out }, 1, timing)
+  for id, (phase, size) in maps {
+    link.run_until(turn * id + period * phase / 100, _ => {})
+    link.sender.send(List.filled(size, u8(0)))
+    link.run_until(turn * (id + 1), _ => {})
+    expect link.sender.confirmed() == id + 1
+  }
 }
