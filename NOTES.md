@@ -12,7 +12,7 @@ None.
 4. If the radio stays dead, even from the very start, I'm told on time exactly which maps are
    unconfirmed, before or after a restart. Once it works and the restarts stop, every map that I
    queued and saved, and didn't take back, gets through, if both callers save when asked. Old frames
-   can't keep it stuck.
+   can't keep it stuck, and nor can a radio that's only out briefly, at regular times.
 5. Neither end holds more than a window of frames.
 6. The radio isn't filled with needless resends: timeouts follow measured round trips, ignore
    resent frames, and back off during silence. On a steady radio whose round trip is under
@@ -69,6 +69,8 @@ None.
 - After a whole timeout of silence the sender sends a new piece if it can, and waits a whole timeout
   again. Otherwise it resends one frame, not the window, and doubles the timeout, which stays that
   long until a later piece is acknowledged without being resent. Neither puts off a dead-radio report.
+- While the timeout is backed off, each wait in silence is up to a quarter longer than it, and so may
+  pass `max_timeout`. How much longer is drawn from the sender's start number.
 - A piece that's only acknowledged along with the new one that broke its silence isn't measured.
 - A frame that a later one has passed is resent once its timeout is up, and it has also waited as
   long as the latest acknowledged frame did since it was first sent, plus the timeout's margin. That

@@ -386,6 +386,12 @@ test "maps cross a poor radio once and in order, however the ends are switched o
 }
 
 test "an office that's off for each of the sender's probes is reported, and loses nothing by it" {
+  switches = List.filled_by(400, at => Switch { is_sender: false, pause: u8(255 * (at % 2)) })
+  expect carry_through(switches, window: 3, spare: 0, seed: 0) == 1
+}
+
+// Each 5s has four of its cycles.
+test "the sender's probes don't keep in step with an office that's off half of the time" {
   pauses: List<u8> = concat([
     [206],
     List.filled(9, u8(208)),
@@ -398,7 +404,7 @@ test "an office that's off for each of the sender's probes is reported, and lose
   ])
 
   switches = pauses.map(pause => Switch { is_sender: false, pause })
-  expect carry_through(switches, window: 3, spare: 0, seed: 0) == 1
+  expect carry_through(switches, window: 3, spare: 0, seed: 0) == 0
 }
 
 // Returns how often the radio was reported dead while the ends were being switched.

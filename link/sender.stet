@@ -153,7 +153,7 @@ pub fn Sender.new(settings: Settings, start: StartNumber, timing: Timing = Timin
     outbox: Outbox(settings.payload_size),
     flight: Flight(settings.window),
     gate: ReuseGate(settings),
-    timer: Timer(timing, settings.max_delay),
+    timer: Timer(timing, settings.max_delay, seed: start),
   }
 }
 
@@ -230,7 +230,7 @@ pub fn Sender.restart(
     outbox,
     flight: Flight(settings.window, first),
     gate: ReuseGate(settings, first),
-    timer: Timer(timing, settings.max_delay),
+    timer: Timer(timing, settings.max_delay, seed: start),
   }
 }
 
@@ -536,9 +536,9 @@ fn Sender.has_new_piece(self) -> Bool {
 // frame's answer would pass for its resend's, and so bring more resends, and none would be
 // measured.
 fn Sender.resend_at(self) -> Duration? {
-  if @is_calling { return @active_at + @timer.timeout }
+  if @is_calling { return @active_at + @timer.silence() }
   transmission = try @flight.longest_waiting()
-  if not @flight.is_overtaken(transmission) { return @active_at + @timer.timeout }
+  if not @flight.is_overtaken(transmission) { return @active_at + @timer.silence() }
   max(transmission.at + @timer.timeout, transmission.first_at + @timer.timeout_for(@news_took))
 }
 

@@ -78,17 +78,33 @@ fn calls_in_silence(max_delay: Duration, timing: Timing = Timing {}) -> List<Dur
   times
 }
 
-fn spaced(first: Duration, last: Duration, gap: Duration) -> List<Duration> {
-  List.filled_by((last - first) / gap + 1, count => first + gap * count)
+// Whether a wait is as long as its timeout, and at most a quarter longer.
+fn is_about(wait: Duration, timeout: Duration) -> Bool { timeout <= wait <= timeout * 5 / 4 }
+
+fn expect_backing_off(times: [Duration], limit: Duration) {
+  expect times[..2] == [0s, 1s]
+  var timeout = 2s
+  for at in 2..times.size {
+    expect is_about(times[at] - times[at - 1], timeout)
+    timeout = min(timeout * 2, limit)
+  }
+
+  expect times[times.size - 1] + timeout * 5 / 4 >= 2m
 }
 
 test "backing off stops at a limit that follows max_delay, unless the caller gives one" {
-  early: List<Duration> = [0s, 1s, 3s, 7s]
-  expect calls_in_silence(4s) == early + spaced(15s, 114s, 9s)
-  expect calls_in_silence(4s, Timing { min_margin: 20ms }) == early + spaced(15s, 114s, 9s)
-  expect calls_in_silence(4s, Timing { max_timeout: 5s }) == early + spaced(12s, 117s, 5s)
-  expect calls_in_silence(100ms) == early + spaced(12s, 117s, 5s)
-  expect calls_in_silence(1h) == early + [15s, 31s, 63s]
+  expect_backing_off(calls_in_silence(4s), 9s)
+  expect_backing_off(calls_in_silence(4s, Timing { min_margin: 20ms }), 9s)
+  expect_backing_off(calls_in_silence(4s, Timing { max_timeout: 5s }), 5s)
+  expect_backing_off(calls_in_silence(100ms), 5s)
+  expect_backing_off(calls_in_silence(1h), 1m)
+}
+
+// Expects nothing for about a timeout, and then this piece, just when wake_at says.
+fn Sender.expect_after_silence(edit self, timeout: Duration, letter: Str) {
+  due = @wake_at() else panic("a frame is waiting")
+  expect @timeout() == timeout and is_about(due - @now, timeout)
+  expect @transmit(due - 1us) == "" and @transmit(due) == letter
 }
 
 test "the answers of other starts are counted, and don't keep a link alive" {
@@ -129,14 +145,13 @@ test "only the missing frames are resent, once their timeout is up" {
 test "silence brings one frame at a time, ever more slowly" {
   var sender = sending("abcd")
   _ = sender.transmit(0s)
-  for (due, letter) in [(1s, "a"), (3s, "b"), (7s, "c"), (12s, "d"), (17s, "a")] {
-    expect sender.wake_at() == due and sender.transmit(due - 1us) == ""
-    expect sender.transmit(due) == letter
+  for (timeout, letter) in [(1s, "a"), (2s, "b"), (4s, "c"), (5s, "d"), (5s, "a")] {
+    sender.expect_after_silence(timeout, letter)
   }
 
   // The first answer shows what else is missing.
-  sender.hear(1, 0b10, 17.1s)
-  expect sender.transmit(17.1s) == "bd"
+  sender.hear(1, 0b10, sender.now + 100ms)
+  expect sender.transmit(sender.now) == "bd"
 }
 
 test "the answer to a resend may be a slow one to the first copy, so the rest get as long" {
@@ -154,14 +169,11 @@ test "on a slow radio, timeouts start at the caller's first and back off to the 
   slow = Timing { first_timeout: 20s, max_timeout: 1m, give_up_after: 1h }
   var sender = sending("a", small, slow)
   _ = sender.transmit(0s)
-  for due in [20s, 1m, 2m, 3m] {
-    expect sender.wake_at() == due and sender.transmit(due - 1us) == ""
-    expect sender.transmit(due) == "a"
-  }
+  for timeout in [20s, 40s, 1m, 1m] { sender.expect_after_silence(timeout, "a") }
 
   sender.send(['b'])
-  expect sender.transmit(3m) == "b"
-  sender.hear(2, 0, 3m + 15s)
+  expect sender.transmit(sender.now) == "b"
+  sender.hear(2, 0, sender.now + 15s)
   expect sender.timeout() == 45s
 }
 

@@ -2,6 +2,7 @@
 
 must only panic explicitly
 
+import random
 import ./numbering { count_one }
 
 // How patient the sender is. The receiver doesn't need to know.
@@ -47,14 +48,24 @@ pub type Timer {
   // Running averages of the round trips, and of how far each was from the mean, in seconds.
   mean: F64 = 0.0,
   deviation: F64 = 0.0,
+
+  // By how many 1,024ths a wait in silence is longer than its timeout. It's drawn at each backing
+  // off, so that resends can't keep in step with an outage that comes at regular times.
+  stretch: u8 = 0,
+  seed: u64,
 }
   claim 0s < @timeout <= @max_timeout and @timing.min_margin <= @max_timeout
 
-pub fn Timer.new(timing: Timing, max_delay: Duration) -> Timer {
+pub fn Timer.new(timing: Timing, max_delay: Duration, seed: u64 = 0) -> Timer {
   require max(timing.first_timeout, timing.min_margin) <= timing.max_timeout_for(max_delay)
   claim result.timing == timing and result.timeout == timing.first_timeout
 
-  Timer { timing, max_timeout: timing.max_timeout_for(max_delay), timeout: timing.first_timeout }
+  Timer {
+    timing,
+    max_timeout: timing.max_timeout_for(max_delay),
+    timeout: timing.first_timeout,
+    seed,
+  }
 }
 
 // Takes in a round trip, which also ends any backing off.
@@ -82,6 +93,7 @@ pub fn Timer.measure(edit self, round_trip: Duration, frames_in_flight: Size) {
   }
 
   @skipped = 0
+  @stretch = 0
   @timeout = @with_margin(@mean)
 }
 
@@ -110,4 +122,13 @@ pub fn Timer.back_off(edit self) {
   claim @timeout == min(old @timeout * 2, @max_timeout) and @timing == old @timing
 
   @timeout = min(@timeout * 2, @max_timeout)
+  @seed = random.new(@seed).next()
+  @stretch = u8.wrap(@seed)
+}
+
+// How long silence has to last before it brings a frame.
+pub fn Timer.silence(self) -> Duration {
+  claim @timeout <= result <= @timeout + @timeout / 4
+
+  @timeout + @timeout * @stretch / 1024
 }

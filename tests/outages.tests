@@ -66,3 +66,13 @@ test "no brief, regular outage holds up the link, whatever its period, direction
     expect link.sender.confirmed() == id + 1
   }
 }
+
+test "the same faults and seed give the same run, however long the silence" {
+  radio = Faults { loss: 0.1, latency: 20ms, outages: [Outage { start: 0s, end: 1m }] }
+  var first = Simulation(usual, radio, radio, 1), second = Simulation(usual, radio, radio, 1)
+  first.sender.send(List.filled(5000, u8(0)))
+  second.sender.send(List.filled(5000, u8(0)))
+  first.run(_ => {})
+  second.run(_ => {})
+  expect first.now == second.now and first.sender.counts == second.sender.counts
+}
