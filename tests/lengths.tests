@@ -1,0 +1,98 @@
+// Radios on which a longer frame takes longer to arrive. A Simulation's don't, since they count a
+// delay from a frame's first byte.
+
+import ../radio { Faults }
+import ../radiolink { Receiver, Sender, Settings }
+import ../simulation { Simulation }
+
+const usual = Settings { link_id: 1, max_delay: 2s }
+
+// A steady radio, which delivers a frame `latency` after its last byte.
+data Modem { byte_time: Duration = 1ms, latency: Duration = 20ms }
+
+fn Modem.air_time(self, size: Size) -> Duration { @byte_time * size }
+
+data Arrival { at: Duration, bytes: List<u8> }
+type Direction { free_at: Duration = 0s, in_air: List<Arrival> = [] }
+
+fn Direction.transmit(edit self, frame: [u8], modem: Modem, now: Duration) {
+  end = now + modem.air_time(frame.size)
+  @free_at = end
+  @in_air.push(Arrival { at: end + modem.latency, bytes: frame })
+  @in_air.sort_by(arrival => arrival.at)
+}
+
+fn Direction.receive(edit self, now: Duration) -> List<u8>? {
+  if (try @in_air.first()).at <= now { @in_air.remove(0).bytes } else { none }
+}
+
+type Link {
+  modem: Modem,
+  sender: Sender = Sender(usual, 0),
+  receiver: Receiver = Receiver(usual, 0),
+  up: Direction = Direction {},
+  down: Direction = Direction {},
+  now: Duration = 0s,
+}
+
+fn Link.next_event_at(self) -> Duration? {
+  events = [
+    @up.in_air.first()?.at,
+    @down.in_air.first()?.at,
+    @sender.wake_at().map(at => max(at, @up.free_at)),
+    if @receiver.is_ack_due { some(@down.free_at) } else { none },
+  ]
+
+  events.filter_map(event => event).min()
+}
+
+fn Link.run_for(edit self, time: Duration) {
+  end = @now + time
+  while @next_event_at() is some(at) and at <= end {
+    now = max(at, @now)
+    @now = now
+    while @up.receive(now) is some(frame) { _ = @receiver.receive(frame) }
+    if now >= @down.free_at and @receiver.next_frame() is some(ack) {
+      @down.transmit(ack, @modem, now)
+    }
+
+    while @down.receive(now) is some(ack) { @sender.receive(ack, now) }
+    if now >= @up.free_at and @sender.next_frame(now) is some(frame) {
+      @up.transmit(frame, @modem, now)
+    }
+  }
+
+  @now = end
+}
+
+// Queues maps of these sizes together, and runs for 10s at a time until they've all arrived.
+fn Link.carry(edit self, sizes: [Size]) {
+  for size in sizes { @sender.send(List.filled(size, u8(0))) }
+  while @sender.wake_at() is not none { @run_for(10s) }
+  expect @receiver.returned == @sender.confirmed()
+}
+
+test "resends stop when short and full frames are mixed" {
+  var link = Link { modem: Modem {} }
+  (stride, first_long) = each((2, 1), (20, 0))
+  for id in 0..1000 {
+    link.carry([if id % stride == first_long { 512 } else { 10 }])
+  }
+
+  expect link.now == 1000 * 10s and link.sender.confirmed() == 1000
+  expect link.sender.counts.resends <= 10
+}
+
+test "allowing for long frames doesn't slow a large map on a lossy radio" {
+  radio = Faults { loss: 0.1, latency: 20ms, jitter: 10ms }
+  var time = 0s, needless = 0
+  for seed in 1..=20 {
+    var link = Simulation(usual, radio, radio, seed)
+    link.sender.send(List.filled(2_000_000, u8(0)))
+    link.run(_ => {})
+    time += link.now
+    needless += link.needless_resends()
+  }
+
+  expect time <= 20 * 4.2s and needless <= 20 * 10
+}
