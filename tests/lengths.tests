@@ -8,16 +8,23 @@ import ../simulation { Simulation }
 const usual = Settings { link_id: 1, max_delay: 2s }
 
 // A steady radio, which delivers a frame `latency` after its last byte.
-data Modem { byte_time: Duration = 1ms, latency: Duration = 20ms }
+data Modem {
+  byte_time: Duration = 1ms,
+  latency: Duration = 20ms,
 
-fn Modem.air_time(self, size: Size) -> Duration { @byte_time * size }
+  // Frames are padded to a multiple of this many bytes.
+  block: Size = 1,
+
+  // Whether it takes a frame while it's still busy, so that a short one can pass a long one.
+  overlaps: Bool = false,
+}
 
 data Arrival { at: Duration, bytes: List<u8> }
 type Direction { free_at: Duration = 0s, in_air: List<Arrival> = [] }
 
 fn Direction.transmit(edit self, frame: [u8], modem: Modem, now: Duration) {
-  end = now + modem.air_time(frame.size)
-  @free_at = end
+  end = now + modem.byte_time * frame.size.round_up(modem.block)
+  if not modem.overlaps { @free_at = end }
   @in_air.push(Arrival { at: end + modem.latency, bytes: frame })
   @in_air.sort_by(arrival => arrival.at)
 }
@@ -81,6 +88,62 @@ test "resends stop when short and full frames are mixed" {
 
   expect link.now == 1000 * 10s and link.sender.confirmed() == 1000
   expect link.sender.counts.resends <= 10
+}
+
+test "resends stop though each long frame is longer than any before it" {
+  modem = Modem { byte_time: each(1ms, 3ms), block: each(1, 64), overlaps: each(false, true) }
+  var link = Link { modem }
+  has_short_maps = each(false, true)
+  for size in 0..=512 by 16 {
+    link.carry([size, 0])
+    for _ in 0..30 {
+      link.carry([if has_short_maps { 0 } else { size }])
+    }
+  }
+
+  expect link.sender.counts.resends <= 10
+}
+
+// The slowest of these radios takes just under max_delay for a full frame.
+type ByteTenths = Int where 0 <= it <= 30
+type Sixteenths = Int where 0 <= it <= 40
+type Repeats = Int where 1 <= it <= 30
+type FewSizes = List<Sixteenths> where it.size <= 4
+
+// Maps that are queued together, so many times over. Sizes are in sixteenths of a piece.
+data Batch { sizes: FewSizes, repeats: Repeats }
+type Batches = List<Batch> where it.size <= 8
+
+test "resends stop after the first few on a steady radio, whatever the sizes of the maps" (
+  byte_tenths_ms: ByteTenths,
+  latency_ms: u8,
+  is_padded: Bool,
+  overlaps: Bool,
+  batches: Batches,
+) {
+  block = if is_padded { 64 } else { 1 }
+  modem = Modem { byte_time: byte_tenths_ms * 100us, latency: latency_ms * 1ms, block, overlaps }
+  var link = Link { modem }
+  for _ in 0..15 {
+    for batch in batches {
+      for _ in 0..batch.repeats { link.carry(batch.sizes.map(size => Size(32 * size))) }
+    }
+  }
+
+  expect link.sender.counts.resends <= 10
+}
+
+test "resends stop again when long frames get slower" {
+  var link = Link { modem: Modem { overlaps: each(false, true) } }
+  for byte_time in [1ms, each(1100us, 1500us, 3ms)] {
+    link.modem.byte_time = byte_time
+    before = link.sender.counts.resends
+    for id in 0..600 {
+      link.carry(if id % 30 == 0 { [512, 10] } else { [10, 10] })
+    }
+
+    expect link.sender.counts.resends - before <= 10
+  }
 }
 
 test "allowing for long frames doesn't slow a large map on a lossy radio" {
