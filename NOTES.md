@@ -16,7 +16,8 @@ None.
 5. Neither end holds more than a window of frames.
 6. The radio isn't filled with needless resends: timeouts follow measured round trips, ignore
    resent frames, and back off during silence. On a steady radio whose round trip is under
-   `max_timeout`, and that loses nothing, resends stop after the first few.
+   `max_timeout`, and that loses nothing, resends stop after the first few, whatever the sizes of my
+   maps, and also where a longer frame takes longer.
 7. Nothing that comes out of the radio crashes either end.
 8. Whichever end starts again without a record, whenever and however often, with old frames still in
    the air, the office gets only whole maps that were sent, and none twice. No map is confirmed
@@ -69,6 +70,11 @@ None.
 - After a whole timeout of silence the sender sends a new piece if it can, and waits a whole timeout
   again. Otherwise it resends one frame, not the window, and doubles the timeout, which stays that
   long until a later piece is acknowledged without being resent. Neither puts off a dead-radio report.
+- A piece's timeout is at least `min_margin` more than the latest piece of its length or longer took,
+  up to `max_timeout`. One that wasn't measured counts too, from its first transmission, if it's longer
+  than the last that was and took under `max_timeout`. That only delays a piece's first resend.
+- A piece that's the longest yet gets as long as the longest took. Once a piece has gone unmeasured or
+  been passed that was longer than the last measured, that's multiplied by their ratio, rounded up.
 - While the timeout is backed off, each wait in silence is up to a quarter longer than it, and so may
   pass `max_timeout`. How much longer is drawn from the sender's start number.
 - A piece that's only acknowledged along with the new one that broke its silence isn't measured.

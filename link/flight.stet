@@ -3,6 +3,7 @@
 must only panic explicitly
 
 import ./bitmap { Bitmap, is_set, width }
+import ./lengths { FrameSize }
 import ./numbering { Index, count_one, later }
 import ./settings { WindowSize }
 
@@ -14,6 +15,7 @@ pub data Transmission {
 
   // When the frame's first copy was transmitted.
   first_at: Duration,
+  frame_size: FrameSize,
 }
 
 pub type Flight {
@@ -86,7 +88,7 @@ pub fn Flight.is_overtaken(self, transmission: Transmission) -> Bool {
 }
 
 // Records the first transmission of the next frame, and returns that frame.
-pub fn Flight.send_new(edit self, now: Duration) -> Index {
+pub fn Flight.send_new(edit self, frame_size: FrameSize, now: Duration) -> Index {
   proved require @has_room()
   claim result == (old self).sent() and @oldest == old @oldest
   claim every frame: Index {
@@ -95,7 +97,14 @@ pub fn Flight.send_new(edit self, now: Duration) -> Index {
 
   frame = @end()
   count_one(edit @turns)
-  @transmissions.push_back(Transmission { at: now, turn: @turns, is_resend: false, first_at: now })
+  @transmissions.push_back(Transmission {
+    at: now,
+    turn: @turns,
+    is_resend: false,
+    first_at: now,
+    frame_size,
+  })
+
   @queue.push_back(frame)
   frame
 }
@@ -108,12 +117,12 @@ pub fn Flight.resend(edit self, now: Duration) -> Index {
 
   frame = @queue.pop_front() else never
   count_one(edit @turns)
-  first_at = @transmissions[frame - @oldest].first_at
+  earlier = @transmissions[frame - @oldest]
   @transmissions[frame - @oldest] = Transmission {
+    ..earlier,
     at: now,
     turn: @turns,
     is_resend: true,
-    first_at,
   }
 
   @queue.push_back(frame)

@@ -1,7 +1,7 @@
 // Frames 0 to 3, sent a second apart.
 fn full_flight() -> Flight {
   var flight = Flight(4)
-  for frame in 0..4 { expect flight.send_new(frame * 1s) == frame }
+  for frame in 0..4 { expect flight.send_new(20, frame * 1s) == frame }
   flight
 }
 
@@ -32,8 +32,8 @@ test "only the first acknowledgment of a frame is news" {
 
   expect flight.resend(9s) == 0
   expect flight.hear(4, []) == [
-    Transmission { at: 9s, turn: 5, is_resend: true, first_at: 0s },
-    Transmission { at: 3s, turn: 4, is_resend: false, first_at: 3s },
+    Transmission { at: 9s, turn: 5, is_resend: true, first_at: 0s, frame_size: 20 },
+    Transmission { at: 3s, turn: 4, is_resend: false, first_at: 3s, frame_size: 20 },
   ]
 }
 
@@ -58,7 +58,7 @@ test "the queue stays under twice the window" (steps: List<Step>) {
   var flight = Flight(4)
   for step in steps {
     match step {
-      :send => if flight.has_room() { _ = flight.send_new(0s) }
+      :send => if flight.has_room() { _ = flight.send_new(20, 0s) }
       :resend => if flight.longest_waiting() is not none { _ = flight.resend(0s) }
       :acknowledge(count, bits) => if flight.fits(count % 4, [bits % 16]) {
         _ = flight.hear(count % 4, [bits % 16])

@@ -5,6 +5,7 @@ must only panic explicitly
 import ./flight { Flight, Transmission }
 import ./frame { Frame, LinkKey, Starts }
 import ./greeting { Hello, Start, Welcome, is_same_or_later, welcome_in }
+import ./lengths { Lengths }
 import ./numbering { Index, ReuseGate, count_one, distance, is_ack_clear, later, number_of }
 import ./outbox { MessageId, Outbox }
 import ./record { BadRecord, SenderRecord, start_after }
@@ -75,6 +76,7 @@ pub type Sender {
   internal readonly flight: Flight,
   internal readonly gate: ReuseGate,
   timer: Timer,
+  lengths: Lengths = Lengths(),
 
   // It's too late to stop the frames before this one, whatever `flight` says. They were sent to an
   // earlier start of the office, or an earlier start of the sender may have got them through.
@@ -440,8 +442,10 @@ fn Sender.choose_frame(edit self, now: Duration) -> Outgoing? fails RadioDead {
   if is_silent { @broke_silence_at = now }
   if is_resend_due and not (is_silent and can_send_new) {
     if is_silent {
-      @timer.back_off()
+      @timer.back_off(@next_timeout())
       @probed_at = now
+    } else if @flight.longest_waiting() is some(overtaken) {
+      @lengths.note_overtaken(overtaken.frame_size)
     }
 
     @active_at = now
@@ -461,7 +465,8 @@ fn Sender.choose_frame(edit self, now: Duration) -> Outgoing? fails RadioDead {
   if @flight.size() == 0 { @waiting_since = now }
   @active_at = now
   count_one(edit @counts.pieces)
-  :piece(@flight.send_new(now))
+  piece = @outbox.message_with(@flight.end()).piece(@flight.end())
+  :piece(@flight.send_new(piece.size + frame.overhead, now))
 }
 
 // Gives a dead radio another give_up_after to come back. The link carries on where it was, so no
@@ -536,10 +541,18 @@ fn Sender.has_new_piece(self) -> Bool {
 // frame's answer would pass for its resend's, and so bring more resends, and none would be
 // measured.
 fn Sender.resend_at(self) -> Duration? {
-  if @is_calling { return @active_at + @timer.silence() }
+  timeout = @next_timeout()
+  if @is_calling { return @active_at + @timer.stretched(timeout) }
   transmission = try @flight.longest_waiting()
-  if not @flight.is_overtaken(transmission) { return @active_at + @timer.silence() }
-  max(transmission.at + @timer.timeout, transmission.first_at + @timer.timeout_for(@news_took))
+  if not @flight.is_overtaken(transmission) { return @active_at + @timer.stretched(timeout) }
+  max(transmission.at + timeout, transmission.first_at + @timer.timeout_for(@news_took))
+}
+
+// The timeout of the frame that has waited longest, which allows for its length.
+fn Sender.next_timeout(self) -> Duration {
+  transmission = @flight.longest_waiting() else return @timer.timeout
+  round_trip = @lengths.round_trip(transmission.frame_size, transmission.is_resend)
+  if round_trip is some(allowed) { @timer.allowing(allowed) } else { @timer.timeout }
 }
 
 fn Sender.has_evidence_of_loss(self) -> Bool {
@@ -671,7 +684,7 @@ pub fn Sender.receive(edit self, bytes: [u8], now: Duration) {
     // A frame that's answered before the new piece that broke its silence was only slow. It has to
     // be measured, since on a slow and busy radio that's true of every frame.
     silent_until = if latest.at >= @broke_silence_at { @broke_silence_at } else { @probed_at }
-    measure(@news, latest, silent_until, now, in_flight, edit @timer)
+    measure(@news, latest, silent_until, now, in_flight, edit @timer, edit @lengths)
   }
 
   confirm_before(@flight.oldest, edit @outbox, edit @must_save)
@@ -766,6 +779,7 @@ fn measure(
   now: Duration,
   in_flight: Size,
   edit timer: Timer,
+  edit lengths: Lengths,
 ) {
   claim timer.samples - old timer.samples <= news.count(transmission => not transmission.is_resend)
 
@@ -775,8 +789,13 @@ fn measure(
   for transmission in news {
     if transmission.is_resend or latest.is_resend or transmission.at < silent_until {
       timer.skip()
+
+      // Anything longer was an outage, since no round trip may take that long.
+      took = now - transmission.first_at
+      if took < timer.max_timeout { lengths.skip(transmission.frame_size, took) }
     } else {
       timer.measure(now - transmission.at, in_flight)
+      lengths.measure(transmission.frame_size, now - transmission.at)
     }
   }
 }

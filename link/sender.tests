@@ -188,6 +188,28 @@ test "silence is counted from the latest new frame or news" {
   expect sender.transmit(1.2s - 1us) == "" and sender.transmit(1.2s) == "b"
 }
 
+test "a long frame waits as long as the last one took, and backs off from there" {
+  long = "L".repeat(512)
+  var sender = sending(long, Settings { link_id: 1, max_delay: 2s })
+  _ = sender.transmit(0s)
+  sender.hear(1, 0, 600ms)
+  for needed in 2..100 {
+    sender.send(['s'])
+    _ = sender.transmit(sender.now)
+    sender.hear(u16(needed), 0, sender.now + 80ms)
+  }
+
+  is_long = each(false, true)
+  sender.send(copy (if is_long { long } else { "s" }).bytes)
+  _ = sender.transmit(1m)
+  if is_long {
+    expect sender.wake_at() == 1m + 610ms and sender.transmit(1m + 610ms) == long
+    for timeout in [610ms, 1220ms] { sender.expect_after_silence(timeout, long) }
+  } else {
+    expect sender.wake_at() is some(due) and due < 1m + 91ms
+  }
+}
+
 test "a frame that's lost goes ahead of new ones" {
   var sender = sending("ab")
   _ = sender.transmit(0s)

@@ -118,17 +118,27 @@ fn Timer.with_margin(self, seconds: F64) -> Duration {
 
 // Doubles the timeout. It stays that long until a round trip is measured, since the radio may have
 // become slower than the old timeout, and then every frame would be resent and none measured.
-pub fn Timer.back_off(edit self) {
-  claim @timeout == min(old @timeout * 2, @max_timeout) and @timing == old @timing
+//
+// If the frame was given more than that for its length, the next wait is no shorter.
+pub fn Timer.back_off(edit self, waited: Duration = 0s) {
+  claim @timeout == min(max(old @timeout * 2, waited), @max_timeout) and @timing == old @timing
 
-  @timeout = min(@timeout * 2, @max_timeout)
+  @timeout = min(max(@timeout * 2, waited), @max_timeout)
   @seed = random.new(@seed).next()
   @stretch = u8.wrap(@seed)
 }
 
-// How long silence has to last before it brings a frame.
-pub fn Timer.silence(self) -> Duration {
-  claim @timeout <= result <= @timeout + @timeout / 4
+// The timeout, raised if need be to allow for this round trip.
+pub fn Timer.allowing(self, round_trip: Duration) -> Duration {
+  claim @timeout <= result <= @max_timeout
+  claim if round_trip < @max_timeout { result > round_trip }
 
-  @timeout + @timeout * @stretch / 1024
+  (round_trip + @timing.min_margin).clamp(@timeout, @max_timeout)
+}
+
+// How long silence has to last before it brings a frame with this timeout.
+pub fn Timer.stretched(self, timeout: Duration) -> Duration {
+  claim if timeout >= 0s { timeout <= result <= timeout + timeout / 4 }
+
+  timeout + timeout * @stretch / 1024
 }

@@ -104,7 +104,13 @@ test "resends stop though each long frame is longer than any before it" {
   expect link.sender.counts.resends <= 10
 }
 
-// The slowest of these radios takes just under max_delay for a full frame.
+test "short frames that pass a window of long ones don't have them all resent" {
+  var link = Link { modem: Modem { overlaps: true } }
+  link.carry(List.filled_by(1000, id => Size(if id % 2 == 0 { 10 } else { 512 })))
+  expect link.sender.counts.resends <= 10
+}
+
+// The slowest of these radios takes less than max_delay for a full frame.
 type ByteTenths = Int where 0 <= it <= 30
 type Sixteenths = Int where 0 <= it <= 40
 type Repeats = Int where 1 <= it <= 30
