@@ -213,7 +213,8 @@ pub fn Outbox.message_with(self, frame: Index) -> read Message {
     invariant low < high <= @messages.size and @start_of(low) <= frame < @start_of(high)
     decreases high - low
 
-    middle = (low + high) / 2
+    // Each message has a frame, so it can't be more messages ahead than frames.
+    middle = min((low + high) / 2, low + max(frame - @start_of(low), 1))
     if @messages[middle].first_frame <= frame { low = middle } else { high = middle }
   }
 
