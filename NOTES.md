@@ -1,7 +1,9 @@
 # Notes
 
 ## Open questions
-None.
+- Does "old frames can't keep it stuck" in rule 4 cover a sender that starts from a backup? Today a hello
+  that's still in the air from a later start can stop the link until the sender restarts again. No map
+  is lost. It's the second review's bug 3 in REVIEWS.md, which no ticket has named.
 
 ## Rules that must always hold
 1. The office gets my maps intact and in the order that I sent them, and never gets one twice.

@@ -11,6 +11,7 @@ To see a harvester send 32 MB, and lose its radio behind a hill:
 ## Using it
 Add it with `stet add DIR farm/radiolink`. Here each end's frames are handed straight to the other,
 where a real program would transmit them. Each run carries on from the last, wherever that stopped.
+example/main.stet has this and the next example as one program.
 
 ```stet
 import io
@@ -166,6 +167,12 @@ fn main() {
   it's below that. So if a round trip can take a minute, raise `give_up_after`.
 - **A frame that's far later than the others is taken for lost,** and resent. A larger `min_margin`
   waits for such frames, and slows the link.
+- **Timeouts allow for a longer piece taking longer,** but not for round trips that vary for another
+  reason. If answers queue on a much slower way back, or take longer as their bitmaps grow, needless
+  resends may never stop. A `min_margin` that's over the variation stops them.
+- **Resends in silence drift,** each wait by up to a quarter, so that they can't keep in step with an
+  outage that comes at regular times. That takes a caller who wakes when `wake_at` says. One that only
+  calls `next_frame` on the second can still meet the outage each time.
 - **Memory.** The receiver holds at most a window of frames, and the message that it's joining. The
   sender's frames are slices of the messages that you've queued.
 - **The checksum stops noise,** but not someone who forges frames.
@@ -231,7 +238,8 @@ compares a 64-bit fingerprint of all that the office has joined with what it que
 lacks a confirmed map, or has a map or part of one that the sender didn't queue under that id, nothing
 is sent and the sender reports `RadioDead`. Go back to the true record, or give both ends a new
 `link_id`. If the ends agree the link goes on, though an office's backup may have to wait for the
-sender's next restart. These can't be caught:
+sender's next restart. So may a sender's, if a hello from a later start than the backup's is still in
+the air. These can't be caught:
 - **The office's backup lacks a map that the sender's record doesn't have as confirmed,** because the
   sender hadn't heard, hadn't saved since, or is a backup too. That map is returned a second time.
 - **The sender's backup lacks a map that the office has none of.** It's never sent, and its id is
@@ -335,8 +343,9 @@ These are proved whatever the radio does, even if it forges frames:
   message that it's joining has no limit.
 - **The value of `timeout()`** stays above zero and within `max_timeout`. The first is
   `first_timeout`, a measured one is at least `min_margin`, and backing off doubles one up to the
-  limit. A `max_timeout` that you give is used exactly. Otherwise it's at least 5 s, and it's over
-  twice `max_delay` if half of `give_up_after` is.
+  limit, or raises it to what a long piece was just allowed, if that's more. A `max_timeout` that you
+  give is used exactly. Otherwise it's at least 5 s, and it's over twice `max_delay` if half of
+  `give_up_after` is. What a long piece is allowed is only tested.
 - **Silence doesn't hold up a new piece.** If one can go, and the frame that has waited longest hasn't
   been passed by a later one, the new piece goes and the timeout stays as it is. Apart from that, when
   a frame is resent is only tested.
@@ -359,6 +368,10 @@ the methods that it calls, and on its callers in those two files.
   resends are needless. A steady radio that loses nothing costs one for each time that the timeout
   has to double. One that suddenly gets slower costs up to about a window of them, and one that gets
   much more uneven costs a few windows.
+- That resends stop after the first few whatever the sizes of the maps, also where a longer piece takes
+  longer, and that a brief outage at regular times doesn't hold up the link.
+- That the first two examples lose no map that was saved or received, through kills, power cuts, new
+  links and copies that run together.
 - That damaged frames and those of other links fail the checksum.
 - That no frame is longer than `payload_size` plus `frame_overhead`, and that the resend queue stays
   under twice the window.
