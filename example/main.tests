@@ -65,6 +65,18 @@ test "a new link keeps the maps that the old one had received or had waiting" {
   expect on_disk("harvester") == ["waiting"]
 }
 
+test "each new link sets the last one's maps aside under a new name" {
+  for day in ["monday", "tuesday"] {
+    run([day])
+    begin_new_link()
+  }
+
+  run(["wednesday"])
+  names = ["old_1_0.map", "old_2_0.map", "0.map"]
+  expect names.map(name => io.read_text("office/{name}")) == ["monday", "tuesday", "wednesday"]
+  expect on_disk("office").size == 3
+}
+
 // A kill leaves what wasn't synced for a later power cut to lose. A cut's seed says what's lost.
 type Cause = kill | power_cut(u8)
 

@@ -1,7 +1,7 @@
 // Both ends of a link, with callers that save whenever they're asked, and a radio that's worked by
 // hand.
 
-import ../radiolink { RadioDead, Receiver, Sender, Settings, StartNumber, frame_overhead }
+import ../radiolink { RadioDead, Receiver, Sender, Settings, StartNumber, Timing, frame_overhead }
 
 pub const usual = Settings { link_id: 1, max_delay: 2s }
 
@@ -12,6 +12,7 @@ pub data InAir { bytes: List<u8>, sent_at: Duration }
 
 pub data Farm {
   settings: Settings,
+  timing: Timing,
   sender: Sender,
   receiver: Receiver,
   latest_start: StartNumber = 0,
@@ -40,8 +41,9 @@ pub data Farm {
   pieces: List<Text> = [],
 }
 
-pub fn Farm.new(settings: Settings = usual) -> Farm {
-  var farm = Farm { settings, sender: Sender(settings, 0), receiver: Receiver(settings, 0) }
+pub fn Farm.new(settings: Settings = usual, timing: Timing = Timing {}) -> Farm {
+  sender = Sender(settings, 0, timing)
+  var farm = Farm { settings, timing, sender, receiver: Receiver(settings, 0) }
   farm.save_if_asked()
   farm
 }
@@ -83,7 +85,7 @@ pub fn Farm.restart_sender(edit self) {
   start = @new_start()
   ids = Sender.messages_needed(@settings, @sender_record) catch e { panic("{e}") }
   maps = ids.map(id => copy @maps[id].bytes)
-  @sender = Sender.restart(@settings, start, @sender_record, maps) catch e { panic("{e}") }
+  @sender = Sender.restart(@settings, start, @sender_record, maps, @timing) catch e { panic("{e}") }
   @maps.truncate(@sender.confirmed() + ids.size)
   @sender_started_at = @now
 }
@@ -143,13 +145,14 @@ pub fn Farm.wait(edit self, time: Duration) {
   @air.retain(frame => frame.sent_at >= earliest)
 }
 
+pub fn Farm.wait_until_due(edit self) {
+  due = @sender.wake_at() else panic("nothing is left to do")
+  @wait(max(due - @sender_clock(), 0s))
+}
+
 // Hands one frame straight across, an answer if there's one, or else waits until a frame is due.
 pub fn Farm.step(edit self) {
-  if @office_transmits() or @sender_transmits() {
-    @hear(@air.size - 1)
-  } else {
-    @wait((@sender.wake_at() else panic("nothing is left to do")) - @sender_clock())
-  }
+  if @office_transmits() or @sender_transmits() { @hear(@air.size - 1) } else { @wait_until_due() }
 }
 
 // Runs until every map is confirmed, or the radio is reported dead.

@@ -65,6 +65,18 @@ test "a restarted sender sends just the rest of a map" {
   expect farm.office == [large_map()] and farm.sender.confirmed() == 1
 }
 
+test "a record only grows by what the office has joined of an unfinished map" {
+  var farm = Farm()
+  farm.send("m".repeat(2000))
+  for _ in 0..999 { farm.send("m") }
+  farm.run_to_piece(3)
+  expect farm.sender.record().size == 86 and farm.receiver.record().size == 1626
+
+  farm.run()
+  expect farm.sender.confirmed() == 1000
+  expect farm.sender.record().size == 86 and farm.receiver.record().size == 90
+}
+
 test "each end asks for a save when it starts, when it meets the other, and for each map" {
   var farm = Farm()
   farm.deliver(large_map())
@@ -176,6 +188,22 @@ test "a sender only starts from a sound record, with its own settings and maps" 
   expect Sender.restart(usual, 1, farm.office_record, monday) fails :other_end
 }
 
+fn restart_error(settings: Settings, record: [u8], map: Str) -> Text? {
+  _ = Sender.restart(settings, 1, record, [copy map.bytes]) catch e { return "{e}" }
+  none
+}
+
+test "a restart's error says what's wrong" {
+  var farm = Farm()
+  farm.send("monday")
+  record = farm.sender.record()
+  expect restart_error(usual, [], "monday") == "the record is damaged"
+  expect restart_error(usual, farm.office_record, "monday") == "the record is the other end's"
+  expect restart_error(Settings { ..usual, link_id: 2 }, record, "monday")
+    == "the record has another link_id, window, payload_size or number_count"
+  expect restart_error(usual, record, "mon") == "the messages aren't the ones that the record needs"
+}
+
 test "a sender whose backup gives an id to another map is refused, however often it restarts" {
   var farm = Farm()
   farm.deliver("monday")
@@ -248,6 +276,31 @@ test "a sender's backup doesn't finish another map that the office has begun" {
     farm.deliver("aaBBCCDD")
     expect farm.office == ["aaBBCCDD"]
   }
+}
+
+test "a later start's hello holds up a sender's backup, until the sender restarts again" {
+  var farm = Farm()
+  farm.deliver("monday")
+  farm.send("tuesday")
+  farm.save_if_asked()
+  kept = farm.sender.record()
+  for _ in 0..2 {
+    farm.restart_sender()
+    farm.save_if_asked()
+  }
+
+  expect farm.sender_transmits()
+  held_hello = farm.air.size - 1
+  farm.sender_record = kept
+  farm.restart_sender()
+  farm.run()
+  farm.hear(held_hello)
+  expect farm.deliver("wednesday") fails RadioDead { unconfirmed: [2] }
+  expect farm.office == ["monday", "tuesday"] and farm.unsaved.is_empty()
+
+  farm.restart_sender()
+  farm.run()
+  expect farm.office == ["monday", "tuesday", "wednesday"] and farm.sender.confirmed() == 3
 }
 
 test "an office whose backup lacks a confirmed map is refused, and its true record isn't" {

@@ -99,6 +99,16 @@ test "the new record doesn't need what was taken back" {
   expect farm.office == ["monday", "b", "d"] and farm.sender.confirmed() == 3
 }
 
+test "an empty map can be taken back from behind another" {
+  var farm = Farm()
+  farm.queue(["", "", "a"])
+  expect farm.take_back(1) == ["", "a"]
+  farm.save_if_asked()
+  farm.restart_sender()
+  farm.deliver("b")
+  expect farm.office == ["", "b"]
+}
+
 test "taking back doesn't count until it's saved" {
   var farm = Farm()
   farm.queue(["a", "b"])
