@@ -5,7 +5,6 @@ must only panic explicitly
 import ./flight { Flight, Transmission }
 import ./frame { Frame, LinkKey, Starts }
 import ./greeting { Hello, Start, Welcome, is_same_or_later, welcome_in }
-import ./lengths { Lengths }
 import ./numbering { Index, ReuseGate, count_one, distance, is_ack_clear, later, number_of }
 import ./outbox { MessageId, Outbox }
 import ./record { BadRecord, SenderRecord, start_after }
@@ -76,7 +75,6 @@ pub type Sender {
   internal readonly flight: Flight,
   internal readonly gate: ReuseGate,
   timer: Timer,
-  lengths: Lengths = Lengths(),
 
   // It's too late to stop the frames before this one, whatever `flight` says. They were sent to an
   // earlier start of the office, or an earlier start of the sender may have got them through.
@@ -445,7 +443,7 @@ fn Sender.choose_frame(edit self, now: Duration) -> Outgoing? fails RadioDead {
       @timer.back_off(@next_timeout())
       @probed_at = now
     } else if @flight.longest_waiting() is some(overtaken) {
-      @lengths.note_overtaken(overtaken.frame_size)
+      @timer.note_overtaken(overtaken.frame_size)
     }
 
     @active_at = now
@@ -545,14 +543,16 @@ fn Sender.resend_at(self) -> Duration? {
   if @is_calling { return @active_at + @timer.stretched(timeout) }
   transmission = try @flight.longest_waiting()
   if not @flight.is_overtaken(transmission) { return @active_at + @timer.stretched(timeout) }
-  max(transmission.at + timeout, transmission.first_at + @timer.timeout_for(@news_took))
+  max(
+    transmission.at + timeout,
+    transmission.first_at + @timer.timeout_if_mean_were(@news_took.float_seconds()),
+  )
 }
 
 // The timeout of the frame that has waited longest, which allows for its length.
 fn Sender.next_timeout(self) -> Duration {
   transmission = @flight.longest_waiting() else return @timer.timeout
-  round_trip = @lengths.round_trip(transmission.frame_size, transmission.is_resend)
-  if round_trip is some(allowed) { @timer.allowing(allowed) } else { @timer.timeout }
+  @timer.timeout_for_length(transmission.frame_size, transmission.is_resend)
 }
 
 fn Sender.has_evidence_of_loss(self) -> Bool {
@@ -684,7 +684,7 @@ pub fn Sender.receive(edit self, bytes: [u8], now: Duration) {
     // A frame that's answered before the new piece that broke its silence was only slow. It has to
     // be measured, since on a slow and busy radio that's true of every frame.
     silent_until = if latest.at >= @broke_silence_at { @broke_silence_at } else { @probed_at }
-    measure(@news, latest, silent_until, now, in_flight, edit @timer, edit @lengths)
+    measure(@news, latest, silent_until, now, in_flight, edit @timer)
   }
 
   confirm_before(@flight.oldest, edit @outbox, edit @must_save)
@@ -779,7 +779,6 @@ fn measure(
   now: Duration,
   in_flight: Size,
   edit timer: Timer,
-  edit lengths: Lengths,
 ) {
   claim timer.samples - old timer.samples <= news.count(transmission => not transmission.is_resend)
 
@@ -788,14 +787,9 @@ fn measure(
   // lost.
   for transmission in news {
     if transmission.is_resend or latest.is_resend or transmission.at < silent_until {
-      timer.skip()
-
-      // Anything longer was an outage, since no round trip may take that long.
-      took = now - transmission.first_at
-      if took < timer.max_timeout { lengths.skip(transmission.frame_size, took) }
+      timer.skip(transmission.frame_size, now - transmission.first_at)
     } else {
-      timer.measure(now - transmission.at, in_flight)
-      lengths.measure(transmission.frame_size, now - transmission.at)
+      timer.measure(transmission.frame_size, now - transmission.at, in_flight)
     }
   }
 }

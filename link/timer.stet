@@ -3,6 +3,7 @@
 must only panic explicitly
 
 import random
+import ./lengths { FrameSize, Lengths }
 import ./numbering { count_one }
 
 // How patient the sender is. The receiver doesn't need to know.
@@ -49,6 +50,9 @@ pub type Timer {
   mean: F64 = 0.0,
   deviation: F64 = 0.0,
 
+  // The averages are over frames of every length, so this keeps what the longer ones took.
+  lengths: Lengths = Lengths(),
+
   // By how many 1,024ths a wait in silence is longer than its timeout. It's drawn at each backing
   // off, so that resends can't keep in step with an outage that comes at regular times.
   stretch: u8 = 0,
@@ -76,7 +80,12 @@ pub fn Timer.new(timing: Timing, max_delay: Duration, seed: u64 = 0) -> Timer {
 //
 // A sample also stands for the frames that were skipped before it. When the timeout is far too
 // short, nearly all frames are resent, and it has to catch up from the few that aren't.
-pub fn Timer.measure(edit self, round_trip: Duration, frames_in_flight: Size) {
+pub fn Timer.measure(
+  edit self,
+  frame_size: FrameSize,
+  round_trip: Duration,
+  frames_in_flight: Size,
+) {
   claim @timing == old @timing and @samples == old @samples + 1
   claim @timeout >= @timing.min_margin
 
@@ -94,26 +103,44 @@ pub fn Timer.measure(edit self, round_trip: Duration, frames_in_flight: Size) {
 
   @skipped = 0
   @stretch = 0
-  @timeout = @with_margin(@mean)
+  @timeout = @timeout_if_mean_were(@mean)
+  @lengths.measure(frame_size, round_trip)
 }
 
-// Counts a frame that was acknowledged, but whose round trip isn't known.
-pub fn Timer.skip(edit self) {
-  claim identical(self, Timer { ..old self, skipped: @skipped })
+// Counts a frame that was acknowledged `took` after it was first sent, but whose round trip isn't
+// known.
+pub fn Timer.skip(edit self, frame_size: FrameSize, took: Duration) {
+  claim identical(self, Timer { ..old self, skipped: @skipped, lengths: @lengths })
 
   count_one(edit @skipped)
+
+  // Anything longer was an outage, since no round trip may take that long.
+  if took < @max_timeout { @lengths.skip(frame_size, took) }
 }
 
-// What the timeout would be if the mean round trip were this one.
-pub fn Timer.timeout_for(self, round_trip: Duration) -> Duration {
-  @with_margin(round_trip.float_seconds())
+// Takes in a frame that's resent because a later one passed it.
+pub fn Timer.note_overtaken(edit self, frame_size: FrameSize) {
+  @lengths.note_overtaken(frame_size)
 }
 
-fn Timer.with_margin(self, seconds: F64) -> Duration {
-  longest = @max_timeout
+// A round trip, plus a margin for how much the measured ones vary.
+pub fn Timer.timeout_if_mean_were(self, seconds: F64) -> Duration {
   margin = max(4.0 * @deviation, @timing.min_margin.float_seconds())
-  wanted = Duration.from_float_seconds(seconds + margin) else longest
-  wanted.clamp(@timing.min_margin, longest)
+  wanted = Duration.from_float_seconds(seconds + margin) else @max_timeout
+  wanted.clamp(@timing.min_margin, @max_timeout)
+}
+
+// The timeout, raised if frames of this length have taken longer than it allows.
+pub fn Timer.timeout_for_length(self, frame_size: FrameSize, is_resend: Bool) -> Duration {
+  round_trip = @lengths.round_trip(frame_size, is_resend) else return @timeout
+  @timeout_raised_above(round_trip)
+}
+
+fn Timer.timeout_raised_above(self, round_trip: Duration) -> Duration {
+  claim @timeout <= result <= @max_timeout
+  claim if round_trip < @max_timeout { result > round_trip }
+
+  (round_trip + @timing.min_margin).clamp(@timeout, @max_timeout)
 }
 
 // Doubles the timeout. It stays that long until a round trip is measured, since the radio may have
@@ -126,14 +153,6 @@ pub fn Timer.back_off(edit self, waited: Duration = 0s) {
   @timeout = min(max(@timeout * 2, waited), @max_timeout)
   @seed = random.new(@seed).next()
   @stretch = u8.wrap(@seed)
-}
-
-// The timeout, raised if need be to allow for this round trip.
-pub fn Timer.allowing(self, round_trip: Duration) -> Duration {
-  claim @timeout <= result <= @max_timeout
-  claim if round_trip < @max_timeout { result > round_trip }
-
-  (round_trip + @timing.min_margin).clamp(@timeout, @max_timeout)
 }
 
 // How long silence has to last before it brings a frame with this timeout.
