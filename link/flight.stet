@@ -87,6 +87,10 @@ pub fn Flight.is_overtaken(self, transmission: Transmission) -> Bool {
   transmission.turn < @latest_acked_turn
 }
 
+pub fn Flight.has_evidence_of_loss(self) -> Bool {
+  @longest_waiting() is some(transmission) and @is_overtaken(transmission)
+}
+
 // Records the first transmission of the next frame, and returns that frame.
 pub fn Flight.send_new(edit self, frame_size: FrameSize, now: Duration) -> Index {
   proved require @has_room()

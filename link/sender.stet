@@ -8,6 +8,7 @@ import ./greeting { Hello, Start, Welcome, is_same_or_later, welcome_in }
 import ./numbering { Index, ReuseGate, count_one, distance, is_ack_clear, later, number_of }
 import ./outbox { MessageId, Outbox }
 import ./record { BadRecord, SenderRecord, start_after }
+import ./schedule { ResendSchedule }
 import ./settings { Settings, StartNumber }
 import ./timer { Timer, Timing }
 import ./wire {
@@ -74,7 +75,7 @@ pub type Sender {
   internal readonly outbox: Outbox,
   internal readonly flight: Flight,
   internal readonly gate: ReuseGate,
-  timer: Timer,
+  schedule: ResendSchedule,
 
   // It's too late to stop the frames before this one, whatever `flight` says. They were sent to an
   // earlier start of the office, or an earlier start of the sender may have got them through.
@@ -84,19 +85,8 @@ pub type Sender {
   // The time of the latest call.
   pub readonly now: Duration = 0s,
 
-  // When a frame was last transmitted or newly acknowledged.
-  active_at: Duration = 0s,
-
   // When a frame was last newly acknowledged, or else when the sender began to wait.
   waiting_since: Duration = 0s,
-
-  // When silence last brought a frame of any kind, and when it last brought a resend.
-  broke_silence_at: Duration = 0s,
-  probed_at: Duration = 0s,
-
-  // How long the latest news took, from its frame's first transmission. If the frame was resent,
-  // the round trip may have been shorter, so the timer never takes this as a sample.
-  news_took: Duration = 0s,
 
   // These are kept so that they needn't be allocated for each frame.
   news: List<Transmission> = [],
@@ -124,10 +114,10 @@ pub type Sender {
   claim @flight.window == @settings.window
   claim @gate.reach == @settings.number_count - @settings.window
   claim @gate.max_delay == @settings.max_delay
-  claim @timer.max_timeout == @timer.timing.max_timeout_for(@settings.max_delay)
+  claim @schedule.timer.max_timeout == @schedule.timer.timing.max_timeout_for(@settings.max_delay)
   claim every method except [next_frame] {
     @settings == old @settings
-      and @timer.timing == old @timer.timing
+      and @schedule.timer.timing == old @schedule.timer.timing
       and @start.number == old @start.number
       and is_same_or_later(old @start, @start)
   }
@@ -144,7 +134,7 @@ pub fn Sender.new(settings: Settings, start: StartNumber, timing: Timing = Timin
   require max(timing.first_timeout, timing.min_margin) <= timing.max_timeout_for(settings.max_delay)
   claim result.settings == settings
     and result.start == Start.first(start)
-    and result.timer.timing == timing
+    and result.schedule.timer.timing == timing
 
   Sender {
     settings,
@@ -153,7 +143,7 @@ pub fn Sender.new(settings: Settings, start: StartNumber, timing: Timing = Timin
     outbox: Outbox(settings.payload_size),
     flight: Flight(settings.window),
     gate: ReuseGate(settings),
-    timer: Timer(timing, settings.max_delay, seed: start),
+    schedule: ResendSchedule(Timer(timing, settings.max_delay, seed: start)),
   }
 }
 
@@ -230,7 +220,7 @@ pub fn Sender.restart(
     outbox,
     flight: Flight(settings.window, first),
     gate: ReuseGate(settings, first),
-    timer: Timer(timing, settings.max_delay, seed: start),
+    schedule: ResendSchedule(Timer(timing, settings.max_delay, seed: start)),
   }
 }
 
@@ -342,7 +332,7 @@ pub fn Sender.message(self, id: MessageId) -> [u8]? {
 
 pub fn Sender.frames_in_flight(self) -> Size { @flight.size() }
 
-pub fn Sender.timeout(self) -> Duration { @timer.timeout }
+pub fn Sender.timeout(self) -> Duration { @schedule.timer.timeout }
 
 // Returns the next frame to transmit, if one is due. Call it whenever the radio is free, until it
 // returns none, and transmit the frame at once, since its timer is running. If `must_save` is true,
@@ -408,11 +398,11 @@ fn Sender.choose_frame(edit self, now: Duration) -> Outgoing? fails RadioDead {
   claim @gate.protects_all_of(old @gate, now)
 
   // Silence alone never holds up a new piece, or doubles the timeout when there's one to send.
-  claim if succeeds and (old self).may_send_new() and not (old self).has_evidence_of_loss() {
+  claim if succeeds and (old self).may_send_new() and not (old @flight).has_evidence_of_loss() {
     result is some(:piece(index))
       and index == (old @flight).sent()
-      and identical(@timer, old @timer)
-      and @active_at == now
+      and identical(@schedule.timer, old @schedule.timer)
+      and @schedule.silent_since == now
   }
 
   // Nothing is confirmed, and the frame that's picked is the only one that may be new.
@@ -436,32 +426,21 @@ fn Sender.choose_frame(edit self, now: Duration) -> Outgoing? fails RadioDead {
   @gate.update(@flight.oldest, now)
   can_send_new = @has_new_piece() and @gate.allows(@flight.end())
   is_resend_due = @resend_at() is some(due) and now >= due
-  is_silent = is_resend_due and not @has_evidence_of_loss()
-  if is_silent { @broke_silence_at = now }
-  if is_resend_due and not (is_silent and can_send_new) {
-    if is_silent {
-      @timer.back_off(@next_timeout())
-      @probed_at = now
-    } else if @flight.longest_waiting() is some(overtaken) {
-      @timer.note_overtaken(overtaken.frame_size)
-    }
-
-    @active_at = now
+  if is_resend_due and (@flight.has_evidence_of_loss() or not can_send_new) {
+    @schedule.note_resend(@flight, now)
     count_one(edit @counts.resends)
     if @is_calling { return :hello }
     return :piece(@flight.resend(now))
   }
 
+  if not can_send_new and not @has_to_call() { return none }
+  @schedule.note_new_frame(now, breaks_silence: is_resend_due)
+  if not @awaits_answer() { @waiting_since = now }
   if @has_to_call() {
     @is_calling = true
-    @waiting_since = now
-    @active_at = now
     return :hello
   }
 
-  if not can_send_new { return none }
-  if @flight.size() == 0 { @waiting_since = now }
-  @active_at = now
   count_one(edit @counts.pieces)
   piece = @outbox.message_with(@flight.end()).piece(@flight.end())
   :piece(@flight.send_new(piece.size + frame.overhead, now))
@@ -496,13 +475,14 @@ fn earlier(a: Duration?, b: Duration?) -> Duration? {
 
 // Whether frames have waited for the whole of the caller's give_up_after, with no news.
 pub spec fn Sender.is_dead_at(self, now: Duration) -> Bool {
-  (@is_calling or @flight.size() > 0) and now >= @waiting_since + @timer.timing.give_up_after
+  (@is_calling or @flight.size() > 0)
+    and now >= @waiting_since + @schedule.timer.timing.give_up_after
 }
 
 internal fn Sender.awaits_answer(self) -> Bool { @is_calling or @flight.size() > 0 }
 
 fn Sender.give_up_at(self) -> Duration? {
-  if @awaits_answer() { @waiting_since + @timer.timing.give_up_after } else { none }
+  if @awaits_answer() { @waiting_since + @schedule.timer.timing.give_up_after } else { none }
 }
 
 // Whether the first hello is due.
@@ -528,35 +508,8 @@ fn Sender.has_new_piece(self) -> Bool {
   @partner is not none and @flight.has_room() and @flight.end() < @outbox.frame_count
 }
 
-// When the frame that has waited longest is to be resent.
-//
-// If no later one has got through, the radio may be dead or just slow, or only the answers may be
-// lost. So the sender waits for a whole timeout of silence, sends a new piece or else just this
-// frame, and lets the answer show what's missing.
-//
-// Otherwise the radio works, and this frame is lost once its timeout is up, and it has also had as
-// long as the latest news took. The timeout alone may be out of date. If the radio has slowed, each
-// frame's answer would pass for its resend's, and so bring more resends, and none would be
-// measured.
 fn Sender.resend_at(self) -> Duration? {
-  timeout = @next_timeout()
-  if @is_calling { return @active_at + @timer.stretched(timeout) }
-  transmission = try @flight.longest_waiting()
-  if not @flight.is_overtaken(transmission) { return @active_at + @timer.stretched(timeout) }
-  max(
-    transmission.at + timeout,
-    transmission.first_at + @timer.timeout_if_mean_were(@news_took.float_seconds()),
-  )
-}
-
-// The timeout of the frame that has waited longest, which allows for its length.
-fn Sender.next_timeout(self) -> Duration {
-  transmission = @flight.longest_waiting() else return @timer.timeout
-  @timer.timeout_for_length(transmission.frame_size, transmission.is_resend)
-}
-
-fn Sender.has_evidence_of_loss(self) -> Bool {
-  @flight.longest_waiting() is some(transmission) and @flight.is_overtaken(transmission)
+  if @is_calling { @schedule.hello_due_at() } else { @schedule.piece_due_at(@flight) }
 }
 
 // Takes in anything that the radio heard.
@@ -676,17 +629,8 @@ pub fn Sender.receive(edit self, bytes: [u8], now: Duration) {
 
   in_flight = @flight.size()
   @flight.acknowledge(count, ack.body, edit @news)
-  if @news.max_by(transmission => transmission.turn) is some(latest) {
-    @active_at = now
-    @waiting_since = now
-    @news_took = now - latest.first_at
-
-    // A frame that's answered before the new piece that broke its silence was only slow. It has to
-    // be measured, since on a slow and busy radio that's true of every frame.
-    silent_until = if latest.at >= @broke_silence_at { @broke_silence_at } else { @probed_at }
-    measure(@news, latest, silent_until, now, in_flight, edit @timer)
-  }
-
+  @schedule.note_news(@news, in_flight, now)
+  if not @news.is_empty() { @waiting_since = now }
   confirm_before(@flight.oldest, edit @outbox, edit @must_save)
   @gate.update(@flight.oldest, now)
 }
@@ -769,30 +713,6 @@ fn Sender.meet(edit self, office: Start) {
 
 // Whether it has no record behind it and has met nobody, so that its hello needs no welcome.
 internal fn Sender.is_new(self) -> Bool { @start.is_first() and @office_origin is none }
-
-// Measures the round trips of the frames that an acknowledgment is the first to name. Each of them
-// counts, since the latest alone would favor the quick ones when frames are reordered.
-fn measure(
-  news: [Transmission],
-  latest: Transmission,
-  silent_until: Duration,
-  now: Duration,
-  in_flight: Size,
-  edit timer: Timer,
-) {
-  claim timer.samples - old timer.samples <= news.count(transmission => not transmission.is_resend)
-
-  // There's no telling which copy of a resent frame was answered (Karn's rule). Frames that waited
-  // for a resend's answer or through a silence are left out too, as their own answers were likely
-  // lost.
-  for transmission in news {
-    if transmission.is_resend or latest.is_resend or transmission.at < silent_until {
-      timer.skip(transmission.frame_size, now - transmission.first_at)
-    } else {
-      timer.measure(transmission.frame_size, now - transmission.at, in_flight)
-    }
-  }
-}
 
 fn Sender.read_ack(self, bytes: [u8]) -> Frame? {
   from bytes

@@ -262,7 +262,7 @@ test "a frame that waited through a silence is measured, unless it took a new pi
   expect sender.transmit_one(0s) == "a" and sender.transmit_one(1.4s) == "b"
   (needed, timeout) = each((1, 4.5s), (2, 300ms))
   sender.hear(u16(needed), 0, 1.5s)
-  expect sender.timer.samples == 1 and sender.timeout() == timeout
+  expect sender.schedule.timer.samples == 1 and sender.timeout() == timeout
 }
 
 test "a resent frame isn't measured, and neither are those that its answer also covers" {
@@ -270,7 +270,7 @@ test "a resent frame isn't measured, and neither are those that its answer also 
   _ = sender.transmit(0s)
   expect sender.transmit(1s) == "a"
   sender.hear(each(1, 4), 0, 1.1s)
-  expect sender.timer.samples == 0 and sender.timeout() == 2s
+  expect sender.schedule.timer.samples == 0 and sender.timeout() == 2s
 
   expect sender.transmit(1.1s).starts_with("e")
   sender.hear(5, 0, 1.2s)
@@ -281,7 +281,7 @@ test "an answer that covers a resent frame only measures the others, if one came
   var sender = sending("abc")
   _ = sender.transmit(0s)
   sender.hear(0, 0b10, 100ms)
-  expect sender.transmit(300ms) == "a" and sender.timer.samples == 1
+  expect sender.transmit(300ms) == "a" and sender.schedule.timer.samples == 1
 
   // Without a later frame, it took the resend to get an answer for "c", so that isn't measured.
   has_later_frame = each(true, false)
@@ -291,7 +291,7 @@ test "an answer that covers a resent frame only measures the others, if one came
   }
 
   sender.hear(if has_later_frame { 4 } else { 3 }, 0, 400ms)
-  expect sender.timer.samples == if has_later_frame { 3 } else { 1 }
+  expect sender.schedule.timer.samples == if has_later_frame { 3 } else { 1 }
 }
 
 test "an answer that's repeated, out of date or impossible changes nothing" {
@@ -302,7 +302,7 @@ test "an answer that's repeated, out of date or impossible changes nothing" {
 
   (needed, bitmap) = each((2, 0), (1, 0b10), (5, 0), (2, 0b100))
   sender.hear(u16(needed), u8(bitmap), 200ms)
-  expect sender.flight == before.flight and sender.timer == before.timer
+  expect sender.flight == before.flight and sender.schedule == before.schedule
   expect sender.wake_at() == before.wake_at()
 }
 
