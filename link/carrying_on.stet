@@ -140,7 +140,7 @@ pub type Farm {
       and if are_both_first(@combine.sender.start, @office.receiver.start) {
         @front == 0
       } else {
-        not @office.receiver.owes_ack()
+        @office.receiver.owed is not :ack
       }
   }
 
@@ -406,8 +406,8 @@ pub fn Farm.office_transmits(edit self) {
 
   have_met = @have_met()
   edit receiver = @office.receiver
-  role: Role = if receiver.is_welcome_due { :welcome } else { :ack }
-  index = if receiver.is_welcome_due { receiver.opening.needed } else { receiver.inbox.needed }
+  role: Role = if receiver.owed is :welcome { :welcome } else { :ack }
+  index = if receiver.owed is :welcome { receiver.opening.needed } else { receiver.inbox.needed }
   bytes = copy (receiver.next_frame() else return)
   if have_met { @acknowledged = max(@acknowledged, receiver.inbox.needed) }
   proof alike_pieces_join_alike(

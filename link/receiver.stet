@@ -23,6 +23,24 @@ pub data ReceiverCounts {
   rejected: Int = 0,
 }
 
+// What the office owes the sender.
+pub type Answer = nothing | ack | welcome
+
+// What the office makes of some bytes that it heard.
+type Heard =
+  // A hello that it takes, from this start of the sender.
+  | hello(Start)
+
+  // A piece that its partner sent to this start.
+  | piece(Frame)
+
+  // The sender is behind the times. It's talking to an earlier start of the office, or it may have
+  // been started from a record that's older than its partner's. A welcome tells it so.
+  | out_of_date
+
+  // Noise, an echo or a stranger's frame.
+  | not_for_it
+
 pub type Receiver {
   internal readonly settings: Settings,
   key: LinkKey,
@@ -40,9 +58,10 @@ pub type Receiver {
   // How far it had got when this start met its partner, which is where their pieces begin.
   internal readonly opening: Progress,
 
-  // Whether it has a frame to transmit, and whether that's a welcome.
+  internal readonly owed: Answer = :nothing,
+
+  // Whether `next_frame` has an answer to transmit, of either kind. It's only kept for callers.
   pub readonly is_ack_due: Bool = false,
-  internal readonly is_welcome_due: Bool = false,
 
   // Whether a new record has to be saved before it next transmits.
   pub readonly must_save: Bool = true,
@@ -50,11 +69,12 @@ pub type Receiver {
 
   // These are kept so that writing an acknowledgment doesn't allocate.
   bitmap_bytes: List<u8> = [],
-  ack_bytes: List<u8> = [],
+  frame_bytes: List<u8> = [],
 }
   claim @key == frame.link_key(@settings) and @inbox.window() == @settings.window
-  claim if @is_ack_due { @partner is not none }
-  claim if @is_welcome_due { @is_ack_due and not are_both_first(@partner, @start) }
+  claim @is_ack_due == (@owed is not :nothing)
+  claim if @owed is not :nothing { @partner is not none }
+  claim if @owed is :welcome { not are_both_first(@partner, @start) }
   claim @opening.needed <= @inbox.needed
   claim every method except [next_frame] {
     @settings == old @settings and @start == old @start and is_same_or_later(old @partner, @partner)
@@ -93,8 +113,9 @@ pub fn Receiver.restart(settings: Settings, start: StartNumber, record: [u8]) ->
   }
 }
 
-internal fn progress_of(inbox: Inbox, returned: Fingerprint) -> Progress {
-  Progress { needed: inbox.needed, fingerprint: followed_by(returned, inbox.partial) }
+// How far an office has got, given the fingerprint of the messages that it has returned.
+internal fn progress_of(inbox: Inbox, fingerprint: Fingerprint) -> Progress {
+  Progress { needed: inbox.needed, fingerprint: followed_by(fingerprint, inbox.partial) }
 }
 
 // What a later start needs to carry on from here. Save it together with the messages that have been
@@ -129,7 +150,7 @@ pub fn Receiver.receive(edit self, bytes: [u8]) -> List<List<u8>> {
           and is_between(bytes, @settings, old @partner, @start)
           and is_piece(bytes, @settings, stream, index)
           and is_piece_clear(@settings, old @inbox.needed, index) {
-        @is_ack_due
+        @owed is :ack
           and @inbox.follows(stream)
           and finished(stream, @inbox.needed) == finished(stream, old @inbox.needed) + result
           and every other: Index {
@@ -146,7 +167,7 @@ pub fn Receiver.receive(edit self, bytes: [u8]) -> List<List<u8>> {
 
   // A hello that it takes gives it its partner, and is answered. Nothing else changes its partner.
   claim if as_hello(bytes, @settings) is some(hello) and (old self).takes(hello) {
-    @partner == hello.sender and @is_ack_due
+    @partner == hello.sender and @owed is not :nothing
   } else {
     @partner == old @partner
   }
@@ -157,7 +178,7 @@ pub fn Receiver.receive(edit self, bytes: [u8]) -> List<List<u8>> {
   } else {
     @opening.needed == @inbox.needed
       and @inbox.is_joined_part_of(old @inbox)
-      and @is_welcome_due != are_both_first(@partner, @start)
+      and (@owed is :welcome) != are_both_first(@partner, @start)
   }
 
   // It keeps nothing that's from another start of the sender, or for another start of its own.
@@ -166,43 +187,65 @@ pub fn Receiver.receive(edit self, bytes: [u8]) -> List<List<u8>> {
   }
 
   // Nor does that bring an acknowledgment, where there has to be a welcome first.
-  claim if not is_between(bytes, @settings, old @partner, @start) and @owes_ack() {
-    are_both_first(@partner, @start) or (old self).owes_ack()
+  claim if not is_between(bytes, @settings, old @partner, @start) and @owed is :ack {
+    are_both_first(@partner, @start) or old @owed is :ack
   }
 
   // It asks for a save when it meets a start or returns a message, and at no other time.
   claim @must_save == (old @must_save or @partner != old @partner or not result.is_empty())
   claim @returned == old @returned + result.size
 
-  heard = @read_frame(bytes) else {
-    count_one(edit @counts.rejected)
-    return []
+  match @classify(bytes) {
+    :piece(piece) => return @receive_piece(piece)
+    :hello(sender) => @greet(sender)
+    :out_of_date => {
+      count_one(edit @counts.rejected)
+      @owe_greeting()
+    }
+    :not_for_it => count_one(edit @counts.rejected)
   }
 
-  if hello_in(heard) is some(hello) and @takes(hello) {
-    @greet(hello.sender)
-    return []
-  }
+  []
+}
 
-  // The sender is behind the times. It's talking to an earlier start of the office, or it may have
-  // been started from a record that's older than its partner's. A welcome tells it so.
-  if heard.kind is :hello | :hello_again or heard.starts.receiver != @start.number {
-    count_one(edit @counts.rejected)
-    @owe_answer()
-    return []
+fn Receiver.classify(self, bytes: [u8]) -> Heard {
+  from bytes
+
+  heard = frame.decode(bytes, @key) else return :not_for_it
+  match heard.kind {
+    :hello | :hello_again => {
+      hello = hello_in(heard) else return :not_for_it
+      if @takes(hello) { return :hello(hello.sender) }
+      if @is_stranger(hello) { :not_for_it } else { :out_of_date }
+    }
+    :piece | :last_piece => {
+      if not @could_be_from_partner(heard) { return :not_for_it }
+      if heard.starts.receiver == @start.number { return :piece(heard) }
+      if @start.is_first() { :not_for_it } else { :out_of_date }
+    }
+    :ack | :welcome => :not_for_it
   }
+}
+
+fn Receiver.could_be_from_partner(self, piece: Frame) -> Bool {
+  @partner?.number == piece.starts.sender
+    and piece.number < @settings.number_count
+    and piece.body.size <= @settings.payload_size
+}
+
+fn Receiver.receive_piece(edit self, piece: Frame) -> List<List<u8>> {
+  proved require @partner is not none
 
   // A duplicate is answered too, since it may mean that the last answer was lost.
-  @is_ack_due = true
-  @is_welcome_due = false
-  place = distance(@inbox.needed, heard.number, @settings.number_count)
+  @owe(:ack)
+  place = distance(@inbox.needed, piece.number, @settings.number_count)
   if place >= @inbox.window() or @inbox.held.has(place) {
     count_one(edit @counts.duplicates)
     return []
   }
 
   count_one(edit @counts.pieces)
-  messages = @inbox.accept(place, heard.body, heard.kind is :last_piece)
+  messages = @inbox.accept(place, piece.body, piece.kind is :last_piece)
   for message in messages { @fingerprint = followed_by(@fingerprint, message) }
   @returned = later(@returned, messages.size)
   if not messages.is_empty() { @must_save = true }
@@ -226,90 +269,83 @@ fn Receiver.greet(edit self, sender: Start) {
     // The new start only checks what has been joined, so it's left to send the rest.
     @inbox.forget_held()
     @opening = progress_of(@inbox, @fingerprint)
+    @owe(:nothing)
     @partner = sender
-    @is_ack_due = false
-    @is_welcome_due = false
     @must_save = true
   }
 
-  @owe_answer()
+  @owe_greeting()
 }
 
 // Makes the answer to a hello due. An acknowledgment that's already due comes first, since it shows
 // that the partner has had its welcome.
-fn Receiver.owe_answer(edit self) {
+fn Receiver.owe_greeting(edit self) {
   proved require @partner is not none
 
-  if not @is_ack_due { @is_welcome_due = not are_both_first(@partner, @start) }
-  @is_ack_due = true
+  if @owed is :nothing {
+    @owe(if are_both_first(@partner, @start) { :ack } else { :welcome })
+  }
 }
 
-pub spec fn Receiver.owes_ack(self) -> Bool { @is_ack_due and not @is_welcome_due }
+fn Receiver.owe(edit self, answer: Answer) {
+  proved require answer is :nothing or @partner is not none
+  proved require answer is not :welcome or not are_both_first(@partner, @start)
 
-fn Receiver.read_frame(self, bytes: [u8]) -> Frame? {
-  from bytes
-
-  heard = try frame.decode(bytes, @key)
-  is_for_it = match heard.kind {
-    :hello | :hello_again => hello_in(heard) is some(hello) and not @is_stranger(hello)
-    :piece | :last_piece => @partner?.number == heard.starts.sender
-      and (@start.number == heard.starts.receiver or not @start.is_first())
-      and heard.number < @settings.number_count
-      and heard.body.size <= @settings.payload_size
-    :ack | :welcome => false
-  }
-
-  if is_for_it { heard } else { none }
+  @owed = answer
+  @is_ack_due = answer is not :nothing
 }
 
 // Returns an answer to transmit, if any frame has come since the last one. Call it whenever the
 // radio is free, once any save that it asks for is done. Each acknowledgment says all that the
 // earlier ones did, so one is enough for many pieces.
 pub fn Receiver.next_frame(edit self) -> edit [u8]? {
-  if not @is_ack_due { return none }
-  if @is_welcome_due { @write_welcome() } else { @write_ack() }
-  @ack_bytes[..]
+  match @owed {
+    :nothing => return none
+    :ack => @write_ack()
+    :welcome => @write_welcome()
+  }
+
+  @frame_bytes[..]
 }
 
 fn Receiver.write_welcome(edit self) {
-  proved require @is_welcome_due
+  proved require @owed is :welcome
   claim never panics
   claim terminates
   claim identical(self, Receiver {
     ..old self,
+    owed: :nothing,
     is_ack_due: false,
-    is_welcome_due: false,
-    ack_bytes: @ack_bytes,
+    frame_bytes: @frame_bytes,
   })
 
-  claim as_welcome(@ack_bytes, @settings) is some(welcome)
+  claim as_welcome(@frame_bytes, @settings) is some(welcome)
     and @partner == welcome.sender
     and welcome.office == @start
     and welcome.progress == @opening
 
-  @is_ack_due = false
-  @is_welcome_due = false
+  @owe(:nothing)
   welcome = Welcome { sender: @partner else never, office: @start, progress: @opening }
-  welcome.write(@key, edit @ack_bytes)
+  welcome.write(@key, edit @frame_bytes)
 }
 
 fn Receiver.write_ack(edit self) {
-  proved require @owes_ack()
+  proved require @owed is :ack
   claim never panics
   claim terminates
-  claim identical(@inbox, old @inbox) and not @is_ack_due and @must_save == old @must_save
-  claim is_between(@ack_bytes, @settings, @partner, @start)
+  claim identical(@inbox, old @inbox) and @owed is :nothing and @must_save == old @must_save
+  claim is_between(@frame_bytes, @settings, @partner, @start)
 
   // It names the frames that have arrived, and no others.
-  claim is_ack(@ack_bytes, @settings, @inbox.needed)
+  claim is_ack(@frame_bytes, @settings, @inbox.needed)
   claim every index: Index {
-    names(@ack_bytes, @settings, @inbox.needed, index) == @inbox.has(index)
+    names(@frame_bytes, @settings, @inbox.needed, index) == @inbox.has(index)
   }
 
-  @is_ack_due = false
+  @owe(:nothing)
   @inbox.held.write(edit @bitmap_bytes)
   number = number_of(@inbox.needed, @settings.number_count)
   starts = Starts { sender: @partner?.number else never, receiver: @start.number }
   ack = Frame { kind: :ack, number, starts, body: @bitmap_bytes }
-  frame.encode(ack, @key, edit @ack_bytes)
+  frame.encode(ack, @key, edit @frame_bytes)
 }

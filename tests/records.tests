@@ -22,6 +22,17 @@ test "ids and counts go on after a restart" {
   expect farm.receiver.returned == 2 and farm.sender.confirmed() == 2
 }
 
+test "is_ack_due also tells the caller of the answer after a restart" {
+  var farm = Farm()
+  farm.deliver("monday")
+  if each(true, false) { farm.restart_sender() } else { farm.restart_office() }
+  farm.send("tuesday")
+  expect not farm.receiver.is_ack_due
+  farm.step()
+  expect farm.receiver.is_ack_due
+  expect farm.office_transmits() and not farm.receiver.is_ack_due
+}
+
 test "a map that the office has is confirmed without being sent again" {
   var farm = Farm()
   farm.send("monday")
