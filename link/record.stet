@@ -35,6 +35,12 @@ type End = sender | office
 const header_size = 21
 const checksum_size = 4
 
+// The sizes of the fields between those.
+const flag_size = 1
+const u32_size = 4
+const u64_size = 8
+const saved_start_size = 2 * u32_size + u64_size
+
 pub data SenderRecord {
   start: Start,
   office_origin: StartNumber?,
@@ -54,7 +60,7 @@ pub fn SenderRecord.write(self, settings: Settings) -> List<u8> {
   claim SenderRecord.read(result, settings) == self
 
   var bytes = header(:sender, settings)
-  put_start(@start, edit bytes)
+  put_saved_start(@start, edit bytes)
   bytes.push(if @office_origin is none { 0 } else { 1 })
   bytes.put_le32(@office_origin else 0)
   bytes.put_le64(u64(@confirmed))
@@ -69,16 +75,25 @@ pub fn SenderRecord.write(self, settings: Settings) -> List<u8> {
 pub fn SenderRecord.read(bytes: [u8], settings: Settings) -> SenderRecord fails BadRecord {
   claim never panics
 
+  // Where each field begins, in the order that they're written.
+  flag_at = saved_start_size
+  office_origin_at = flag_at + flag_size
+  confirmed_at = office_origin_at + u32_size
+  confirmed_frames_at = confirmed_at + u64_size
+  confirmed_fingerprint_at = confirmed_frames_at + u64_size
+  unconfirmed_at = confirmed_fingerprint_at + u64_size
+  fingerprint_at = unconfirmed_at + u64_size
+
   fields = fields_of(bytes, :sender, settings)
-  if fields.size != 61 { fail :damaged }
+  if fields.size != fingerprint_at + u64_size { fail :damaged }
   SenderRecord {
-    start: start_at(fields, 0),
-    office_origin: if fields[16] == 0 { none } else { fields.load_le32(17) },
-    confirmed: size_at(fields, 21),
-    confirmed_frames: size_at(fields, 29),
-    confirmed_fingerprint: fields.load_le64(37),
-    unconfirmed: size_at(fields, 45),
-    fingerprint: fields.load_le64(53),
+    start: load_saved_start(fields, 0),
+    office_origin: if fields[flag_at] == 0 { none } else { fields.load_le32(office_origin_at) },
+    confirmed: load_size(fields, confirmed_at),
+    confirmed_frames: load_size(fields, confirmed_frames_at),
+    confirmed_fingerprint: fields.load_le64(confirmed_fingerprint_at),
+    unconfirmed: load_size(fields, unconfirmed_at),
+    fingerprint: fields.load_le64(fingerprint_at),
   }
 }
 
@@ -96,9 +111,9 @@ pub fn OfficeRecord.write(self, settings: Settings) -> List<u8> {
   claim OfficeRecord.read(result, settings) == self
 
   var bytes = header(:office, settings)
-  put_start(@start, edit bytes)
+  put_saved_start(@start, edit bytes)
   bytes.push(if @partner is none { 0 } else { 1 })
-  put_start(@partner else Start.first(0), edit bytes)
+  put_saved_start(@partner else Start.first(0), edit bytes)
   bytes.put_le64(u64(@returned))
   bytes.put_le64(@fingerprint)
   bytes.put_le64(u64(@needed))
@@ -111,15 +126,25 @@ pub fn OfficeRecord.write(self, settings: Settings) -> List<u8> {
 pub fn OfficeRecord.read(bytes: [u8], settings: Settings) -> OfficeRecord fails BadRecord {
   claim never panics
 
+  // Where each field begins, in the order that they're written.
+  flag_at = saved_start_size
+  partner_at = flag_at + flag_size
+  returned_at = partner_at + saved_start_size
+  fingerprint_at = returned_at + u64_size
+  needed_at = fingerprint_at + u64_size
+  partial_size_at = needed_at + u64_size
+  partial_at = partial_size_at + u64_size
+
   fields = fields_of(bytes, :office, settings)
-  if fields.size < 65 or size_at(fields, 57) != fields.size - 65 { fail :damaged }
+  if fields.size < partial_at { fail :damaged }
+  if load_size(fields, partial_size_at) != fields.size - partial_at { fail :damaged }
   OfficeRecord {
-    start: start_at(fields, 0),
-    partner: if fields[16] == 0 { none } else { start_at(fields, 17) },
-    returned: size_at(fields, 33),
-    fingerprint: fields.load_le64(41),
-    needed: size_at(fields, 49),
-    partial: fields[65..],
+    start: load_saved_start(fields, 0),
+    partner: if fields[flag_at] == 0 { none } else { load_saved_start(fields, partner_at) },
+    returned: load_size(fields, returned_at),
+    fingerprint: fields.load_le64(fingerprint_at),
+    needed: load_size(fields, needed_at),
+    partial: fields[partial_at..],
   }
 }
 
@@ -151,24 +176,25 @@ fn fields_of(bytes: [u8], end: End, settings: Settings) -> [u8] fails BadRecord 
   checked[header_size..]
 }
 
-fn put_start(start: Start, edit bytes: List<u8>) {
+// A greeting leaves the number to its frame's header, but a record has all of a start.
+fn put_saved_start(start: Start, edit bytes: List<u8>) {
   bytes.put_le32(start.number)
   bytes.put_le32(start.origin)
   bytes.put_le64(start.generation)
 }
 
-fn start_at(fields: [u8], at: Size) -> Start {
-  require at + 16 <= fields.size
+fn load_saved_start(fields: [u8], at: Size) -> Start {
+  require at + saved_start_size <= fields.size
 
   Start {
     number: fields.load_le32(at),
-    origin: fields.load_le32(at + 4),
-    generation: fields.load_le64(at + 8),
+    origin: fields.load_le32(at + u32_size),
+    generation: fields.load_le64(at + 2 * u32_size),
   }
 }
 
-fn size_at(fields: [u8], at: Size) -> Size fails BadRecord {
-  require at + 8 <= fields.size
+fn load_size(fields: [u8], at: Size) -> Size fails BadRecord {
+  require at + u64_size <= fields.size
 
   Size.of(fields.load_le64(at)) else fail :damaged
 }

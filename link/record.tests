@@ -66,6 +66,18 @@ test "an office's record with any bit flipped, or cut short anywhere, is refused
   }
 }
 
+test "a record that's too short or too long is refused, even with a good checksum" {
+  (sender, office) = (combine.write(field), barn.write(field))
+  for size in 0..sender.size - checksum_size {
+    expect SenderRecord.read(sealed(sender[..size]), field) fails :damaged
+  }
+
+  // Some of the old checksum is left on.
+  cut = each(0..checksum_size)
+  expect SenderRecord.read(sealed(sender[..sender.size - cut]), field) fails :damaged
+  expect OfficeRecord.read(sealed(office[..office.size - cut]), field) fails :damaged
+}
+
 test "of the settings, only max_delay may change" {
   other = each(
     Settings { ..field, link_id: 8 },
