@@ -1,37 +1,9 @@
-// Laws that take several calls to state. This file is only here for its proofs.
-// link/whole.stet proves that the two ends meet what no_piece_is_mistaken and no_ack_is_mistaken
-// require.
+// Why no frame is mistaken for another when the numbers wrap. This file is only here for its
+// proofs. link/whole.stet proves that the two ends meet what no_piece_is_mistaken and
+// no_ack_is_mistaken require.
 
 import ./link/numbering { Index, ReuseGate, is_ack_clear, is_piece_clear }
 import ./link/settings { Settings }
-
-pub data GateUpdate { newly_confirmed: u16, now: Duration }
-
-// A frame that was still unconfirmed at some time hasn't expired until max_delay after it, whatever
-// is confirmed in between. A copy of it, or an acknowledgment that asks for it, may be on the radio
-// for that long.
-pub fn expires_late_enough(
-  edit gate: ReuseGate,
-  frame: Index,
-  unconfirmed_at: Duration,
-  updates: [GateUpdate],
-) {
-  require gate.batch_end <= frame
-  require every update in updates {
-    unconfirmed_at <= update.now and update.now - unconfirmed_at <= gate.max_delay
-  }
-
-  claim gate.expired <= frame
-
-  var confirmed = gate.batch_end
-  for update in updates {
-    // A batch that has the frame in it was started no earlier than unconfirmed_at.
-    invariant gate.batch_end <= frame or gate.batch_time >= unconfirmed_at
-
-    confirmed += update.newly_confirmed
-    gate.update(confirmed, update.now)
-  }
-}
 
 // Whether the gate was made for these settings, and has let through all the frames before `sent`.
 spec fn was_obeyed(gate: ReuseGate, settings: Settings, sent: Index) -> Bool {

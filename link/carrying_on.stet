@@ -14,8 +14,7 @@ import ./record { BadRecord }
 import ./sender { CannotTakeBack, RadioDead, Sender }
 import ./settings { Settings, StartNumber }
 import ./stream {
-  alike_pieces_join_alike, are_alike_before, finished, growing_changes_nothing,
-  messages_only_follow, unfinished,
+  alike_pieces_join_alike, are_alike_before, finished, messages_only_follow, unfinished,
 }
 import ./timer { Timing }
 import ./wire {
@@ -301,7 +300,7 @@ pub fn Farm.send(edit self, map: List<u8>) -> MessageId {
 
   spec before = @combine.maps.stream
   _ = @combine.maps.add(map)
-  proof growing_changes_nothing(before, @combine.maps.stream, @acknowledged)
+  proof alike_pieces_join_alike(before, @combine.maps.stream, @acknowledged)
   @combine.sender.send(map)
 }
 
@@ -315,7 +314,7 @@ pub fn Farm.take_back(edit self, id: MessageId) -> List<List<u8>> fails CannotTa
   _ = @combine.maps.take_back(id)
   spec left = @combine.maps.stream
   prove @combine.sender.outbox.is_tail_of(@combine.maps)
-  proof growing_changes_nothing(left, before, @acknowledged)
+  proof alike_pieces_join_alike(left, before, @acknowledged)
   proof alike_pieces_join_alike(@saved_combine.maps.stream, left, @office.receiver.inbox.needed)
   proof messages_only_follow(left, @office.receiver.inbox.needed, @combine.maps.frame_count)
   taken

@@ -70,12 +70,3 @@ pub fn decode(bytes: [u8], key: LinkKey) -> Frame? {
   starts = Starts { sender: bytes.load_le32(3), receiver: bytes.load_le32(7) }
   Frame { kind, number: bytes.load_le16(1), starts, body: bytes[header_size..end] }
 }
-
-// Whatever is encoded is decoded as the same frame.
-pub fn survives_encoding(frame: Frame, key: LinkKey) -> Bool {
-  claim result
-
-  var bytes = List<u8>()
-  encode(frame, key, edit bytes)
-  decode(bytes, key) == frame
-}

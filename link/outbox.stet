@@ -9,7 +9,7 @@ import ./numbering { Index, later }
 import ./progress { Fingerprint, Progress, followed_by }
 import ./settings { PayloadSize }
 import ./stream {
-  Piece, Stream, finished, growing_changes_nothing, is_piece_at, messages_only_follow, unfinished,
+  Piece, Stream, alike_pieces_join_alike, finished, is_piece_at, messages_only_follow, unfinished,
 }
 
 part proofs/outbox
@@ -145,7 +145,7 @@ pub fn Outbox.add(edit self, take bytes: List<u8>) -> MessageId {
 
   // The new pieces join into this message, and leave the earlier messages as they were.
   spec grown = extended(@stream, message, end_frame)
-  proof growing_changes_nothing(@stream, grown, first_frame)
+  proof alike_pieces_join_alike(@stream, grown, first_frame)
   proof joining_undoes_cutting(grown, message)
   prove every at in 0..@messages.size { is_in_stream(grown, @messages[at], @confirmed + at) } by {
     stays_in_stream(@stream, grown, @messages[at], @confirmed + at)
@@ -187,7 +187,7 @@ fn Outbox.remove_last(edit self) -> List<u8> {
   spec end = @start_of(last)
   spec cut = Stream { pieces: @stream.pieces[..end] }
   proof are_in_order(self, last)
-  proof growing_changes_nothing(cut, @stream, end)
+  proof alike_pieces_join_alike(cut, @stream, end)
   proof messages_only_follow(@stream, end, @frame_count)
   prove every at in 0..last { is_in_stream(cut, @messages[at], @confirmed + at) } by {
     stays_in_cut_stream(@stream, cut, @messages[at], @confirmed + at)

@@ -27,17 +27,6 @@ pub spec fn unfinished(stream: Stream, count: Int) -> [u8] {
   unfinished(stream, count - 1) + stream.pieces[count - 1].bytes
 }
 
-// Later pieces don't change what the earlier ones come to.
-pub proof fn growing_changes_nothing(stream: Stream, grown: Stream, count: Int) {
-  require stream.pieces.is_prefix_of(grown.pieces), count <= stream.pieces.size
-  decreases max(count, 0)
-
-  claim finished(grown, count) == finished(stream, count)
-  claim unfinished(grown, count) == unfinished(stream, count)
-
-  if count > 0 { growing_changes_nothing(stream, grown, count - 1) }
-}
-
 // Whether two streams have the same first `count` pieces.
 pub spec fn are_alike_before(a: Stream, b: Stream, count: Int) -> Bool {
   count <= a.pieces.size
@@ -45,6 +34,7 @@ pub spec fn are_alike_before(a: Stream, b: Stream, count: Int) -> Bool {
     and every at in 0..count { a.pieces[at] == b.pieces[at] }
 }
 
+// Later pieces don't change what the earlier ones come to.
 pub proof fn alike_pieces_join_alike(a: Stream, b: Stream, count: Int) {
   require are_alike_before(a, b, count)
   decreases max(count, 0)

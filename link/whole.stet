@@ -16,7 +16,7 @@ import ./outbox { MessageId }
 import ./receiver { Receiver }
 import ./sender { CannotTakeBack, RadioDead, Sender }
 import ./settings { Settings, StartNumber }
-import ./stream { Stream, finished, growing_changes_nothing, messages_only_follow }
+import ./stream { Stream, alike_pieces_join_alike, finished, messages_only_follow }
 import ./timer { Timing }
 import ./wire { as_hello, as_welcome, is_ack, is_between, is_piece, names, names_only_before }
 
@@ -222,7 +222,7 @@ pub fn Link.send(edit self, start: StartNumber, message: List<u8>) -> MessageId 
   prove every _, office in @offices {
     if has_only_from(office, before.sender) { has_only_from(office, harvester.sender) }
   } by {
-    growing_changes_nothing(stream, harvester.sender.outbox.stream, office.receiver.inbox.needed)
+    alike_pieces_join_alike(stream, harvester.sender.outbox.stream, office.receiver.inbox.needed)
   }
 
   harvester.sent.push(message)
@@ -251,7 +251,7 @@ pub fn Link.take_back(edit self, start: StartNumber, id: MessageId) -> List<List
   prove every _, office in @offices {
     if has_only_from(office, before.sender) { has_only_from(office, harvester.sender) }
   } by {
-    growing_changes_nothing(harvester.sender.outbox.stream, stream, office.receiver.inbox.needed)
+    alike_pieces_join_alike(harvester.sender.outbox.stream, stream, office.receiver.inbox.needed)
   }
 
   prove every _, office in @offices {

@@ -51,8 +51,8 @@ proof fn stays_in_stream(stream: Stream, grown: Stream, message: Message, id: In
 
   claim is_in_stream(grown, message, id)
 
-  growing_changes_nothing(stream, grown, message.first_frame)
-  growing_changes_nothing(stream, grown, message.end_frame)
+  alike_pieces_join_alike(stream, grown, message.first_frame)
+  alike_pieces_join_alike(stream, grown, message.end_frame)
 }
 
 proof fn stays_in_cut_stream(stream: Stream, cut: Stream, message: Message, id: Int) {
@@ -61,8 +61,8 @@ proof fn stays_in_cut_stream(stream: Stream, cut: Stream, message: Message, id: 
 
   claim is_in_stream(cut, message, id)
 
-  growing_changes_nothing(cut, stream, message.first_frame)
-  growing_changes_nothing(cut, stream, message.end_frame)
+  alike_pieces_join_alike(cut, stream, message.first_frame)
+  alike_pieces_join_alike(cut, stream, message.end_frame)
 }
 
 // The first so many messages end before the next begins.
