@@ -37,21 +37,21 @@ data Broadcast {
 
 // The sender, and all the maps that it or its earlier starts have queued and not taken back.
 // They're in an outbox of their own, which is never released, so that they come with their pieces.
-type Combine { sender: Sender, maps: Outbox, started_at: Duration = 0s }
+type Harvester { sender: Sender, maps: Outbox, started_at: Duration = 0s }
 
 // Each start of the sender has its own clock.
-fn Combine.clock(self, now: Duration) -> Duration { now - @started_at }
+fn Harvester.clock(self, now: Duration) -> Duration { now - @started_at }
 
 // The receiver, and all the maps that it or its earlier starts have returned.
 type Office { receiver: Receiver, maps: List<List<u8>> = [] }
 
 pub type Farm {
   settings: Settings,
-  combine: Combine,
+  harvester: Harvester,
   office: Office,
 
   // Each end as it was when it last saved. All that a restart takes from it is its record and maps.
-  saved_combine: Combine,
+  saved_harvester: Harvester,
   saved_office: Office,
 
   // Every start of each end, by its number.
@@ -70,53 +70,53 @@ pub type Farm {
 }
   // The office receives my maps whole, in order and once each.
   claim @saved_office.maps.is_prefix_of(@office.maps)
-  claim @office.maps.is_prefix_of(@saved_combine.maps.added)
+  claim @office.maps.is_prefix_of(@saved_harvester.maps.added)
 
   // It never gets a map that I took back, unless the sender loses power before it saves that.
-  claim @office.maps.is_prefix_of(@combine.maps.added)
+  claim @office.maps.is_prefix_of(@harvester.maps.added)
 
   // No map is confirmed until the office has saved it.
-  claim @combine.sender.confirmed() <= @saved_office.maps.size
-  claim @saved_combine.sender.confirmed() <= @saved_office.maps.size
+  claim @harvester.sender.confirmed() <= @saved_office.maps.size
+  claim @saved_harvester.sender.confirmed() <= @saved_office.maps.size
 
   // The office's count goes on across restarts.
   claim @office.receiver.returned == @office.maps.size
 
   // The rest is why those stay true. First, what each end has, and has saved.
   claim @now >= 0s
-  claim @is_sound(@combine) and @is_sound(@saved_combine)
+  claim @is_sound(@harvester) and @is_sound(@saved_harvester)
   claim @has_joined_saved_pieces(@office) and @has_joined_saved_pieces(@saved_office)
-  claim @office.receiver.inbox.follows(@saved_combine.maps.stream)
-  claim are_alike_before(@saved_combine.maps.stream, @combine.maps.stream, @front)
-  claim @combine.sender.must_save
-    or (@saved_combine.sender.start == @combine.sender.start
-      and @saved_combine.sender.office_origin == @combine.sender.office_origin
-      and @saved_combine.maps.stream == @combine.maps.stream)
+  claim @office.receiver.inbox.follows(@saved_harvester.maps.stream)
+  claim are_alike_before(@saved_harvester.maps.stream, @harvester.maps.stream, @front)
+  claim @harvester.sender.must_save
+    or (@saved_harvester.sender.start == @harvester.sender.start
+      and @saved_harvester.sender.office_origin == @harvester.sender.office_origin
+      and @saved_harvester.maps.stream == @harvester.maps.stream)
   claim @saved_office.receiver.inbox.needed <= @office.receiver.inbox.needed
   claim @office.receiver.must_save
     or (@saved_office.receiver.start == @office.receiver.start
       and @saved_office.maps.size == @office.maps.size
       and @office.receiver.opening.needed <= @saved_office.receiver.inbox.needed)
-  claim @combine.sender.flight.oldest <= @acknowledged <= @combine.sender.flight.sent()
-  claim finished(@combine.maps.stream, @acknowledged).size <= @saved_office.maps.size
+  claim @harvester.sender.flight.oldest <= @acknowledged <= @harvester.sender.flight.sent()
+  claim finished(@harvester.maps.stream, @acknowledged).size <= @saved_office.maps.size
 
   // The office can get no frame that the sender, or its next start, is sure of stopping.
-  claim @front <= max(@combine.sender.sent_earlier, @combine.sender.flight.sent())
-  claim if @saved_combine.sender.office_origin is none { @front == 0 }
-  claim if @combine.sender.office_origin is none { @front == 0 }
+  claim @front <= max(@harvester.sender.sent_earlier, @harvester.sender.flight.sent())
+  claim if @saved_harvester.sender.office_origin is none { @front == 0 }
+  claim if @harvester.sender.office_origin is none { @front == 0 }
 
   // A start that anyone has heard of is the running one, or of an earlier generation.
-  claim @sender_starts.get(@combine.sender.start.number) == @combine.sender.start
+  claim @sender_starts.get(@harvester.sender.start.number) == @harvester.sender.start
   claim @office_starts.get(@office.receiver.start.number) == @office.receiver.start
-  claim is_at_or_before(@saved_combine.sender.start, @combine.sender.start)
+  claim is_at_or_before(@saved_harvester.sender.start, @harvester.sender.start)
   claim is_at_or_before(@saved_office.receiver.start, @office.receiver.start)
-  claim if @combine.sender.partner is some(office) { @is_known_office(office) }
+  claim if @harvester.sender.partner is some(office) { @is_known_office(office) }
   claim if @office.receiver.partner is some(sender) { @is_known_sender(sender) }
   claim if @saved_office.receiver.partner is some(sender) { @is_known_sender(sender) }
 
   // Where the running starts are, before and after they've met.
-  claim if @combine.sender.partner is none and @combine.sender.start.is_first() {
-    @combine.sender.flight.sent() == 0
+  claim if @harvester.sender.partner is none and @harvester.sender.start.is_first() {
+    @harvester.sender.flight.sent() == 0
   }
 
   claim if @office.receiver.partner is none and @office.receiver.start.is_first() {
@@ -129,14 +129,14 @@ pub type Farm {
   }
 
   claim if @have_met() {
-    @office.receiver.partner == @combine.sender.start
-      and @combine.sender.flight.oldest <= @office.receiver.inbox.needed
-      and @combine.sender.flight.sent() == @front
+    @office.receiver.partner == @harvester.sender.start
+      and @harvester.sender.flight.oldest <= @office.receiver.inbox.needed
+      and @harvester.sender.flight.sent() == @front
   }
 
-  claim if @office.receiver.partner == @combine.sender.start and not @have_met() {
+  claim if @office.receiver.partner == @harvester.sender.start and not @have_met() {
     @office.receiver.opening.needed == @front
-      and if are_both_first(@combine.sender.start, @office.receiver.start) {
+      and if are_both_first(@harvester.sender.start, @office.receiver.start) {
         @front == 0
       } else {
         @office.receiver.owed is not :ack
@@ -152,13 +152,13 @@ pub type Farm {
   }
 
   claim every frame in @air {
-    if frame.role is :welcome and frame.sender == @combine.sender.start {
-      @combine.sender.partner is not none or @front <= frame.index
+    if frame.role is :welcome and frame.sender == @harvester.sender.start {
+      @harvester.sender.partner is not none or @front <= frame.index
     }
   }
 
   claim every frame in @air {
-    if frame.role is :piece | :ack and frame.sender == @combine.sender.start {
+    if frame.role is :piece | :ack and frame.sender == @harvester.sender.start {
       @suits_sender(frame)
     }
   }
@@ -169,23 +169,23 @@ pub type Farm {
 
   claim every frame in @air {
     if frame.role is not :hello
-        and frame.sender == @combine.sender.start
+        and frame.sender == @harvester.sender.start
         and frame.office == @office.receiver.start {
       @suits_both(frame)
     }
   }
 
-spec fn Farm.is_sound(self, combine: Combine) -> Bool {
-  combine.sender.settings == @settings
-    and 0s <= combine.started_at <= @now
-    and combine.sender.now <= combine.clock(@now)
-    and combine.sender.outbox.is_tail_of(combine.maps)
+spec fn Farm.is_sound(self, harvester: Harvester) -> Bool {
+  harvester.sender.settings == @settings
+    and 0s <= harvester.started_at <= @now
+    and harvester.sender.now <= harvester.clock(@now)
+    and harvester.sender.outbox.matches_full_history(harvester.maps)
 }
 
 // Whether all that an office has joined is pieces of maps that the sender has saved. What it held
 // early when it saved isn't in its record, and may have been taken back since.
 spec fn Farm.has_joined_saved_pieces(self, office: Office) -> Bool {
-  stream = @saved_combine.maps.stream
+  stream = @saved_harvester.maps.stream
   office.receiver.settings == @settings
     and office.receiver.inbox.needed <= stream.pieces.size
     and office.receiver.inbox.partial == unfinished(stream, office.receiver.inbox.needed)
@@ -198,7 +198,8 @@ spec fn is_at_or_before(start: Start, running: Start) -> Bool {
 }
 
 spec fn Farm.is_known_sender(self, start: Start) -> Bool {
-  @sender_starts.get(start.number) == start and is_at_or_before(start, @saved_combine.sender.start)
+  @sender_starts.get(start.number) == start
+    and is_at_or_before(start, @saved_harvester.sender.start)
 }
 
 spec fn Farm.is_known_office(self, start: Start) -> Bool {
@@ -206,7 +207,7 @@ spec fn Farm.is_known_office(self, start: Start) -> Bool {
 }
 
 // Whether the running sender works with the running office.
-fn Farm.have_met(self) -> Bool { @combine.sender.partner == @office.receiver.start }
+fn Farm.have_met(self) -> Bool { @harvester.sender.partner == @office.receiver.start }
 
 // Whether a frame's bytes say what's noted of it.
 spec fn Farm.says_so(self, frame: Broadcast) -> Bool {
@@ -227,11 +228,11 @@ spec fn Farm.says_so(self, frame: Broadcast) -> Bool {
 // The running sender has exchanged no piece or acknowledgment with a start whose welcome it has yet
 // to take. For those that it has exchanged with its partner, the gate is holding the number.
 spec fn Farm.suits_sender(self, frame: Broadcast) -> Bool {
-  sender = @combine.sender
+  sender = @harvester.sender
   is_met = sender.partner is some(partner) and frame.office.generation <= partner.generation
   (is_met or (frame.role is :ack and are_both_first(frame.sender, frame.office)))
     and if sender.partner is none or sender.partner == frame.office {
-      sender.gate.protects(frame.index, @combine.clock(frame.at), @combine.clock(@now))
+      sender.gate.protects(frame.index, @harvester.clock(frame.at), @harvester.clock(@now))
         and (frame.role is :piece
           or (frame.index <= @acknowledged
             and names_only_before(frame.bytes, @settings, frame.index, sender.flight.sent())))
@@ -245,7 +246,7 @@ spec fn Farm.suits_office(self, frame: Broadcast) -> Bool {
   @office.receiver.partner is some(partner)
     and frame.sender.generation <= partner.generation
     and if frame.sender == partner {
-      is_piece(frame.bytes, @settings, @saved_combine.maps.stream, frame.index)
+      is_piece(frame.bytes, @settings, @saved_harvester.maps.stream, frame.index)
         and frame.index < min(@front, @office.receiver.inbox.needed + @settings.window)
         and (@now - frame.at > @settings.max_delay
           or @front - frame.index <= @settings.number_count - @settings.window)
@@ -269,16 +270,16 @@ pub fn Farm.new(
   office: StartNumber,
   timing: Timing,
 ) -> Farm {
-  combine = Combine {
+  harvester = Harvester {
     sender: Sender(settings, sender, timing),
     maps: Outbox(settings.payload_size),
   }
 
   Farm {
     settings,
-    combine,
+    harvester,
     office: Office { receiver: Receiver(settings, office) },
-    saved_combine: combine,
+    saved_harvester: harvester,
     saved_office: Office { receiver: Receiver(settings, office) },
     sender_starts: Map.of_pairs([(sender, Start.first(sender))]),
     office_starts: Map.of_pairs([(office, Start.first(office))]),
@@ -291,43 +292,43 @@ pub fn Farm.wait(edit self, time: Duration) {
   @now += time
 }
 
-pub fn Farm.resume(edit self) { @combine.sender.resume(@combine.clock(@now)) }
+pub fn Farm.resume(edit self) { @harvester.sender.resume(@harvester.clock(@now)) }
 
 pub fn Farm.send(edit self, map: List<u8>) -> MessageId {
   // Ids go on counting.
-  claim result == old @combine.maps.added.size
-  claim @combine.maps.added == old @combine.maps.added + [map]
+  claim result == old @harvester.maps.added.size
+  claim @harvester.maps.added == old @harvester.maps.added + [map]
 
-  spec before = @combine.maps.stream
-  _ = @combine.maps.add(map)
-  proof alike_pieces_join_alike(before, @combine.maps.stream, @acknowledged)
-  @combine.sender.send(map)
+  spec before = @harvester.maps.stream
+  _ = @harvester.maps.add(map)
+  proof alike_pieces_join_alike(before, @harvester.maps.stream, @acknowledged)
+  @harvester.sender.send(map)
 }
 
 pub fn Farm.take_back(edit self, id: MessageId) -> List<List<u8>> fails CannotTakeBack {
   claim if succeeds {
-    @combine.maps.added.size == id and old @combine.maps.added == @combine.maps.added + result
+    @harvester.maps.added.size == id and old @harvester.maps.added == @harvester.maps.added + result
   }
 
-  spec before = @combine.maps.stream
-  taken = @combine.sender.take_back(id)
-  _ = @combine.maps.take_back(id)
-  spec left = @combine.maps.stream
-  prove @combine.sender.outbox.is_tail_of(@combine.maps)
+  spec before = @harvester.maps.stream
+  taken = @harvester.sender.take_back(id)
+  _ = @harvester.maps.take_back(id)
+  spec left = @harvester.maps.stream
+  prove @harvester.sender.outbox.matches_full_history(@harvester.maps)
   proof alike_pieces_join_alike(left, before, @acknowledged)
-  proof alike_pieces_join_alike(@saved_combine.maps.stream, left, @office.receiver.inbox.needed)
-  proof messages_only_follow(left, @office.receiver.inbox.needed, @combine.maps.frame_count)
+  proof alike_pieces_join_alike(@saved_harvester.maps.stream, left, @office.receiver.inbox.needed)
+  proof messages_only_follow(left, @office.receiver.inbox.needed, @harvester.maps.frame_count)
   taken
 }
 
 pub fn Farm.sender_saves(edit self) {
-  claim @saved_combine.maps.added == @combine.maps.added
+  claim @saved_harvester.maps.added == @harvester.maps.added
 
-  spec before = @saved_combine.maps.stream
-  proof alike_pieces_join_alike(before, @combine.maps.stream, @office.receiver.inbox.needed)
-  proof alike_pieces_join_alike(before, @combine.maps.stream, @saved_office.receiver.inbox.needed)
-  @saved_combine = @combine
-  @combine.sender.mark_saved()
+  spec before = @saved_harvester.maps.stream
+  proof alike_pieces_join_alike(before, @harvester.maps.stream, @office.receiver.inbox.needed)
+  proof alike_pieces_join_alike(before, @harvester.maps.stream, @saved_office.receiver.inbox.needed)
+  @saved_harvester = @harvester
+  @harvester.sender.mark_saved()
 }
 
 pub fn Farm.office_saves(edit self) {
@@ -340,21 +341,21 @@ pub fn Farm.office_saves(edit self) {
 // What was queued or taken back since the last save is forgotten.
 pub fn Farm.sender_restarts(edit self, number: StartNumber, timing: Timing) fails BadRecord {
   require not @sender_starts.has(number)
-  claim if succeeds { @combine.maps.added == @saved_combine.maps.added }
+  claim if succeeds { @harvester.maps.added == @saved_harvester.maps.added }
 
-  saved = @saved_combine
+  saved = @saved_harvester
   first = saved.sender.confirmed()
   maps =
     List.filled_by(saved.maps.messages.size - first, at => saved.maps.messages[first + at].bytes)
   sender = Sender.restart(@settings, number, saved.sender.record(), maps, timing)
   prove sender.confirmed() == first and sender.start.replaces(saved.sender.start)
   proof is_cut_alike(sender.outbox, saved.sender.outbox, sender.outbox.messages.size)
-  prove sender.outbox.is_rest_of(saved.sender.outbox)
-  prove sender.outbox.is_tail_of(saved.maps)
+  prove sender.outbox.has_last_messages_of(saved.sender.outbox)
+  prove sender.outbox.matches_full_history(saved.maps)
   proof confirms_from_all(sender.outbox, saved.maps)
   @sender_starts[number] = sender.start
   @acknowledged = sender.flight.oldest
-  @combine = Combine { sender, maps: saved.maps, started_at: @now }
+  @harvester = Harvester { sender, maps: saved.maps, started_at: @now }
 }
 
 // Maps that were returned since the last save are forgotten.
@@ -369,23 +370,23 @@ pub fn Farm.office_restarts(edit self, number: StartNumber) fails BadRecord {
 }
 
 pub fn Farm.sender_transmits(edit self) fails RadioDead {
-  require not @combine.sender.must_save
-  claim fails == (old @combine).sender.is_dead_at((old @combine).clock(@now))
+  require not @harvester.sender.must_save
+  claim fails == (old @harvester).sender.is_dead_at((old @harvester).clock(@now))
 
   // The report lists just the maps that aren't confirmed, whichever start queued them.
   claim if fails RadioDead(dead) {
-    confirmed = @combine.sender.confirmed()
-    dead.unconfirmed.size == @combine.maps.added.size - confirmed
+    confirmed = @harvester.sender.confirmed()
+    dead.unconfirmed.size == @harvester.maps.added.size - confirmed
       and every at, id in dead.unconfirmed { id == confirmed + at }
   }
 
   have_met = @have_met()
-  now = @combine.clock(@now)
-  edit sender = @combine.sender
+  now = @harvester.clock(@now)
+  edit sender = @harvester.sender
   bytes = copy (sender.next_frame(now) else return)
   role: Role = if sender.is_calling { :hello } else { :piece }
   proof if role is :piece {
-    has_piece_of_all(sender.outbox, @combine.maps, sender.written)
+    has_piece_of_all(sender.outbox, @harvester.maps, sender.written)
   }
 
   if have_met { @front = sender.flight.end() }
@@ -410,7 +411,7 @@ pub fn Farm.office_transmits(edit self) {
   bytes = copy (receiver.next_frame() else return)
   if have_met { @acknowledged = max(@acknowledged, receiver.inbox.needed) }
   proof alike_pieces_join_alike(
-    @saved_combine.maps.stream, @combine.maps.stream, receiver.inbox.needed,
+    @saved_harvester.maps.stream, @harvester.maps.stream, receiver.inbox.needed,
   )
   sender = receiver.partner else never
   @air.push(Broadcast {
@@ -440,18 +441,20 @@ pub fn Farm.office_hears(edit self, at: Size) {
 
   @office.maps.append(receiver.receive(frame.bytes))
   if receiver.partner != partner { @front = receiver.inbox.needed }
-  spec all = @saved_combine.maps
+  spec all = @saved_harvester.maps
   proof messages_only_follow(all.stream, receiver.inbox.needed, all.frame_count)
-  proof alike_pieces_join_alike(all.stream, @combine.maps.stream, receiver.inbox.needed)
-  proof messages_only_follow(@combine.maps.stream, receiver.inbox.needed, @combine.maps.frame_count)
+  proof alike_pieces_join_alike(all.stream, @harvester.maps.stream, receiver.inbox.needed)
+  proof messages_only_follow(
+    @harvester.maps.stream, receiver.inbox.needed, @harvester.maps.frame_count,
+  )
 }
 
 pub fn Farm.sender_hears(edit self, at: Size) {
   require @is_on_air(at)
 
   frame = @air[at]
-  now = @combine.clock(@now)
-  edit sender = @combine.sender
+  now = @harvester.clock(@now)
+  edit sender = @harvester.sender
   spec is_its_ack = frame.role is :ack
     and frame.sender == sender.start
     and (sender.partner is none or sender.partner == frame.office)
@@ -502,20 +505,20 @@ pub fn Farm.sender_hears(edit self, at: Size) {
     sender.flight.oldest <= max(before.flight.oldest, frame.index)
   }
 
-  prove sender.outbox.is_tail_of(@combine.maps)
+  prove sender.outbox.matches_full_history(@harvester.maps)
   proof if is_welcomed {
     spec saved_needed = @saved_office.receiver.inbox.needed
-    alike_pieces_join_alike(@saved_combine.maps.stream, @combine.maps.stream, saved_needed)
-    messages_only_follow(@combine.maps.stream, @acknowledged, saved_needed)
+    alike_pieces_join_alike(@saved_harvester.maps.stream, @harvester.maps.stream, saved_needed)
+    messages_only_follow(@harvester.maps.stream, @acknowledged, saved_needed)
   }
 
-  proof confirms_at_most(@combine, @acknowledged)
+  proof confirms_at_most(@harvester, @acknowledged)
 }
 
 pub fn Farm.both_hear_noise(edit self, bytes: [u8]) {
   require decode(bytes, link_key(@settings)) is none
 
-  @combine.sender.receive(bytes, @combine.clock(@now))
+  @harvester.sender.receive(bytes, @harvester.clock(@now))
   @office.maps.append(@office.receiver.receive(bytes))
 }
 
@@ -527,12 +530,12 @@ proof fn is_near_enough(settings: Settings, front: Index, needed: Index, frame: 
 }
 
 // A sender has confirmed no more maps than end in the frames that were acknowledged.
-proof fn confirms_at_most(combine: Combine, acknowledged: Index) {
-  require combine.sender.outbox.is_tail_of(combine.maps)
-  require combine.sender.flight.oldest <= acknowledged <= combine.maps.frame_count
+proof fn confirms_at_most(harvester: Harvester, acknowledged: Index) {
+  require harvester.sender.outbox.matches_full_history(harvester.maps)
+  require harvester.sender.flight.oldest <= acknowledged <= harvester.maps.frame_count
 
-  claim combine.sender.confirmed() <= finished(combine.maps.stream, acknowledged).size
+  claim harvester.sender.confirmed() <= finished(harvester.maps.stream, acknowledged).size
 
-  confirms_from_all(combine.sender.outbox, combine.maps)
-  messages_only_follow(combine.maps.stream, combine.sender.outbox.start_of(0), acknowledged)
+  confirms_from_all(harvester.sender.outbox, harvester.maps)
+  messages_only_follow(harvester.maps.stream, harvester.sender.outbox.start_of(0), acknowledged)
 }

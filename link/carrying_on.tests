@@ -4,7 +4,7 @@ const small = Settings { link_id: 1, max_delay: 1s, window: 2, payload_size: 2, 
 
 // Each end saves if it's asked and transmits a frame, and both ends hear it.
 fn Farm.exchange(edit self) {
-  if @combine.sender.must_save { @sender_saves() }
+  if @harvester.sender.must_save { @sender_saves() }
   @sender_transmits()
   @both_hear(@air.size - 1)
   if @office.receiver.must_save { @office_saves() }
@@ -27,14 +27,14 @@ test "the farm that's proved carries its maps through restarts, among old frames
   farm.sender_restarts(11, Timing {})
   expect farm.send(copy "rye".bytes) == 1
   for _ in 0..3 { farm.exchange() }
-  expect farm.saved_office.maps == [copy "barley".bytes] and farm.combine.sender.confirmed() == 1
+  expect farm.saved_office.maps == [copy "barley".bytes] and farm.harvester.sender.confirmed() == 1
 
   farm.office_restarts(21)
   for at in reverse 0..farm.air.size { farm.both_hear(at) }
   farm.both_hear_noise("static")
   for _ in 0..3 { farm.exchange() }
   expect farm.saved_office.maps == [copy "barley".bytes, copy "rye".bytes]
-  expect farm.combine.sender.confirmed() == 2
+  expect farm.harvester.sender.confirmed() == 2
 
   _ = farm.send([])
   farm.sender_saves()
@@ -46,7 +46,7 @@ test "the farm that's proved carries its maps through restarts, among old frames
   farm.resume()
   farm.exchange()
   farm.exchange()
-  expect farm.combine.sender.confirmed() == 3
+  expect farm.harvester.sender.confirmed() == 3
 }
 
 test "the farm that's proved takes maps back, before and after a restart" {

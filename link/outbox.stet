@@ -245,7 +245,7 @@ pub fn Outbox.release(edit self, oldest: Index) {
   claim every at in 0..@confirmed - old @confirmed { (old @messages)[at].end_frame <= oldest }
   claim @messages.is_empty() or @messages[0].end_frame > oldest
   claim if (old self).start_of(0) <= oldest { @start_of(0) <= oldest }
-  claim @is_rest_of(old self)
+  claim @has_last_messages_of(old self)
 
   while @messages.first() is some(message) and message.end_frame <= oldest {
     decreases @messages.size

@@ -191,7 +191,7 @@ pub fn Link.start_sender(edit self, start: StartNumber, timing: Timing) {
   @harvesters[start] = Harvester { sender: Sender(@settings, start, timing) }
 }
 
-pub fn Link.start_receiver(edit self, start: StartNumber) {
+pub fn Link.start_office(edit self, start: StartNumber) {
   require not @offices.has(start)
 
   @offices[start] = Office { receiver: Receiver(@settings, start) }
@@ -302,7 +302,7 @@ pub fn Link.sender_transmits(edit self, start: StartNumber) fails RadioDead {
   @air.push(Broadcast { bytes, at: @now, role, starts, index: sender.written })
 }
 
-pub fn Link.receiver_transmits(edit self, start: StartNumber) {
+pub fn Link.office_transmits(edit self, start: StartNumber) {
   require @offices.has(start)
   spec before = (old @offices)[start].receiver
 
@@ -334,7 +334,7 @@ pub fn Link.is_on_air(self, at: Size) -> Bool {
   at < @air.size and @now - @air[at].at <= @settings.max_delay
 }
 
-pub fn Link.receiver_hears(edit self, start: StartNumber, at: Size) {
+pub fn Link.office_hears(edit self, start: StartNumber, at: Size) {
   require @offices.has(start), @is_on_air(at)
 
   // No piece that's meant for it is refused, or left unanswered.
@@ -414,7 +414,7 @@ pub fn Link.sender_hears(edit self, start: StartNumber, at: Size) {
   }
 }
 
-pub fn Link.receiver_hears_noise(edit self, start: StartNumber, bytes: [u8]) {
+pub fn Link.office_hears_noise(edit self, start: StartNumber, bytes: [u8]) {
   require @offices.has(start), decode(bytes, link_key(@settings)) is none
 
   edit office = @offices[start]

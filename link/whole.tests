@@ -8,7 +8,7 @@ const barn = 20
 fn started() -> Link {
   var link = Link(small)
   link.start_sender(combine, Timing {})
-  link.start_receiver(barn)
+  link.start_office(barn)
   link
 }
 
@@ -16,16 +16,16 @@ test "the link that's proved carries a map, over a radio that repeats, reorders 
   var link = started()
   expect link.send(combine, copy "barley".bytes) == 0
   link.sender_transmits(combine)
-  link.receiver_hears(barn, 0)
-  link.receiver_transmits(barn)
+  link.office_hears(barn, 0)
+  link.office_transmits(barn)
   link.sender_hears(combine, 1)
   for _ in 0..3 { link.sender_transmits(combine) }
   expect link.air.size == 4
 
-  for at in [3, 3, 0, 2] { link.receiver_hears(barn, at) }
-  link.receiver_transmits(barn)
-  link.receiver_hears(barn, 4)
-  link.receiver_hears_noise(barn, "static")
+  for at in [3, 3, 0, 2] { link.office_hears(barn, at) }
+  link.office_transmits(barn)
+  link.office_hears(barn, 4)
+  link.office_hears_noise(barn, "static")
   for at in [0, 2] { link.sender_hears(combine, at) }
   link.sender_hears_noise(combine, "static")
   link.sender_hears(combine, 4)
@@ -38,13 +38,13 @@ test "the link that's proved carries a map, over a radio that repeats, reorders 
   link.sender_transmits(combine)
   expect link.air.size == 6 and not link.is_on_air(2)
 
-  link.receiver_hears(barn, 5)
+  link.office_hears(barn, 5)
   expect link.offices[barn].delivered == [copy "barley".bytes]
   link.wait(2m)
   expect link.sender_transmits(combine) fails RadioDead { unconfirmed: [0] }
 
   link.resume(combine)
-  link.receiver_transmits(barn)
+  link.office_transmits(barn)
   link.sender_hears(combine, 6)
   expect link.harvesters[combine].sender.confirmed() == 1
   expect link.offices[barn].delivered.size == 1
@@ -52,17 +52,17 @@ test "the link that's proved carries a map, over a radio that repeats, reorders 
 
 test "when two starts of the office answer one hello, the one that's heard first gets the map" {
   var link = started()
-  link.start_receiver(barn + 1)
+  link.start_office(barn + 1)
   _ = link.send(combine, ['a'])
   link.sender_transmits(combine)
   for office in link.offices.keys() {
-    link.receiver_hears(office, 0)
-    link.receiver_transmits(office)
+    link.office_hears(office, 0)
+    link.office_transmits(office)
   }
 
   for at in [2, 1] { link.sender_hears(combine, at) }
   link.sender_transmits(combine)
-  for office in link.offices.keys() { link.receiver_hears(office, 3) }
+  for office in link.offices.keys() { link.office_hears(office, 3) }
   expect link.offices.map((_, office) => office.delivered.size) == [0, 1]
 }
 
@@ -70,8 +70,8 @@ test "the link that's proved takes back a map until a piece of it is transmitted
   var link = started()
   for letter in "ab".bytes { _ = link.send(combine, [letter]) }
   link.sender_transmits(combine)
-  link.receiver_hears(barn, 0)
-  link.receiver_transmits(barn)
+  link.office_hears(barn, 0)
+  link.office_transmits(barn)
   link.sender_hears(combine, 1)
   link.sender_transmits(combine)
   expect link.take_back(combine, 0) fails :too_late

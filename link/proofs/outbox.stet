@@ -111,7 +111,7 @@ proof fn stand_in_comes_to(messages: Int, frames: Int, count: Int) {
 }
 
 // Whether it has the last messages of another outbox, with the same ids and in the same frames.
-pub spec fn Outbox.is_rest_of(self, other: Outbox) -> Bool {
+pub spec fn Outbox.has_last_messages_of(self, other: Outbox) -> Bool {
   skipped = @confirmed - other.confirmed
   skipped >= 0
     and skipped + @messages.size == other.messages.size
@@ -124,8 +124,10 @@ spec fn is_alike(a: Message, b: Message) -> Bool {
   a.bytes == b.bytes and a.first_frame == b.first_frame and a.end_frame == b.end_frame
 }
 
-// The same, of one that still has all its messages.
-pub spec fn Outbox.is_tail_of(self, all: Outbox) -> Bool { all.confirmed == 0 and @is_rest_of(all) }
+// Whether `all` still has every message from id 0 on, and this one has the last of them.
+pub spec fn Outbox.matches_full_history(self, all: Outbox) -> Bool {
+  all.confirmed == 0 and @has_last_messages_of(all)
+}
 
 // Two outboxes that are given the same messages from the same frame on put them in the same frames.
 pub proof fn is_cut_alike(a: Outbox, b: Outbox, count: Size) {
@@ -142,7 +144,7 @@ pub proof fn is_cut_alike(a: Outbox, b: Outbox, count: Size) {
 
 // So the stand-in for a restarted outbox's confirmed messages is all that differs from the truth.
 pub proof fn has_piece_of_all(tail: Outbox, all: Outbox, frame: Index) {
-  require tail.is_tail_of(all), tail.start_of(0) <= frame < tail.frame_count
+  require tail.matches_full_history(all), tail.start_of(0) <= frame < tail.frame_count
 
   claim tail.stream.pieces[frame] == all.stream.pieces[frame]
 
@@ -151,7 +153,7 @@ pub proof fn has_piece_of_all(tail: Outbox, all: Outbox, frame: Index) {
 }
 
 pub proof fn confirms_from_all(tail: Outbox, all: Outbox) {
-  require tail.is_tail_of(all)
+  require tail.matches_full_history(all)
 
   claim tail.confirmed == finished(all.stream, tail.start_of(0)).size
 }

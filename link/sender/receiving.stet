@@ -10,7 +10,7 @@ pub fn Sender.receive(edit self, bytes: [u8], now: Duration) {
 
   spec welcome = as_welcome(bytes, old @settings)
 
-  claim @now == now and @outbox.is_rest_of(old @outbox)
+  claim @now == now and @outbox.has_last_messages_of(old @outbox)
   claim @outbox.added == old @outbox.added and @outbox.stream == old @outbox.stream
   claim if welcome is none {
     @start == old @start
