@@ -28,8 +28,9 @@ pub type Flight {
   transmissions: Deque<Transmission> = Deque(),
   acked: Bitmap,
 
-  // The frames in the order of their latest transmissions. They share one timeout, so only the
-  // first needs a timer. A frame that's acknowledged stays until it comes to the front.
+  // The frames in the order of their latest transmissions, which is the order that they're resent
+  // in. Only the first is timed, so a shorter frame waits behind it even if its own timeout is up.
+  // A frame that's acknowledged stays until it comes to the front.
   queue: Deque<Index> = Deque(),
 
   turns: Int = 0,

@@ -118,8 +118,8 @@ internal fn progress_of(inbox: Inbox, fingerprint: Fingerprint) -> Progress {
   Progress { needed: inbox.needed, fingerprint: followed_by(fingerprint, inbox.partial) }
 }
 
-// What a later start needs to carry on from here. Save it together with the messages that have been
-// returned since the last one, so that both are saved or neither is.
+// What a later start needs to carry on from here. Save the messages that have been returned first,
+// or along with it. If they're saved and it isn't, a restart returns them again with the same ids.
 pub fn Receiver.record(self) -> List<u8> {
   claim result.size <= 128 + @inbox.partial.size
 

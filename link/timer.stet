@@ -14,8 +14,10 @@ pub data Timing {
   // The least by which a timeout exceeds the mean round trip. It allows for late calls.
   min_margin: Duration = 10ms,
 
-  // Backing off stops here. If round trips take longer, frames are resent for nothing. Unless it's
-  // given, it's twice max_delay plus 1s, cut down to half of give_up_after, and then raised to 5s.
+  // Backing off stops here, though a wait in silence is then up to a quarter longer than the
+  // timeout, and so can pass this. If round trips take longer, frames are resent for nothing.
+  // Unless it's given, it's twice max_delay plus 1s, cut down to half of give_up_after, and then
+  // raised to 5s.
   max_timeout: Duration? = none,
 
   // The radio is reported dead once frames have waited this long with none acknowledged.
