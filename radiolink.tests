@@ -1,6 +1,7 @@
 // Drives both ends by hand, with a radio that does whatever a generated list of steps says.
 
 import crc
+import ./tests/common { Few }
 
 data InAir { bytes: List<u8>, is_ack: Bool, sent_at: Duration }
 
@@ -90,7 +91,6 @@ fn World.finish(edit self) {
 
 type Pause = instant | short | delay_limit | long
 type Step = send(u8) | transmit | hear(u8) | hear_all | lose(u8) | exchange | wait(Pause)
-type Few = Int where 0 <= it <= 3
 
 const delay_limits = [1s, 1ms, 7s, 1h]
 

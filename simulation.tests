@@ -1,5 +1,6 @@
 import random
 import ./radio { Outage, Slowdown }
+import ./tests/common { Cut, usual }
 
 const field = Settings { link_id: 1, max_delay: 1s, window: 64, payload_size: 32 }
 const poor = Faults { loss: 0.1, damage: 0.02, duplication: 0.05, latency: 20ms, jitter: 10ms }
@@ -146,8 +147,7 @@ test "resends stop on a steady radio that's just under max_timeout, however maps
 
 test "a busy radio doesn't resend what has arrived when an acknowledgment is lost" {
   busy = Faults { latency: 20ms, byte_time: 1ms }
-  settings = Settings { link_id: 1, max_delay: 2s }
-  var link = Simulation(settings, busy, Faults { ..busy, loss: 0.1 }, each(1, 2, 3))
+  var link = Simulation(usual, busy, Faults { ..busy, loss: 0.1 }, each(1, 2, 3))
   link.carry([large_map])
   expect link.sender.counts.resends <= 10
 }
@@ -262,16 +262,14 @@ test "an outage costs a few probes, and the link recovers" {
   expect link.now < 66s and link.sender.timeout() < 200ms
 }
 
-type Cut = uplink | downlink | both
-
 test "a dead radio is reported, and no map is lost or repeated when it comes back" (
   cut: Cut,
   start_ms: u8,
   seed: Int,
 ) {
   dead = Faults { ..poor, outages: [Outage { start: start_ms * 1ms, end: 1h }] }
-  uplink = if cut is :downlink { poor } else { dead }
-  var link = Simulation(field, uplink, if cut is :uplink { poor } else { dead }, seed)
+  (uplink, downlink) = cut.radios(dead, poor)
+  var link = Simulation(field, uplink, downlink, seed)
   maps = link.send_maps(List.filled(40, 500))
   var arrived = List<List<u8>>(), unconfirmed = List<Size>()
   link.run(map => arrived.push(map)) catch e { unconfirmed = e.unconfirmed }

@@ -1,5 +1,6 @@
 import system { FakeDisk }
 import ../radiolink { BadRecord, CannotTakeBack, RadioDead }
+import ../tests/common { Few }
 
 with Fs, Disk, FileInfo, FileControl = FakeDisk.new()
 
@@ -101,7 +102,6 @@ fn until(stop: Stop, work: fn() fails io.Error | BadRecord | RadioDead | CannotT
   has_finished
 }
 
-type Few = Int where 0 <= it <= 3
 data Run { is_new_link: Bool, map_count: Few, has_urgent: Bool = false, stop: Stop }
 type Runs = List<Run> where it.size <= 8
 

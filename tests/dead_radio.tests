@@ -1,7 +1,8 @@
 // When a dead radio is tried, and when it's reported.
 
 import ../radiolink { RadioDead, Settings, Timing }
-import ./farm { Farm, usual }
+import ./common { usual }
+import ./farm { Farm }
 
 // Runs until the report, which has to list these maps. Returns when the sender transmitted.
 fn Farm.tries_until_report(edit self, unconfirmed: [Size]) -> List<Duration> {

@@ -2,8 +2,7 @@
 // hand.
 
 import ../radiolink { RadioDead, Receiver, Sender, Settings, StartNumber, Timing, frame_overhead }
-
-pub const usual = Settings { link_id: 1, max_delay: 2s }
+import ./common { usual }
 
 // 2,000 pieces, each of which is its own number.
 pub fn large_map() -> Text { List.filled_by(2000, piece => piece.zero_pad(512)).join("") }

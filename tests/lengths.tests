@@ -2,10 +2,9 @@
 // delay from a frame's first byte.
 
 import ../radio { Faults }
-import ../radiolink { Receiver, Sender, Settings }
+import ../radiolink { Receiver, Sender }
 import ../simulation { Simulation }
-
-const usual = Settings { link_id: 1, max_delay: 2s }
+import ./common { usual }
 
 // A steady radio, which delivers a frame `latency` after its last byte.
 data Modem {

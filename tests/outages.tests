@@ -1,10 +1,9 @@
 // Radios that are out for a moment, at regular times.
 
 import ../radio { Faults, Outage }
-import ../radiolink { Settings, Timing }
+import ../radiolink { Timing }
 import ../simulation { Simulation }
-
-const usual = Settings { link_id: 1, max_delay: 2s }
+import ./common { Cut, usual }
 
 // A radio that's out for the first tenth of every period, up to a time.
 fn blinking(period: Duration, end: Duration) -> Faults {
@@ -42,7 +41,6 @@ test "a piece gets past a regular outage after a long one" {
 type Eighths = Int where 1 <= it <= 24
 type Seconds = Int where 1 <= it <= 6
 type Percent = Int where 0 <= it < 100
-type Cut = uplink | downlink | both
 
 // The periods are simple fractions and multiples of max_timeout, since resends could keep in step
 // with those.
@@ -56,9 +54,8 @@ test "no brief, regular outage holds up the link, whatever its period, direction
   period = max_seconds * 1s * eighths / 8
   turn = 3m.round_up(period)
   out = blinking(period, turn * maps.size)
-  clear = Faults { ..out, outages: [] }
-  uplink = if cut is :downlink { clear } else { out }
-  var link = Simulation(usual, uplink, if cut is :uplink { clear } else { out }, 1, timing)
+  (uplink, downlink) = cut.radios(out, Faults { ..out, outages: [] })
+  var link = Simulation(usual, uplink, downlink, 1, timing)
   for id, (phase, size) in maps {
     link.run_until(turn * id + period * phase / 100, _ => {})
     link.sender.send(List.filled(size, u8(0)))

@@ -2,9 +2,9 @@
 // whatever the steps say.
 
 import ../radiolink { Sender, Settings }
-import ./farm { Farm, usual }
+import ./common { Few, usual }
+import ./farm { Farm }
 
-type Few = Int where 0 <= it <= 3
 type End = sender | office
 type Pause = short | delay_limit | long
 

@@ -1,7 +1,8 @@
 // Switches the ends of a link off, and starts them from their records.
 
 import ../radiolink { RadioDead, Receiver, Sender, Settings }
-import ./farm { Farm, large_map, usual }
+import ./common { usual }
+import ./farm { Farm, large_map }
 
 fn Farm.pieces_from(self, first: Size) -> List<Int> {
   @pieces[first..].map(piece => piece.to_int() else panic("it's from the large map"))

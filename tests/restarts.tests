@@ -1,8 +1,7 @@
 // Restarts the ends of a link without changing its link_id, while their old frames are in the air.
 
 import ../radiolink { RadioDead, Receiver, Sender, Settings, StartNumber }
-
-const usual = Settings { link_id: 1, max_delay: 2s }
+import ./common { Few, usual }
 
 data InAir { bytes: List<u8>, sent_at: Duration }
 
@@ -131,7 +130,6 @@ test "a new link_id at both ends carries on, among the old link's frames" {
 }
 
 type Pause = short | delay_limit | long
-type Few = Int where 0 <= it <= 3
 
 type Step =
   | send(Few)

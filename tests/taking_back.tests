@@ -1,7 +1,8 @@
 // Takes back maps that are still waiting.
 
 import ../radiolink { CannotTakeBack, RadioDead, Sender, Settings }
-import ./farm { Farm, large_map, usual }
+import ./common { usual }
+import ./farm { Farm, large_map }
 
 fn Farm.queue(edit self, maps: [Str]) {
   for map in maps { @send(map) }

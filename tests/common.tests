@@ -1,0 +1,20 @@
+// The settings and the drawn values that several files of tests use.
+
+import ../radio { Faults }
+import ../radiolink { Settings }
+
+pub const usual = Settings { link_id: 1, max_delay: 2s }
+
+pub type Few = Int where 0 <= it <= 3
+
+// Which directions of the radio are cut off.
+pub type Cut = uplink | downlink | both
+
+// The faults of the uplink and of the downlink.
+pub fn Cut.radios(self, cut_off: Faults, working: Faults) -> (Faults, Faults) {
+  match self {
+    :uplink => (cut_off, working)
+    :downlink => (working, cut_off)
+    :both => (cut_off, cut_off)
+  }
+}
