@@ -7,6 +7,7 @@ import ./common { usual }
 // 2,000 pieces, each of which is its own number.
 pub fn large_map() -> Text { List.filled_by(2000, piece => piece.zero_pad(512)).join("") }
 
+pub type End = sender | office
 pub data InAir { bytes: List<u8>, sent_at: Duration }
 
 pub data Farm {
@@ -47,7 +48,7 @@ pub fn Farm.new(settings: Settings = usual, timing: Timing = Timing {}) -> Farm 
   farm
 }
 
-pub fn Farm.new_start(edit self) -> StartNumber {
+fn Farm.new_start(edit self) -> StartNumber {
   @latest_start += 1
   @latest_start
 }
@@ -87,6 +88,53 @@ pub fn Farm.restart_sender(edit self) {
   @sender = Sender.restart(@settings, start, @sender_record, maps, @timing) catch e { panic("{e}") }
   @maps.truncate(@sender.confirmed() + ids.size)
   @sender_started_at = @now
+}
+
+// Each of these two starts an end without its record.
+pub fn Farm.replace_sender(edit self) {
+  start = @new_start()
+  @sender = Sender(@settings, start, @timing)
+  @maps.clear()
+}
+
+pub fn Farm.replace_office(edit self) {
+  start = @new_start()
+  @receiver = Receiver(@settings, start)
+  @is_office_on = true
+}
+
+// An end's record, and the maps that go with it.
+pub type Backup { end: End, record: List<u8>, maps: List<Text> }
+
+// A backup of an end as it is now. The office saves first, since its maps only count once it has.
+pub fn Farm.back_up(edit self, end: End) -> Backup {
+  if end is :sender { return Backup { end, record: @sender.record(), maps: @maps } }
+  @save_office()
+  @last_saved(:office)
+}
+
+pub fn Farm.last_saved(self, end: End) -> Backup {
+  match end {
+    :sender => Backup { end, record: @sender_record, maps: @maps_before_taking_back else @maps }
+    :office => Backup { end, record: @office_record, maps: @office }
+  }
+}
+
+// Puts a backup on its end's disk, and restarts that end.
+pub fn Farm.restore(edit self, backup: Backup) {
+  match backup.end {
+    :sender => {
+      @sender_record = backup.record
+      @maps = backup.maps
+      @maps_before_taking_back = none
+      @restart_sender()
+    }
+    :office => {
+      @office_record = backup.record
+      @office = backup.maps
+      @restart_office()
+    }
+  }
 }
 
 pub fn Farm.sender_clock(self) -> Duration { @now - @sender_started_at }

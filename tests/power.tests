@@ -3,9 +3,8 @@
 
 import ../radiolink { Sender, Settings }
 import ./common { Few, usual }
-import ./farm { Farm }
+import ./farm { Backup, End, Farm }
 
-type End = sender | office
 type Pause = short | delay_limit | long
 
 type Step =
@@ -107,8 +106,7 @@ test "whichever backups are restored, no map is spoiled or wrongly confirmed" (
   mistakes: List<Mistake>,
 ) {
   var season = Season(window, spare_numbers)
-  var sender_backups = List<(List<u8>, List<Text>)>()
-  var office_backups = List<(List<u8>, List<Text>)>()
+  var backups = Map<End, List<Backup>>()
 
   // Each map that the office ever saved, with the id that it gave it.
   var received = Set<(Int, Text)>()
@@ -116,24 +114,8 @@ test "whichever backups are restored, no map is spoiled or wrongly confirmed" (
     edit farm = season.farm
     match mistake {
       :step(step) => season.take_step(step) catch _ { season.farm.resume() }
-      :back_up(:sender) => sender_backups.push((farm.sender.record(), farm.maps))
-      :back_up(:office) => {
-        farm.save_office()
-        office_backups.push((farm.office_record, farm.office))
-      }
-      :restore(:sender, age) => {
-        (record, maps) = sender_backups[max(sender_backups.size - 1 - age, 0)]
-        farm.sender_record = record
-        farm.maps = maps
-        farm.maps_before_taking_back = none
-        farm.restart_sender()
-      }
-      :restore(:office, age) => {
-        (record, maps) = office_backups[max(office_backups.size - 1 - age, 0)]
-        farm.office_record = record
-        farm.office = maps
-        farm.restart_office()
-      }
+      :back_up(end) => backups.get_or_insert(end, []).push(farm.back_up(end))
+      :restore(end, age) => farm.restore(backups[end].last_items(age + 1)[0])
     }
 
     season.expect_no_harm(edit received)

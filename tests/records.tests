@@ -219,11 +219,10 @@ test "a restart's error says what's wrong" {
 test "a sender whose backup gives an id to another map is refused, however often it restarts" {
   var farm = Farm()
   farm.deliver("monday")
-  kept = farm.sender.record()
+  backup = farm.back_up(:sender)
   farm.deliver("tuesday")
 
-  farm.sender_record = kept
-  farm.restart_sender()
+  farm.restore(backup)
   farm.send("wednesday")
   expect farm.maps == ["monday", "wednesday"]
   for _ in 0..3 {
@@ -236,32 +235,29 @@ test "a sender whose backup gives an id to another map is refused, however often
 test "a sender's true record still works after its backup was refused" {
   var farm = Farm()
   farm.deliver("monday")
-  kept = farm.sender.record()
+  backup = farm.back_up(:sender)
   farm.deliver("tuesday")
 
-  newest = replace(edit farm.sender_record, kept)
-  for _ in 0..each(1, 3) {
-    farm.restart_sender()
+  newest = farm.last_saved(:sender)
+  for attempt in 0..each(1, 3) {
+    if attempt == 0 { farm.restore(backup) } else { farm.restart_sender() }
     expect farm.deliver("wednesday") fails RadioDead { .. }
   }
 
-  farm.sender_record = newest
-  farm.maps = ["monday", "tuesday"]
-  farm.restart_sender()
+  farm.restore(newest)
   farm.deliver("wednesday")
   expect farm.office == ["monday", "tuesday", "wednesday"] and farm.sender.confirmed() == 3
 }
 
 test "a sender's backup carries on once it has queued again just what the office has" {
   var farm = Farm()
-  kept = farm.sender.record()
+  backup = farm.back_up(:sender)
   for map in ["monday", "tuesday"] {
     farm.deliver(map)
     farm.restart_sender()
   }
 
-  farm.sender_record = kept
-  farm.restart_sender()
+  farm.restore(backup)
   expect farm.deliver("monday") fails RadioDead { unconfirmed: [0] }
   farm.send("tuesday")
   farm.resume()
@@ -271,7 +267,7 @@ test "a sender's backup carries on once it has queued again just what the office
 
 test "a sender's backup doesn't finish another map that the office has begun" {
   var farm = Farm(Settings { ..usual, payload_size: 2, window: 4 })
-  kept = farm.sender.record()
+  backup = farm.back_up(:sender)
   farm.send("aabbccdd")
   farm.run_to_piece(1)
 
@@ -279,8 +275,7 @@ test "a sender's backup doesn't finish another map that the office has begun" {
   expect farm.sender_transmits() and farm.sender_transmits()
   farm.hear(farm.air.size - 1)
 
-  farm.sender_record = kept
-  farm.restart_sender()
+  farm.restore(backup)
   if each(true, false) {
     expect farm.deliver("AABBCCDD") fails RadioDead { unconfirmed: [0] }
     expect farm.office.is_empty()
@@ -295,7 +290,7 @@ test "a later start's hello holds up a sender's backup, until the sender restart
   farm.deliver("monday")
   farm.send("tuesday")
   farm.save_if_asked()
-  kept = farm.sender.record()
+  backup = farm.back_up(:sender)
   for _ in 0..2 {
     farm.restart_sender()
     farm.save_if_asked()
@@ -303,8 +298,7 @@ test "a later start's hello holds up a sender's backup, until the sender restart
 
   expect farm.sender_transmits()
   held_hello = farm.air.size - 1
-  farm.sender_record = kept
-  farm.restart_sender()
+  farm.restore(backup)
   farm.run()
   farm.hear(held_hello)
   expect farm.deliver("wednesday") fails RadioDead { unconfirmed: [2] }
@@ -318,16 +312,15 @@ test "a later start's hello holds up a sender's backup, until the sender restart
 test "an office whose backup lacks a confirmed map is refused, and its true record isn't" {
   var farm = Farm()
   farm.deliver("monday")
-  kept = farm.receiver.record()
+  backup = farm.back_up(:office)
   farm.deliver("tuesday")
 
-  newest = replace(edit farm.office_record, kept)
-  farm.restart_office()
+  newest = farm.last_saved(:office)
+  farm.restore(backup)
   expect farm.deliver("wednesday") fails RadioDead { unconfirmed: [2] }
-  expect farm.office == ["monday", "tuesday"] and farm.receiver.returned == 1
+  expect farm.office == ["monday"] and farm.receiver.returned == 1
 
-  farm.office_record = newest
-  farm.restart_office()
+  farm.restore(newest)
   farm.resume()
   farm.run()
   expect farm.office == ["monday", "tuesday", "wednesday"]
@@ -360,21 +353,18 @@ test "a dead radio is reported on time after a restart, and the link carries on 
 test "a restarted office refuses a sender that has no record" {
   var farm = cut_off()
   farm.restart_office()
-  farm.sender = Sender(usual, farm.new_start())
-  farm.maps.clear()
+  farm.replace_sender()
   expect farm.deliver("a") fails RadioDead { unconfirmed: [0] }
   expect farm.office == ["monday"] and farm.unsaved.is_empty()
 }
 
 test "an office that has no record is left free by a sender that has met another" {
   var farm = cut_off()
-  farm.receiver = Receiver(usual, farm.new_start())
-  farm.is_office_on = true
+  farm.replace_office()
   farm.resume()
   expect farm.run() fails RadioDead { unconfirmed: [1, 2] }
 
-  farm.sender = Sender(usual, farm.new_start())
-  farm.maps.clear()
+  farm.replace_sender()
   farm.deliver("a")
   expect farm.receiver.returned == 1
 }
@@ -386,7 +376,7 @@ test "a restarted sender refuses an office that has no record, even if nothing w
   farm.save_if_asked()
 
   farm.restart_sender()
-  farm.receiver = Receiver(usual, farm.new_start())
+  farm.replace_office()
   if each(true, false) { farm.hear_all_newest_first() }
   expect farm.run() fails RadioDead { unconfirmed: [0] }
   expect farm.office == ["monday"] and farm.unsaved.is_empty()
