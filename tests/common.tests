@@ -7,6 +7,11 @@ pub const usual = Settings { link_id: 1, max_delay: 2s }
 
 pub type Few = Int where 0 <= it <= 3
 
+// Settings with so few sequence numbers that they soon wrap.
+pub fn cramped(window: Int, spare_numbers: Int, payload_size: Int) -> Settings {
+  Settings { ..usual, window, payload_size, number_count: 2 * window + spare_numbers }
+}
+
 // Which directions of the radio are cut off.
 pub type Cut = uplink | downlink | both
 

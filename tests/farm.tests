@@ -1,8 +1,7 @@
-// Both ends of a link, with callers that save whenever they're asked, and a radio that's worked by
-// hand.
+// Both ends of a link, their callers, and a radio that's worked by hand.
 
 import ../radiolink { RadioDead, Receiver, Sender, Settings, StartNumber, Timing, frame_overhead }
-import ./common { usual }
+import ./common { Few, usual }
 
 // 2,000 pieces, each of which is its own number.
 pub fn large_map() -> Text { List.filled_by(2000, piece => piece.zero_pad(512)).join("") }
@@ -17,6 +16,9 @@ pub data Farm {
   receiver: Receiver,
   latest_start: StartNumber = 0,
   now: Duration = 0s,
+
+  // Whether the callers save whenever they're asked. Otherwise they never do.
+  keeps_records: Bool = false,
 
   // When the sender's clock began.
   sender_started_at: Duration = 0s,
@@ -37,15 +39,20 @@ pub data Farm {
   unsaved: List<Text> = [],
   office_saves: Size = 0,
 
-  // The bytes of each piece that was transmitted.
+  // Every map that was ever queued, and the bytes of each piece that was transmitted.
+  harvested: List<Text> = [],
   pieces: List<Text> = [],
 }
 
 pub fn Farm.new(settings: Settings = usual, timing: Timing = Timing {}) -> Farm {
-  sender = Sender(settings, 0, timing)
-  var farm = Farm { settings, timing, sender, receiver: Receiver(settings, 0) }
+  var farm = Farm.without_records(settings, timing)
+  farm.keeps_records = true
   farm.save_if_asked()
   farm
+}
+
+pub fn Farm.without_records(settings: Settings = usual, timing: Timing = Timing {}) -> Farm {
+  Farm { settings, timing, sender: Sender(settings, 0, timing), receiver: Receiver(settings, 0) }
 }
 
 fn Farm.new_start(edit self) -> StartNumber {
@@ -144,6 +151,7 @@ pub fn Farm.resume(edit self) { @sender.resume(@sender_clock()) }
 pub fn Farm.send(edit self, map: Str) {
   expect @sender.send(copy map.bytes) == @maps.size
   @maps.push(map)
+  @harvested.push(map)
 }
 
 pub fn Farm.take_back(edit self, id: Size) -> List<Text> {
@@ -156,18 +164,24 @@ pub fn Farm.take_back(edit self, id: Size) -> List<Text> {
 // Each of these two returns whether the end had a frame to transmit.
 pub fn Farm.office_transmits(edit self) -> Bool {
   if not @is_office_on { return false }
-  if @receiver.must_save { @save_office() }
+  if @keeps_records and @receiver.must_save { @save_office() }
   @launch(copy (@receiver.next_frame() else return false))
   true
 }
 
 pub fn Farm.sender_transmits(edit self) -> Bool {
-  if @sender.must_save { @save_sender() }
+  if @keeps_records and @sender.must_save { @save_sender() }
   now = @sender_clock()
   frame = copy (@sender.next_frame(now) else return false)
   if frame[0] <= 1 { @pieces.push(frame[11..frame.size - 4].utf8_lossy()) }
   @launch(frame)
   true
+}
+
+// Each end transmits all that's due.
+pub fn Farm.transmit(edit self) {
+  _ = @office_transmits()
+  while @sender_transmits() {}
 }
 
 fn Farm.launch(edit self, take bytes: List<u8>) {
@@ -180,6 +194,16 @@ pub fn Farm.hear(edit self, at: Int) {
   @sender.receive(@air[at].bytes, @sender_clock())
   if not @is_office_on { return }
   for map in @receiver.receive(@air[at].bytes) { @unsaved.push(map.utf8_lossy()) }
+  if not @keeps_records { @office.append(@unsaved.take()) }
+}
+
+// Both ends hear the frame that a drawn number picks, if there are any.
+pub fn Farm.hear_one(edit self, pick: u8) {
+  if not @air.is_empty() { @hear(Int(pick) % @air.size) }
+}
+
+pub fn Farm.hear_from(edit self, first: Int) {
+  for at in first..@air.size { @hear(at) }
 }
 
 pub fn Farm.hear_all_newest_first(edit self) {
@@ -192,9 +216,30 @@ pub fn Farm.wait(edit self, time: Duration) {
   @air.retain(frame => frame.sent_at >= earliest)
 }
 
+pub type Pause = instant | quarter_second | second | delay_limit | long
+
+pub fn Farm.pause(edit self, pause: Pause) {
+  @wait(match pause {
+    :instant => 1us
+    :quarter_second => 250ms
+    :second => 1s
+    :delay_limit => @settings.max_delay
+    :long => 3m
+  })
+}
+
 pub fn Farm.wait_until_due(edit self) {
   due = @sender.wake_at() else panic("nothing is left to do")
   @wait(max(due - @sender_clock(), 0s))
+}
+
+// Hands across the frames that are due, but not the answers to them. Returns whether there were
+// any.
+pub fn Farm.hand_across(edit self) -> ignorable Bool {
+  first_new = @air.size
+  @transmit()
+  @hear_from(first_new)
+  @air.size > first_new
 }
 
 // Hands one frame straight across, an answer if there's one, or else waits until a frame is due.

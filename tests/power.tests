@@ -1,11 +1,9 @@
 // Cuts the power to either end and takes maps back at drawn moments, over a radio that does
 // whatever the steps say.
 
-import ../radiolink { Sender, Settings }
-import ./common { Few, usual }
-import ./farm { Backup, End, Farm }
-
-type Pause = short | delay_limit | long
+import ../radiolink { Sender }
+import ./common { Few, cramped }
+import ./farm { Backup, End, Farm, Pause }
 
 type Step =
   | send(Few)
@@ -18,54 +16,44 @@ type Step =
   | hear_all
   | wait(Pause)
 
-// A farm, and every map that was ever queued on it. They all begin alike, and then each piece
-// differs.
-type Season { farm: Farm, harvested: List<Text> = [] }
-
-fn Season.new(window: Few, spare_numbers: Few) -> Season {
-  number_count = 2 * (window + 1) + spare_numbers
-  farm = Farm(Settings { ..usual, window: window + 1, payload_size: 4, number_count })
-  var season = Season { farm }
-  season.send(3)
-  season
+fn with_one_map(window: Few, spare_numbers: Few) -> Farm {
+  var farm = Farm(cramped(window + 1, spare_numbers, payload_size: 4))
+  farm.send_numbered(3)
+  farm
 }
 
-fn Season.send(edit self, length: Few) {
+// The maps all begin alike, and then each piece differs.
+fn Farm.send_numbered(edit self, length: Few) {
   serial = @harvested.size
-  map = "map:" + List.filled_by(length + 1, at => "{serial.zero_pad(3)}{at}").join("")
-  @farm.send(map)
-  @harvested.push(map)
+  @send("map:" + List.filled_by(length + 1, at => "{serial.zero_pad(3)}{at}").join(""))
 }
 
 // Tries to take back so many of the last maps. Each that's unconfirmed is given back or is too
 // late.
-fn Season.take_back(edit self, count: Size) {
-  id = max(@farm.maps.size - count, 0)
-  is_unconfirmed = @farm.sender.unconfirmed().has(id)
-  _ = @farm.take_back(id) catch reason {
+fn Farm.take_back_last(edit self, count: Size) {
+  id = max(@maps.size - count, 0)
+  is_unconfirmed = @sender.unconfirmed().has(id)
+  _ = @take_back(id) catch reason {
     expect reason == if is_unconfirmed { :too_late } else { :no_such_message }
   }
 }
 
-fn Season.take_step(edit self, step: Step) {
-  edit farm = @farm
+fn Farm.take_step(edit self, step: Step) {
   match step {
-    :send(length) => @send(length)
-    :take_back(more) => @take_back(more + 1)
-    :restart(:sender) => farm.restart_sender()
-    :restart(:office) => farm.restart_office()
-    :save_unasked(:sender) => farm.save_sender()
-    :save_unasked(:office) => farm.save_office()
-    :transmit(:sender) => while farm.sender_transmits() {}
-    :transmit(:office) => _ = farm.office_transmits()
+    :send(length) => @send_numbered(length)
+    :take_back(more) => @take_back_last(more + 1)
+    :restart(:sender) => @restart_sender()
+    :restart(:office) => @restart_office()
+    :save_unasked(:sender) => @save_sender()
+    :save_unasked(:office) => @save_office()
+    :transmit(:sender) => while @sender_transmits() {}
+    :transmit(:office) => _ = @office_transmits()
     :hand_across(more) => for _ in 0..2 * more + 1 {
-      if farm.sender.wake_at() is not none { farm.step() }
+      if @sender.wake_at() is not none { @step() }
     }
-    :hear(pick) => if not farm.air.is_empty() { farm.hear(Int(pick) % farm.air.size) }
-    :hear_all => farm.hear_all_newest_first()
-    :wait(:short) => farm.wait(1s)
-    :wait(:delay_limit) => farm.wait(usual.max_delay)
-    :wait(:long) => farm.wait(3m)
+    :hear(pick) => @hear_one(pick)
+    :hear_all => @hear_all_newest_first()
+    :wait(pause) => @pause(pause)
   }
 }
 
@@ -74,14 +62,12 @@ test "whichever end loses power, and whenever, the office receives each saved ma
   spare_numbers: Few,
   steps: List<Step>,
 ) {
-  var season = Season(window, spare_numbers)
+  var farm = with_one_map(window, spare_numbers)
   for step in steps {
-    season.take_step(step) catch dead {
-      expect dead.unconfirmed == season.farm.sender.unconfirmed()
-      season.farm.resume()
+    farm.take_step(step) catch dead {
+      expect dead.unconfirmed == farm.sender.unconfirmed()
+      farm.resume()
     }
-
-    farm = season.farm
 
     // No two maps are alike, so this also says that the office has none that was taken back.
     expect farm.receiver.returned <= farm.maps.size
@@ -92,10 +78,10 @@ test "whichever end loses power, and whenever, the office receives each saved ma
     }
   }
 
-  season.farm.resume()
-  season.farm.run()
-  expect season.farm.office == season.farm.maps
-  expect season.farm.sender.confirmed() == season.farm.maps.size
+  farm.resume()
+  farm.run()
+  expect farm.office == farm.maps
+  expect farm.sender.confirmed() == farm.maps.size
 }
 
 type Mistake = step(Step) | back_up(End) | restore(End, Few)
@@ -105,29 +91,28 @@ test "whichever backups are restored, no map is spoiled or wrongly confirmed" (
   spare_numbers: Few,
   mistakes: List<Mistake>,
 ) {
-  var season = Season(window, spare_numbers)
+  var farm = with_one_map(window, spare_numbers)
   var backups = Map<End, List<Backup>>()
 
   // Each map that the office ever saved, with the id that it gave it.
   var received = Set<(Int, Text)>()
   for mistake in [Mistake.back_up(:sender), Mistake.back_up(:office)] + mistakes {
-    edit farm = season.farm
     match mistake {
-      :step(step) => season.take_step(step) catch _ { season.farm.resume() }
+      :step(step) => farm.take_step(step) catch _ { farm.resume() }
       :back_up(end) => backups.get_or_insert(end, []).push(farm.back_up(end))
       :restore(end, age) => farm.restore(backups[end].last_items(age + 1)[0])
     }
 
-    season.expect_no_harm(edit received)
+    farm.expect_no_harm(edit received)
   }
 
-  season.farm.resume()
-  season.farm.run() catch _ {}
-  season.expect_no_harm(edit received)
+  farm.resume()
+  farm.run() catch _ {}
+  farm.expect_no_harm(edit received)
 }
 
-fn Season.expect_no_harm(self, edit received: Set<(Int, Text)>) {
-  expect (@farm.office + @farm.unsaved).all(map => @harvested.has(map))
-  for id, map in @farm.office { received.add((id, map)) }
-  for id, map in @farm.maps[..@farm.sender.confirmed()] { expect received.has((id, map)) }
+fn Farm.expect_no_harm(self, edit received: Set<(Int, Text)>) {
+  expect (@office + @unsaved).all(map => @harvested.has(map))
+  for id, map in @office { received.add((id, map)) }
+  for id, map in @maps[..@sender.confirmed()] { expect received.has((id, map)) }
 }

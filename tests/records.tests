@@ -159,11 +159,7 @@ test "old frames don't hold the link up, even if they all come again after each 
     _ = farm.sender_transmits()
     if round is 3 | 4 | 9 | 14 { farm.restart_sender() }
     if round is 7 | 8 | 14 { farm.restart_office() }
-    if is_newest_first {
-      farm.hear_all_newest_first()
-    } else {
-      for at in 0..farm.air.size { farm.hear(at) }
-    }
+    if is_newest_first { farm.hear_all_newest_first() } else { farm.hear_from(0) }
   }
 
   // No time has passed, so that took no timeout.
