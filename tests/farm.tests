@@ -1,5 +1,7 @@
-// Both ends of a link, their callers, and a radio that's worked by hand.
+// Both ends of a link, their callers, and a radio that's worked by hand. It checks each frame
+// that's transmitted or heard against what has to hold in every test.
 
+import ../link/frame { Kind, overhead }
 import ../radiolink { RadioDead, Receiver, Sender, Settings, StartNumber, Timing, frame_overhead }
 import ./common { Few, usual }
 
@@ -19,6 +21,9 @@ pub data Farm {
 
   // Whether the callers save whenever they're asked. Otherwise they never do.
   keeps_records: Bool = false,
+
+  // Whether an end has started from a backup or from nothing, so that the ends may disagree.
+  has_forgotten: Bool = false,
 
   // When the sender's clock began.
   sender_started_at: Duration = 0s,
@@ -102,12 +107,14 @@ pub fn Farm.replace_sender(edit self) {
   start = @new_start()
   @sender = Sender(@settings, start, @timing)
   @maps.clear()
+  @has_forgotten = true
 }
 
 pub fn Farm.replace_office(edit self) {
   start = @new_start()
   @receiver = Receiver(@settings, start)
   @is_office_on = true
+  @has_forgotten = true
 }
 
 // An end's record, and the maps that go with it.
@@ -129,6 +136,7 @@ pub fn Farm.last_saved(self, end: End) -> Backup {
 
 // Puts a backup on its end's disk, and restarts that end.
 pub fn Farm.restore(edit self, backup: Backup) {
+  @has_forgotten = true
   match backup.end {
     :sender => {
       @sender_record = backup.record
@@ -172,11 +180,20 @@ pub fn Farm.office_transmits(edit self) -> Bool {
 pub fn Farm.sender_transmits(edit self) -> Bool {
   if @keeps_records and @sender.must_save { @save_sender() }
   now = @sender_clock()
-  frame = copy (@sender.next_frame(now) else return false)
+  was_due = @is_sender_due()
+  frame = copy (@sender.next_frame(now) else {
+    // A caller that sleeps until wake_at doesn't spin.
+    expect not @is_sender_due()
+    return false
+  })
+
+  expect was_due
   if frame[0] <= 1 { @pieces.push(frame[11..frame.size - 4].utf8_lossy()) }
   @launch(frame)
   true
 }
+
+fn Farm.is_sender_due(self) -> Bool { @sender.wake_at() is some(due) and due <= @sender_clock() }
 
 // Each end transmits all that's due.
 pub fn Farm.transmit(edit self) {
@@ -185,15 +202,26 @@ pub fn Farm.transmit(edit self) {
 }
 
 fn Farm.launch(edit self, take bytes: List<u8>) {
-  expect bytes.size <= @settings.payload_size + frame_overhead
+  is_after_restart = Kind.all[bytes[0]] is :hello_again | :welcome
+  expect bytes.size
+    <= @settings.payload_size + if is_after_restart { frame_overhead } else { overhead }
   @air.push(InAir { bytes, sent_at: @now })
 }
 
 // Both ends hear the frame. It stays in the air, so it may arrive again.
 pub fn Farm.hear(edit self, at: Int) {
   @sender.receive(@air[at].bytes, @sender_clock())
-  if not @is_office_on { return }
-  for map in @receiver.receive(@air[at].bytes) { @unsaved.push(map.utf8_lossy()) }
+  if @is_office_on { @office_hears(at) }
+  expect @sender.frames_in_flight() <= @settings.window
+  expect @has_forgotten or @sender.confirmed() <= @office.size
+}
+
+fn Farm.office_hears(edit self, at: Int) {
+  for map in @receiver.receive(@air[at].bytes) {
+    expect @has_forgotten or map == @maps[@office.size + @unsaved.size].bytes
+    @unsaved.push(map.utf8_lossy())
+  }
+
   if not @keeps_records { @office.append(@unsaved.take()) }
 }
 
