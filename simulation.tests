@@ -388,7 +388,10 @@ test "an office that's off for each of the sender's probes is reported, and lose
   expect carry_through(switches, window: 3, spare: 0, seed: 0) == 1
 }
 
-// Each 5s has four of its cycles.
+// A drawn run found these pauses, when probes came exactly 5s apart and all of them missed the
+// office. A pause of 208 is 624ms, so the office goes off and on four times in about 5s. The four
+// shorter ones are just what shrinking that run left. Each shifts the cycle by at most 72ms, and
+// probes that don't drift miss the office without them too.
 test "the sender's probes don't keep in step with an office that's off half of the time" {
   pauses: List<u8> = concat([
     [206],

@@ -5,6 +5,7 @@ import ../radio { Faults }
 import ../radiolink { Settings }
 import ../simulation { Simulation }
 
+// A script can't import these from tests/common.tests.
 const usual = Settings { link_id: 1, max_delay: 2s }
 
 const poor = Faults {
@@ -19,32 +20,37 @@ const poor = Faults {
 
 data Wrong { reason: Text }
 
+fn queue_maps(count: Size, size: Size, edit link: Simulation) -> List<List<u8>> {
+  var rng = random.new(1)
+  maps = List.filled_by(count, _ => rng.bytes(size))
+  for map in maps { link.sender.send(map) }
+  maps
+}
+
+fn check_delivery(link: Simulation, maps: [List<u8>], arrived: [List<u8>]) {
+  if arrived != maps { fail Wrong { reason: "the maps differ" } }
+  if link.sender.confirmed() != maps.size { fail Wrong { reason: "a map isn't confirmed" } }
+}
+
 fn carry(name: Str, settings: Settings, map_count: Size, map_size: Size) {
-  var link = Simulation(settings, poor, poor, seed: 1)
-  var rng = random.new(1), expected = random.new(1), arrived = 0, intact = 0
-  for _ in 0..map_count { link.sender.send(rng.bytes(map_size)) }
+  var link = Simulation(settings, poor, poor, seed: 1), arrived = List<List<u8>>()
+  maps = queue_maps(map_count, map_size, edit link)
 
   start = Clock.monotonic()
-  link.run(map => {
-    arrived += 1
-    if map == expected.bytes(map_size) { intact += 1 }
-  })
-
+  link.run(map => arrived.push(map))
   took = Clock.monotonic() - start
   pieces = link.sender.counts.pieces
   needless = link.needless_resends()
   Console.print("{name}: {took}, with {needless} needless resends for {pieces} frames")
-  if arrived != map_count or intact != map_count { fail Wrong { reason: "the maps differ" } }
-  if link.sender.confirmed() != map_count { fail Wrong { reason: "a map isn't confirmed" } }
+  check_delivery(link, maps, arrived)
   if needless * 100 > pieces { fail Wrong { reason: "over 1% were resent for nothing" } }
 }
 
 // Switches the ends off by turns, each time that about a tenth of the pieces have been sent.
 fn carry_with_restarts(name: Str, map_count: Size, map_size: Size) {
   var link = Simulation(usual, poor, poor, seed: 1)
-  var rng = random.new(1), arrived = List<List<u8>>()
-  maps = List.filled_by(map_count, _ => rng.bytes(map_size))
-  for map in maps { link.sender.send(map) }
+  var arrived = List<List<u8>>()
+  maps = queue_maps(map_count, map_size, edit link)
 
   start = Clock.monotonic()
   tenth = map_count * map_size.ceil_div(usual.payload_size) / 10
@@ -64,16 +70,14 @@ fn carry_with_restarts(name: Str, map_count: Size, map_size: Size) {
 
   link.run(map => arrived.push(map))
   Console.print("{name}, with 9 restarts: {Clock.monotonic() - start}")
-  if arrived != maps { fail Wrong { reason: "the maps differ" } }
-  if link.sender.confirmed() != map_count { fail Wrong { reason: "a map isn't confirmed" } }
+  check_delivery(link, maps, arrived)
 }
 
 // Puts an urgent map ahead of all that are waiting, once some are on their way.
 fn carry_with_urgent_map(name: Str, map_count: Size, map_size: Size) {
   var link = Simulation(usual, poor, poor, seed: 1)
-  var rng = random.new(1), arrived = List<List<u8>>(), waiting = List<List<u8>>()
-  var maps = List.filled_by(map_count, _ => rng.bytes(map_size))
-  for map in maps { link.sender.send(map) }
+  var arrived = List<List<u8>>(), waiting = List<List<u8>>()
+  var maps = queue_maps(map_count, map_size, edit link)
   link.run_until(2s, map => arrived.push(map))
 
   start = Clock.monotonic()
@@ -90,8 +94,7 @@ fn carry_with_urgent_map(name: Str, map_count: Size, map_size: Size) {
   for map in take waiting { link.sender.send(map) }
 
   link.run(map => arrived.push(map))
-  if arrived != maps { fail Wrong { reason: "the maps differ" } }
-  if link.sender.confirmed() != maps.size { fail Wrong { reason: "a map isn't confirmed" } }
+  check_delivery(link, maps, arrived)
 }
 
 fn main() {
