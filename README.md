@@ -1,16 +1,48 @@
 # radiolink
-Delivers messages, such as a combine harvester's yield maps, once and in order over a radio that
-drops, duplicates, reorders and damages frames, and carries on when either end is switched off. It has
-both ends of a selective-repeat link, and a simulated radio to try them on. It does no input or
-output: you pass in frames and the time, and save the records that it gives you.
+This Stet package delivers messages, such as a combine harvester's yield maps, once and in order over
+a radio that drops, duplicates, reorders and damages frames. It carries on when either end is switched
+off, and tells you which maps are unconfirmed if the radio stays dead.
 
-To see a harvester send 32 MB, and lose its radio behind a hill:
+It has a `Sender` for the harvester, a `Receiver` for the farm office, and a simulated radio to try them
+on. It does no input or output of its own. You pass in the time and what the radio heard, and you
+transmit the frames that it gives you.
+
+## Delivering a map
+Add the package to your project with `stet add DIR farm/radiolink`, where DIR is this folder. This
+program hands each end's frames straight to the other, where a real one would transmit them.
+
+```stet
+import farm/radiolink { Receiver, Sender, Settings }
+
+fn main() {
+  // max_delay is the longest that your radio can hold a frame.
+  settings = Settings { link_id: 1, max_delay: 2s }
+
+  // Each end needs a number that's new each time it's switched on, so don't use a constant.
+  var harvester = Sender(settings, u32(Random.below(1 << 32)))
+  var office = Receiver(settings, u32(Random.below(1 << 32)))
+  began = Clock.monotonic()
+
+  harvester.send("north field: 8.4 t/ha".bytes)
+  while not harvester.unconfirmed().is_empty() {
+    if harvester.next_frame(Clock.monotonic() - began) is some(frame) {
+      for map in office.receive(frame) { Console.print("The office got {map.utf8_lossy()}") }
+    }
+
+    if office.next_frame() is some(answer) { harvester.receive(answer, Clock.monotonic() - began) }
+  }
+}
+```
+
+It prints `The office got north field: 8.4 t/ha`. It saves nothing, so it wouldn't survive a power cut,
+and it never waits for the radio. The example under "Saving to disk" does both.
+
+To see a harvester send 32 MB and lose its radio behind a hill, run this in the package's folder:
 
     stet build demo/main.stet -o tmp/demo && tmp/demo
 
-## Using it
-Add it with `stet add DIR farm/radiolink`. Here each end's frames are handed straight to the other,
-where a real program would transmit them. Each run carries on from the last, wherever that stopped.
+## Saving to disk
+Each run of this program delivers a map, and carries on from the last run, wherever that stopped.
 example/main.stet has this and the next example as one program.
 
 ```stet
@@ -370,7 +402,7 @@ the methods that it calls, and on its callers in those two files.
   much more uneven costs a few windows.
 - That resends stop after the first few whatever the sizes of the maps, also where a longer piece takes
   longer, and that a brief outage at regular times doesn't hold up the link.
-- That the first two examples lose no map that was saved or received, through kills, power cuts, new
+- That the two examples that save to disk lose no map that was saved or received, through kills, power cuts, new
   links and copies that run together.
 - That damaged frames and those of other links fail the checksum.
 - That no frame is longer than `payload_size` plus `frame_overhead`, and that the resend queue stays

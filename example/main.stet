@@ -1,4 +1,4 @@
-// README.md's first two examples as one program. A test keeps them the same.
+// README.md's two examples that save to disk, as one program. A test keeps them the same.
 
 import io
 import tasks

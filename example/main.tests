@@ -9,7 +9,7 @@ const program: Str = embed "main.stet"
 
 test "README.md prints this program" {
   blocks = readme.split_text("```stet\n").map(rest => rest.cut_text("```").0)
-  printed = "{blocks[1]}\n{blocks[2]}".replace("farm/radiolink", "../radiolink")
+  printed = "{blocks[2]}\n{blocks[3]}".replace("farm/radiolink", "../radiolink")
   expect program.cut_text("\n\n").1 == printed
 }
 

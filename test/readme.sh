@@ -1,15 +1,25 @@
 #!/bin/sh
-# Runs README.md's first example on a real disk. It's as it's printed, apart from the path of its
-# import, the link_id and the map that it queues.
+# Runs README.md's short example, and then the one that saves, on a real disk. They're as printed,
+# apart from the path of their import, and the second's link_id and the map that it queues.
 set -eu
 
 mkdir -p tmp
 work=$(mktemp -d "$PWD/tmp/readme_XXXXXX")
 trap 'rm -rf "$work"' EXIT
+
+example() {
+  awk -v wanted="$1" '/^```/ { fences++; next } fences == 2 * wanted - 1' README.md |
+    sed 's|farm/radiolink|../../radiolink|'
+}
+
+example 1 > "$work/main.stet"
+stet build "$work/main.stet" --dev -o "$work/short"
+printed=$("$work/short")
+[ "$printed" = "The office got north field: 8.4 t/ha" ] || { echo "it printed '$printed'"; exit 1; }
+
 for link in 1 2; do
-  awk '/^```/ { fences++; next } fences == 1' README.md |
-    sed -e 's|farm/radiolink|../../radiolink|' -e "s/link_id: 1/link_id: $link/" \
-      -e 's/"north field[^"]*"/io.read_stdin()/' > "$work/main.stet"
+  example 2 | sed -e "s/link_id: 1/link_id: $link/" -e 's/"north field[^"]*"/io.read_stdin()/' \
+    > "$work/main.stet"
   stet build "$work/main.stet" --dev -o "$work/link_$link"
 done
 
