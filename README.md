@@ -422,7 +422,7 @@ These hold even if it forges frames.
 - **Records are small and read back.** A sender's takes at most 128 bytes, and the office's 128 plus
   what it has joined. Each reads back as it was written, and a sender's needs just the maps that were
   unconfirmed then. No bytes make a restart panic, short of those same two limits.
-- **Saves are only asked for when needed.** Hearing a frame only makes the office ask if it meets a
+- **Only some frames bring a save.** Hearing a frame only makes the office ask if it meets a
   new start or returns a map. It makes the sender ask just when it first meets its office, confirms a
   map, or learns that its record wasn't the latest. Transmitting makes neither ask.
 - **Taking back** never panics, and changes nothing if it fails. Otherwise it returns that map and the
