@@ -51,7 +51,10 @@ proof fn stays_in_stream(stream: Stream, grown: Stream, message: Message, id: In
 
   claim is_in_stream(grown, message, id)
 
+  // Both streams come to the same where the message begins,
   alike_pieces_join_alike(stream, grown, message.first_frame)
+
+  // and where it ends.
   alike_pieces_join_alike(stream, grown, message.end_frame)
 }
 
@@ -61,7 +64,10 @@ proof fn stays_in_cut_stream(stream: Stream, cut: Stream, message: Message, id: 
 
   claim is_in_stream(cut, message, id)
 
+  // Both streams come to the same where the message begins,
   alike_pieces_join_alike(cut, stream, message.first_frame)
+
+  // and where it ends.
   alike_pieces_join_alike(cut, stream, message.end_frame)
 }
 
